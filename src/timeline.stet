@@ -1,0 +1,41 @@
+// A value that changes over time, such as the box that a lot is in, or a storeroom's temperature.
+// Each minute has one value, or none.
+import ./minutes { Minute }
+
+type Change<T> { from: Minute, value: T? }
+
+pub type Timeline<T> { changes: List<Change<T>> }
+  claim every i in 0..@changes.size, j in 0..i { @changes[j].from <= @changes[i].from }
+
+pub fn empty<T>() -> Timeline<T> {
+  claim every minute: Int { result.at(minute) is none }
+
+  Timeline { changes: [] }
+}
+
+pub spec fn Timeline.at(self, minute: Int) -> T? {
+  latest = try @changes.find_last_where(change => change.from <= minute)
+  @changes[latest].value
+}
+
+// Sets the value for all time from `from` on.
+pub fn Timeline.set(edit self, from: Minute, take value: T?) {
+  claim every minute: Int {
+    identical(@at(minute), if minute < from { (old self).at(minute) } else { old value })
+  }
+
+  @changes.truncate(@changes.partition_point(change => change.from < from))
+  @changes.push(Change { from, value })
+}
+
+// Returns the value at `from`, and the minute at which it's next set, or `limit` if that's sooner.
+pub fn Timeline.stretch<T: Copy>(self, from: Minute, limit: Minute) -> (T?, Minute) {
+  require from < limit
+  claim from < result.1 <= limit
+  claim every minute in from..result.1 { identical(@at(minute), result.0) }
+
+  next = @changes.partition_point(change => change.from <= from)
+  value = if next > 0 { @changes[next - 1].value } else { none }
+  until = if next < @changes.size { min(@changes[next].from, limit) } else { limit }
+  (value, until)
+}
