@@ -39,3 +39,7 @@ pub fn Timeline.stretch<T: Copy>(self, from: Minute, limit: Minute) -> (T?, Minu
   until = if next < @changes.size { min(@changes[next].from, limit) } else { limit }
   (value, until)
 }
+
+pub fn Timeline.last_set(self) -> Minute? { @changes.last()?.from }
+
+pub fn Timeline.last_value<T: Copy>(self) -> T? { (try @changes.last()).value }

@@ -1,0 +1,145 @@
+// Where each lot and box has been, replayed from the packing history.
+import ./minutes { Minute }
+import ./timeline { Timeline }
+
+pub type Action =
+  | receive(product: Text, into: Text)
+  | split(parent: Text, into: Text)
+  | move(into: Text)
+  | finish
+
+pub data Event { minute: Minute, item: Text, action: Action }
+
+pub data Lot {
+  product: Text,
+  parent: Text?,
+  start: Minute,    // when its journey began, which for a split lot is when its parent's did
+  created: Minute,  // when it was received or split off
+  finished: Minute?,
+  inside: Timeline<Text>,
+}
+
+// A place is anything that can hold a lot, such as a box, a truck or a storeroom. Each has a
+// timeline of the place that it's inside.
+pub type Places = Map<Text, Timeline<Text>>
+
+pub type Packing { pub readonly lots: Map<Text, Lot>, pub readonly places: Places, latest: Minute? }
+
+pub type Conflict =
+  | name_taken(Text)
+  | no_such_lot(Text)
+  | no_such_place(Text)
+  | finished(Text)
+  | moved_twice(Text)
+  | inside_itself(Text)
+
+pub fn Conflict.message(self) -> Text {
+  match self {
+    :name_taken(name) => "there's already a lot or a place named {name}"
+    :no_such_lot(name) => "no lot named {name} has been received or split off by then"
+    :no_such_place(name) => "there's no place named {name}"
+    :finished(name) => "{name} is already finished by then"
+    :moved_twice(name) => "{name} is put somewhere twice in the same minute"
+    :inside_itself(name) => "{name} would be inside itself"
+  }
+}
+
+pub fn Packing.new(place_names: [Text]) -> Packing {
+  places = Map.of(place_names, name => (name, timeline.empty<Text>()))
+  Packing { lots: Map(), places, latest: none }
+}
+
+pub fn Packing.apply(edit self, event: Event) {
+  // Events come in order of time, so a timeline's last value is where its item is now.
+  require if @latest is some(latest) { latest <= event.minute }
+
+  Event { minute, item, action } = event
+  match action {
+    :receive(product, into) => @receive(item, product, into, minute)
+    :split(parent, into) => @split(item, parent, into, minute)
+    :move(into) if @places.has(item) => @move_place(item, into, minute)
+    :move(into) => @move_lot(item, into, minute)
+    :finish => @finish(item, minute)
+  }
+
+  @latest = minute
+}
+
+fn Packing.receive(edit self, name: Str, product: Str, into: Str, minute: Minute) {
+  inside = timeline.empty<Text>()
+  lot = Lot { product, parent: none, start: minute, created: minute, finished: none, inside }
+  @add_lot(name, lot, into)
+}
+
+// The new lot starts as a copy of its parent, and so has all of its history.
+fn Packing.split(edit self, name: Str, parent: Str, into: Str, minute: Minute) {
+  @check_in_stock(parent)
+  @add_lot(name, Lot { ..@lots[parent], parent, created: minute }, into)
+}
+
+fn Packing.add_lot(edit self, name: Str, take lot: Lot, into: Str) {
+  if @lots.has(name) or @places.has(name) { fail Conflict.name_taken(name) }
+  @check_place(into)
+  lot.inside.set(lot.created, into)
+  @lots[name] = lot
+}
+
+fn Packing.move_lot(edit self, name: Str, into: Str, minute: Minute) {
+  @check_in_stock(name)
+  @check_place(into)
+  record_move(edit @lots[name].inside, name, into, minute)
+}
+
+fn Packing.move_place(edit self, name: Str, into: Str, minute: Minute) {
+  @check_place(into)
+  var outer: Text? = into
+  while outer is some(place) {
+    if place == name { fail Conflict.inside_itself(name) }
+    outer = @places[place].last_value()
+  }
+
+  record_move(edit @places[name], name, into, minute)
+}
+
+fn record_move(edit inside: Timeline<Text>, name: Str, into: Str, minute: Minute) {
+  if inside.last_set() == minute { fail Conflict.moved_twice(name) }
+  inside.set(minute, into)
+}
+
+fn Packing.finish(edit self, name: Str, minute: Minute) {
+  @check_in_stock(name)
+  @lots[name].finished = minute
+}
+
+fn Packing.check_in_stock(self, name: Str) {
+  lot = @lots.get(name) else fail Conflict.no_such_lot(name)
+  if lot.finished is not none { fail Conflict.finished(name) }
+}
+
+fn Packing.check_place(self, name: Str) {
+  if not @places.has(name) { fail Conflict.no_such_place(name) }
+}
+
+// A part of a journey in which neither the lot nor anything around it moves.
+pub data Leg {
+  from: Minute,
+  until: Minute,
+  places: List<Text>,  // innermost first
+}
+
+// Returns the leg of a lot's journey that begins at `from`, cut short at `limit`.
+pub fn Packing.leg(self, lot: Lot, from: Minute, limit: Minute) -> Leg {
+  require from < limit
+
+  (innermost, repacked) = lot.inside.stretch(from, limit)
+  var leg = Leg { from, until: repacked, places: [] }, next = innermost
+  while next is some(place) {
+    if leg.places.size >= @places.size { panic("no place is inside itself") }
+    (outer, moved) = @places[place].stretch(from, leg.until)
+    leg.places.push(place)
+    leg.until = moved
+    next = outer
+  }
+
+  leg
+}
