@@ -1,11 +1,4 @@
-import ./temperatures { Celsius }
-
-fn every_ten_minutes(readings: [(Minute, Celsius)]) -> TemperatureLog {
-  merge(
-    readings.map(((minute, value)) => Reading { minute, temperature: Extremes.exactly(value) }),
-    10,
-  )
-}
+import ./samples { every_ten_minutes }
 
 fn during(log: TemperatureLog, minute: Minute) -> Extremes? { log.stretch(minute, minute + 1).0 }
 
