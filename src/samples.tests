@@ -1,4 +1,5 @@
 // Sample data that several test files share.
+import ./allowances { Allowance }
 import ./logs { Reading, TemperatureLog }
 import ./minutes { Minute }
 import ./temperatures { Celsius, Extremes }
@@ -8,4 +9,13 @@ pub fn every_ten_minutes(readings: [(Minute, Celsius)]) -> TemperatureLog {
     readings.map(((minute, value)) => Reading { minute, temperature: Extremes.exactly(value) }),
     10,
   )
+}
+
+pub const chilled = Allowance {
+  absolute_min: 0,
+  absolute_max: 40,
+  hot_above: 8,
+  max_hot_time: 30,
+  max_mkt: 25,
+  max_unknown_time: 20,
 }

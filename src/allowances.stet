@@ -1,0 +1,36 @@
+// What a manufacturer allows, and whether an exposure is within that.
+import ./exposure { Exposure }
+import ./minutes { Minutes }
+import ./temperatures { Celsius }
+
+pub data Allowance {
+  absolute_min: Celsius,
+  absolute_max: Celsius,
+  hot_above: Celsius,  // the top of the labeled storage range
+  max_hot_time: Minutes,
+  max_mkt: Celsius,
+  max_unknown_time: Minutes,
+}
+
+// A reason to hold a lot, with what was measured.
+pub type Concern =
+  | too_hot(Celsius)
+  | too_cold(Celsius)
+  | unknown_too_long(Minutes)
+  | hot_too_long(Minutes)
+  | mkt_too_high(Celsius)
+
+// Reaching a limit is allowed, and passing it isn't.
+pub fn Allowance.concerns(self, total: Exposure, mkt: Celsius?) -> List<Concern> {
+  var found = List<Concern>()
+  if total.extremes is some(extremes) {
+    if extremes.hottest > @absolute_max { found.push(:too_hot(extremes.hottest)) }
+    if extremes.coldest < @absolute_min { found.push(:too_cold(extremes.coldest)) }
+  }
+
+  hot_time = total.minutes_above(@hot_above)
+  if total.unknown > @max_unknown_time { found.push(:unknown_too_long(total.unknown)) }
+  if hot_time > @max_hot_time { found.push(:hot_too_long(hot_time)) }
+  if mkt is some(mean) and mean > @max_mkt { found.push(:mkt_too_high(mean)) }
+  found
+}

@@ -1,0 +1,46 @@
+import ./kinetic
+import ./samples { chilled }
+import ./temperatures { Extremes }
+
+fn concerns_after(stays: [(Celsius?, Minutes)]) -> List<Concern> {
+  var total = Exposure.new()
+  for (temperature, length) in stays {
+    total.add(temperature.map(value => Extremes.exactly(value)), length)
+  }
+
+  chilled.concerns(total, kinetic.mean(total.minutes_at))
+}
+
+test "a lot may reach every limit" {
+  expect concerns_after([(0, 9000), (8, 100), (40, 30), (none, 20)]) == []
+  expect concerns_after([(25, 30)]) == []
+}
+
+test "one minute past an absolute limit holds a lot with a fine average" {
+  expect concerns_after([(5, 90_000), (40.01, 1)]) == [:too_hot(40.01)]
+  expect concerns_after([(5, 90_000), (-0.01, 1)]) == [:too_cold(-0.01)]
+}
+
+test "separate gaps and separate hot spells add up" {
+  expect concerns_after([(none, 10), (5, 90_000), (none, 11)]) == [:unknown_too_long(21)]
+  expect concerns_after([(8.01, 15), (5, 90_000), (20, 16)]) == [:hot_too_long(31)]
+}
+
+test "the kinetic mean holds a lot that the plain average would pass" {
+  expect concerns_after([(20, 10), (30, 10)]) == [:mkt_too_high(26.26)]
+}
+
+test "every reason is given" {
+  expect concerns_after([(41, 90_000), (-1, 1), (none, 21)]) == [
+    :too_hot(41),
+    :too_cold(-1),
+    :unknown_too_long(21),
+    :hot_too_long(90_000),
+    :mkt_too_high(41),
+  ]
+}
+
+test "a lot with nothing logged is judged by its unknown time" {
+  expect concerns_after([(none, 20)]) == []
+  expect concerns_after([(none, 21)]) == [:unknown_too_long(21)]
+}
