@@ -19,6 +19,10 @@ pub data Lot {
   inside: Timeline<Text>,
 }
 
+pub fn Lot.finished_by(self, until: Minute) -> Minute? {
+  if @finished is some(minute) and minute <= until { minute } else { none }
+}
+
 // A place is anything that can hold a lot, such as a box, a truck or a storeroom. Each has a
 // timeline of the place that it's inside.
 pub type Places = Map<Text, Timeline<Text>>

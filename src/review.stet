@@ -1,0 +1,57 @@
+// Decides which lots to hold, and in what order to use the rest.
+import ./allowances { Allowance, Concern }
+import ./exposure { Exposure }
+import ./journey { Tracking }
+import ./kinetic
+import ./minutes { Minute }
+import ./packing { Leg, Lot }
+import ./temperatures { Celsius }
+
+pub data Mission { allowances: Map<Text, Allowance>, tracking: Tracking }
+
+pub type Status = hold | usable | finished | upcoming
+
+pub data Assessment {
+  name: Text,
+  lot: Lot,
+  allowance: Allowance,
+  legs: List<Leg>,
+  total: Exposure,
+  mkt: Celsius?,
+  concerns: List<Concern>,
+  status: Status,
+}
+
+pub fn Mission.assess(self, name: Str, until: Minute) -> Assessment {
+  lot = @tracking.packing.lots[name]
+  allowance = @allowances[lot.product]
+  legs = @tracking.legs(lot, lot.finished_by(until) else until)
+  total = @tracking.measure(legs)
+  mkt = kinetic.mean(total.minutes_at)
+  concerns = allowance.concerns(total, mkt)
+  status = status_of(lot, concerns, until)
+  Assessment { name, lot, allowance, legs, total, mkt, concerns, status }
+}
+
+// A finished lot can be held too, since it may have reached patients.
+fn status_of(lot: Lot, concerns: [Concern], until: Minute) -> Status {
+  if lot.created > until { return :upcoming }
+  if not concerns.is_empty() { return :hold }
+  if lot.finished_by(until) is none { :usable } else { :finished }
+}
+
+pub fn Assessment.hot_time(self) -> Int { @total.minutes_above(@allowance.hot_above) }
+
+// The most hot time that the lot can have had.
+fn Assessment.worst_case(self) -> Int { @hot_time() + @total.unknown }
+
+// Assesses every lot. They're grouped by product, each in the order that its lots should be used.
+pub fn Mission.review(self, until: Minute) -> List<Assessment> {
+  var assessments = @tracking.packing.lots.keys().map(name => @assess(name, until))
+  assessments.sort_by(each => {
+    warmth = each.mkt.map(mkt => mkt.units) else Int.max_value()  // With no log, assume the worst.
+    (each.lot.product, -each.worst_case(), -warmth, each.name)
+  })
+
+  assessments
+}

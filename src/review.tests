@@ -1,0 +1,54 @@
+import ./journey { Logs }
+import ./packing { Action, Event, Packing }
+import ./samples { chilled, every_ten_minutes }
+
+fn review_at_30(events: [(Minute, Text, Action)]) -> Text {
+  var history = Packing.new(["fridge", "cooler", "ward", "tarmac", "road"])
+  for (minute, item, action) in events { history.apply(Event { minute, item, action }) }
+
+  var logged: Logs = Map()
+  logged["fridge"] = every_ten_minutes([(0, 4), (10, 4), (20, 4)])
+  logged["cooler"] = every_ten_minutes([(0, 7), (10, 7), (20, 7)])
+  logged["ward"] = every_ten_minutes([(0, 20), (10, 20), (20, 20)])
+  logged["tarmac"] = every_ten_minutes([(0, 20), (10, 45), (20, 20)])
+  tracking = Tracking { packing: history, logs: logged }
+  mission = Mission { allowances: Map.of_pairs([("p", chilled), ("q", chilled)]), tracking }
+  mission.review(30).map(each => "{each.name} {each.status.name}").join(", ")
+}
+
+test "the lot that may have had most hot time is first, then the warmer, then by name" {
+  order = review_at_30([
+    (0, "other", :receive("q", "ward")),
+    (0, "cold-2", :receive("p", "fridge")),
+    (0, "cold-1", :receive("p", "fridge")),
+    (0, "cool", :receive("p", "cooler")),
+    (18, "unknown-12", :receive("p", "road")),
+    (20, "hot-10", :receive("p", "ward")),
+    (20, "unknown-10", :receive("p", "road")),
+  ])
+
+  expect order.replace(" usable", "")
+    == "unknown-12, unknown-10, hot-10, cool, cold-1, cold-2, other"
+}
+
+test "a split saves a lot only from heat that comes after it" {
+  expect review_at_30([
+    (0, "A", :receive("p", "tarmac")),
+    (10, "early", :split("A", "fridge")),
+    (11, "late", :split("A", "fridge")),
+  ]) == "A hold, late hold, early usable"
+}
+
+test "finishing a lot ends its journey, and doesn't hide what happened before" {
+  expect review_at_30([(0, "A", :receive("p", "tarmac")), (10, "A", :finish)]) == "A finished"
+  expect review_at_30([(0, "A", :receive("p", "tarmac")), (11, "A", :finish)]) == "A hold"
+}
+
+test "what's dated after the review hasn't happened yet" {
+  expect review_at_30([
+    (0, "A", :receive("p", "fridge")),
+    (31, "B", :split("A", "ward")),
+    (31, "A", :finish),
+    (99, "C", :receive("q", "ward")),
+  ]) == "A usable, B upcoming, C upcoming"
+}
