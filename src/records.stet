@@ -1,0 +1,161 @@
+// Builds a Mission from the logistics lead's files, and refuses files that don't agree. A row that
+// names something unknown is never skipped, since it may be the one that shows the heat.
+import csv
+import ./allowances { Allowance }
+import ./journey { Logs, Tracking }
+import ./logs { Interval, Reading }
+import ./minutes { WrittenLength, WrittenTime }
+import ./packing { Action, Event, Packing }
+import ./review { Mission }
+import ./sheets { Sheet }
+import ./temperatures { Celsius, Extremes }
+
+pub data Records { allowances: Sheet, places: Sheet, packing: Sheet, logs: List<Sheet> }
+
+pub fn Records.read(self) -> Mission {
+  products = read_allowances(@allowances)
+  places = read_places(@places)
+  history = read_packing(@packing, products, places)
+  Mission {
+    allowances: products,
+    tracking: Tracking { packing: history, logs: read_logs(@logs, places) },
+  }
+}
+
+type Name = Text
+  where not it.is_empty() and not it.chars.any(char => char.is_unsafe_to_print()),
+    "must be a name on one line"
+
+data AllowanceRow {
+  product: Name,
+  absolute_min: Celsius,
+  absolute_max: Celsius,
+  hot_above: Celsius,
+  max_hot_time: WrittenLength,
+  max_mkt: Celsius,
+  max_unknown_time: WrittenLength,
+}
+
+AllowanceRow is csv.Csv
+
+fn read_allowances(sheet: Sheet) -> Map<Text, Allowance> {
+  var products = Map<Text, Allowance>()
+  sheet.each_row<AllowanceRow>((row, line) => {
+    if products.has(row.product) { fail sheet.mistake(line, "{row.product} is listed twice") }
+    if not [row.hot_above, row.max_mkt].all(
+      limit => row.absolute_min <= limit <= row.absolute_max
+    ) {
+      fail sheet.mistake(line, "hot_above and max_mkt must be from absolute_min to absolute_max")
+    }
+
+    products[row.product] = Allowance {
+      absolute_min: row.absolute_min,
+      absolute_max: row.absolute_max,
+      hot_above: row.hot_above,
+      max_hot_time: row.max_hot_time.minutes,
+      max_mkt: row.max_mkt,
+      max_unknown_time: row.max_unknown_time.minutes,
+    }
+  })
+
+  products
+}
+
+data PlaceRow { place: Name, logs_every: WrittenLength? }
+
+PlaceRow is csv.Csv
+
+// Every place, with its logger's interval if it has a logger.
+type Intervals = Map<Text, Interval?>
+
+fn read_places(sheet: Sheet) -> Intervals {
+  var places: Intervals = Map()
+  sheet.each_row<PlaceRow>((row, line) => {
+    if places.has(row.place) { fail sheet.mistake(line, "{row.place} is listed twice") }
+    places[row.place] = if row.logs_every is some(length) {
+      Interval.of(length.minutes) else fail sheet.mistake(line, "logs_every must be at least 1m")
+    } else {
+      none
+    }
+  })
+
+  places
+}
+
+table Verb | columns: Str {
+  receive  | "into and product, and no from"
+  split    | "into and from, and no product"
+  move     | "into, and no product or from"
+  finish   | "no into, product or from"
+}
+
+data PackingRow {
+  time: WrittenTime,
+  action: Verb,
+  item: Name,
+  into: Name?,
+  product: Name?,
+  from: Name?,
+}
+
+PackingRow is csv.Csv
+
+fn PackingRow.to_action(self) -> Action? {
+  match (@action, @into, @product, @from) {
+    (:receive, some(into), some(product), none) => :receive(product, into)
+    (:split, some(into), none, some(parent)) => :split(parent, into)
+    (:move, some(into), none, none) => :move(into)
+    (:finish, none, none, none) => :finish
+    else => none
+  }
+}
+
+fn read_packing(sheet: Sheet, products: Map<Text, Allowance>, places: Intervals) -> Packing {
+  var events = List<(Event, Int)>()
+  sheet.each_row<PackingRow>((row, line) => {
+    action =
+      row.to_action() else fail sheet.mistake(line, "{row.action.name} takes {row.action.columns}")
+    if row.product is some(product) and not products.has(product) {
+      fail sheet.mistake(line, "there are no allowances for {product}")
+    }
+
+    events.push((Event { minute: row.time.minute, item: row.item, action }, line))
+  })
+
+  // The sort is stable, so rows for the same minute stay in the file's order.
+  events.sort_by_int(((event, _)) => event.minute)
+  var history = Packing.new(places.keys())
+  for (event, line) in events {
+    history.apply(event) catch conflict { fail sheet.mistake(line, conflict.message()) }
+  }
+
+  if history.lots.is_empty() { fail sheet.mistake(1, "no lot is ever received") }
+  history
+}
+
+data ReadingRow { time: WrittenTime, place: Name, celsius: F64 }
+
+ReadingRow is csv.Csv
+
+fn read_logs(log_sheets: [Sheet], places: Intervals) -> Logs {
+  var readings = Map<Text, List<Reading>>()
+  for sheet in log_sheets {
+    sheet.each_row<ReadingRow>((row, line) => {
+      if places.get(row.place) is not some(some(_)) {
+        fail sheet.mistake(line, "{row.place} isn't listed as a place with a logger")
+      }
+
+      temperature = Extremes.around(row.celsius)
+        else fail sheet.mistake(line, "celsius must be above -273.15 and at most 1000")
+      readings.get_or_insert(row.place, []).push(Reading { minute: row.time.minute, temperature })
+    })
+  }
+
+  var merged: Logs = Map()
+  for place, logs_every in places {
+    interval = logs_every else continue
+    merged[place] = logs.merge(readings.swap_remove(place) else [], interval)
+  }
+
+  merged
+}

@@ -1,0 +1,84 @@
+// A small valid mission, with extra rows at the end of any of its files.
+fn with_rows(allowance: Str = "", place: Str = "", event: Str = "", reading: Str = "") -> Records {
+  limits = "product,absolute_min,absolute_max,hot_above,max_hot_time,max_mkt,max_unknown_time"
+  Records {
+    allowances: Sheet { name: "allowances", text: "{limits}\np,0,40,8,2d,25,1h\n{allowance}" },
+    places: Sheet { name: "places", text: "place,logs_every\nfridge,10m\nbag,\n{place}" },
+    packing: Sheet {
+      name: "packing",
+      text: "time,action,item,into,product,from\n1970-01-01T00:10Z,receive,A,bag,p,\n{event}",
+    },
+    logs: [Sheet { name: "log", text: "time,place,celsius\n{reading}" }],
+  }
+}
+
+fn Records.complaint(self) -> Text {
+  _ = @read() catch e { return "{e.sheet} {e.line}: {e.message}" }
+  "none"
+}
+
+test "rows may come in any order of time" {
+  mission = with_rows(
+    event: "1970-01-01T00:00Z,move,bag,fridge,,",
+    reading: "1970-01-01T03:20+03:00,fridge,9.5\n1970-01-01T00:10:30Z,fridge,4",
+  ).read()
+
+  total = mission.assess("A", 35).total
+  expect total.minutes_at == Map.of_pairs([(4, 10), (9.5, 10)]) and total.unknown == 5
+}
+
+test "a spreadsheet's marks, spaces, empty rows and extra columns are accepted" {
+  var records = with_rows()
+  records.places.text =
+    "\u{feff}Note, Logs_Every ,Place\r\n\"a, b\", 10m , fridge\r\n,,\r\n,,bag\r\n"
+  expect records.read().tracking.logs.keys() == ["fridge"]
+}
+
+test "mistakes in the allowances" {
+  expect with_rows(allowance: "p,0,40,8,2d,25,1h").complaint() == "allowances 3: p is listed twice"
+  expect with_rows(allowance: each("q,40,0,8,2d,25,1h", "q,0,40,80,2d,25,1h", "q,0,40,8,2d,250,1h"))
+      .complaint()
+    == "allowances 3: hot_above and max_mkt must be from absolute_min to absolute_max"
+  expect with_rows(allowance: "q,0,40,8,48,25,1h").complaint()
+    == "allowances 3: max_hot_time must be a length of time, such as 90m, 48h or 2d 12h"
+  expect with_rows(allowance: "q,0,,8,2d,25,1h")
+    .complaint()
+    .starts_with("allowances 3: absolute_max")
+}
+
+test "mistakes in the places" {
+  expect with_rows(place: "bag,5m").complaint() == "places 4: bag is listed twice"
+  expect with_rows(place: "van,0m").complaint() == "places 4: logs_every must be at least 1m"
+  expect with_rows(place: each("\"a\nb\",", "\u{1b}[2J,")).complaint()
+    == "places 4: place must be a name on one line"
+}
+
+test "mistakes in the packing history" {
+  expect with_rows(event: "1970-01-01T00:20Z,receive,B,bag,q,").complaint()
+    == "packing 3: there are no allowances for q"
+  expect with_rows(event: "1970-01-01T00:20Z,receive,B,bag,p,A").complaint()
+    == "packing 3: receive takes into and product, and no from"
+  expect with_rows(event: "1970-01-01T00:05Z,split,B,bag,,A").complaint()
+    == "packing 3: no lot named A has been received or split off by then"
+  expect with_rows(event: "1970-01-01T00:20,finish,A,,,").complaint()
+    == "packing 3: time must be a time with its zone, such as 2027-01-04T08:00+03:00"
+}
+
+test "mistakes in a log" {
+  place = each("Fridge", "bag")
+  expect with_rows(reading: "1970-01-01T00:20Z,{place},4").complaint()
+    == "log 2: {place} isn't listed as a place with a logger"
+  expect with_rows(reading: "1970-01-01T00:20Z,fridge,{each("-999", "NaN", "", "4C")}")
+    .complaint()
+    .starts_with("log 2: celsius ")
+  expect with_rows(reading: "1970-01-01T00:20Z,fridge,4,5").complaint().starts_with("log 2: ")
+}
+
+test "a file with no header, or a history with no lots, isn't taken as good news" {
+  var records = with_rows()
+  records.logs[0].text = each("", "1970-01-01T00:20Z,fridge,50")
+  expect records.complaint() == "log 1: the column time is missing"
+
+  records.packing.text = "time,action,item,into,product,from"
+  expect records.complaint() == "packing 1: no lot is ever received"
+}
