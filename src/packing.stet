@@ -27,7 +27,11 @@ pub fn Lot.finished_by(self, until: Minute) -> Minute? {
 // timeline of the place that it's inside.
 pub type Places = Map<Text, Timeline<Text>>
 
-pub type Packing { pub readonly lots: Map<Text, Lot>, pub readonly places: Places, latest: Minute? }
+pub type Packing {
+  pub readonly lots: Map<Text, Lot>,
+  pub readonly places: Places,
+  pub readonly latest: Minute?,
+}
 
 pub type Conflict =
   | name_taken(Text)

@@ -3,7 +3,7 @@ import ./allowances { Allowance, Concern }
 import ./exposure { Exposure }
 import ./journey { Tracking }
 import ./kinetic
-import ./minutes { Minute }
+import ./minutes { Minute, Minutes }
 import ./packing { Leg, Lot }
 import ./temperatures { Celsius }
 
@@ -15,6 +15,7 @@ pub data Assessment {
   name: Text,
   lot: Lot,
   allowance: Allowance,
+  finished: Minute?,  // when it was finished, unless that's after the review
   legs: List<Leg>,
   total: Exposure,
   mkt: Celsius?,
@@ -25,12 +26,13 @@ pub data Assessment {
 pub fn Mission.assess(self, name: Str, until: Minute) -> Assessment {
   lot = @tracking.packing.lots[name]
   allowance = @allowances[lot.product]
-  legs = @tracking.legs(lot, lot.finished_by(until) else until)
+  finished = lot.finished_by(until)
+  legs = @tracking.legs(lot, finished else until)
   total = @tracking.measure(legs)
   mkt = kinetic.mean(total.minutes_at)
   concerns = allowance.concerns(total, mkt)
   status = status_of(lot, concerns, until)
-  Assessment { name, lot, allowance, legs, total, mkt, concerns, status }
+  Assessment { name, lot, allowance, finished, legs, total, mkt, concerns, status }
 }
 
 // A finished lot can be held too, since it may have reached patients.
@@ -40,7 +42,7 @@ fn status_of(lot: Lot, concerns: [Concern], until: Minute) -> Status {
   if lot.finished_by(until) is none { :usable } else { :finished }
 }
 
-pub fn Assessment.hot_time(self) -> Int { @total.minutes_above(@allowance.hot_above) }
+pub fn Assessment.hot_time(self) -> Minutes { @total.minutes_above(@allowance.hot_above) }
 
 // The most hot time that the lot can have had.
 fn Assessment.worst_case(self) -> Int { @hot_time() + @total.unknown }
