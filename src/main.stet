@@ -1,11 +1,12 @@
-// heat-budget FOLDER [--until TIME]
+// heat-budget FOLDER [--until TIME] [--lot NAME]
 //
-// Reads a mission's files and prints the review.
+// Reads a mission's files and prints the review, or one lot's journey.
 import cli
 import io
 import ./minutes { WrittenTime }
 import ./records { Records }
 import ./report
+import ./review { Assessment }
 import ./sheets { Mistake, Sheet }
 
 const program = "heat-budget"
@@ -21,9 +22,12 @@ table Outcome | exit_code: u8 {
 data Options {
   folder: cli.File,     // has allowances.csv, places.csv, packing.csv and logs/
   until: WrittenTime?,  // count up to this time, such as 2027-01-06T15:00+03:00, instead of now
+  lot: Text?,           // show this lot's journey, leg by leg
 }
 
-Options is cli.Cli { folder as "FOLDER", until as "--until TIME" }
+Options is cli.Cli {
+  folder as "FOLDER", until as "--until TIME", lot as "--lot NAME"
+}
 
 fn read_sheet(folder: Path, name: Str) -> Sheet {
   Sheet { name, text: io.read_text("{folder}/{name}") }
@@ -50,8 +54,22 @@ fn run(options: Options) -> Outcome {
     else minutes.minute_of(Clock.now())
     else panic("the clock is within the years 0 to 9999")
 
+  preamble = report.preamble(mission, until)
+  if options.lot is some(name) {
+    if not mission.tracking.packing.lots.has(name) {
+      return complain(:bad_input, "there's no lot named {name}")
+    }
+
+    assessment = mission.assess(name, until)
+    return publish(preamble + report.journey(mission, assessment), [assessment])
+  }
+
   assessments = mission.review(until)
-  io.write_stdout(report.preamble(mission, until) + report.summary(assessments)) catch e {
+  publish(preamble + report.summary(assessments), assessments)
+}
+
+fn publish(text: Str, assessments: [Assessment]) -> Outcome {
+  io.write_stdout(text) catch e {
     return complain(:output_lost, "the report is incomplete: {e}")
   }
 

@@ -3,6 +3,7 @@ import server/scenarios { CommandResult, read_file, run_command, start_command, 
 
 const example = embed "../example/"
 const expected_summary: Str = embed "../test/expected/summary.txt"
+const expected_journey: Str = embed "../test/expected/journey.txt"
 const on_arrival = "m --until 2027-01-06T15:00+03:00"
 
 fn with_example(scene: fn()) {
@@ -24,6 +25,20 @@ fn refusal(message: Str) -> CommandResult {
 test "the example's review" with scenarios {
   with_example(() => {
     expect run_command(on_arrival) == CommandResult { exit_code: 1, stdout: expected_summary }
+  })
+}
+
+test "a split lot's journey begins with its parent's" with scenarios {
+  with_example(() => {
+    expect run_command("{on_arrival} --lot OXY-1B")
+      == CommandResult { exit_code: 1, stdout: expected_journey }
+  })
+}
+
+test "with --lot, the exit code is about that lot alone" with scenarios {
+  with_example(() => {
+    expect run_command("{on_arrival} --lot OXY-1").exit_code == 0
+    expect run_command("{on_arrival} --lot cooler") == refusal("there's no lot named cooler")
   })
 }
 

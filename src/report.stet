@@ -27,6 +27,14 @@ pub fn summary(assessments: [Assessment]) -> Text {
   text + order_of_use(assessments)
 }
 
+// One lot's verdict, where it came from, and each leg of its journey.
+pub fn journey(mission: Mission, assessment: Assessment) -> Text {
+  verdict = section(assessment.status, [assessment])
+  if assessment.status is :upcoming { return verdict }
+
+  "{verdict}\nJOURNEY\n{ancestry(mission, assessment.name)}{legs(mission, assessment)}"
+}
+
 table heading(status: Status) -> Str {
   :hold     => "HOLD FOR A PHARMACIST'S REVIEW"
   :usable   => "WITHIN ALLOWANCES"
@@ -99,6 +107,35 @@ fn order_of_use(assessments: [Assessment]) -> Text {
 
   if usable.is_empty() { text.add("none\n") }
   text
+}
+
+fn ancestry(mission: Mission, name: Str) -> Text {
+  lots = mission.tracking.packing.lots
+  var text = "", child = name
+  while lots[child].parent is some(parent) {
+    text.add("{child} was split from {parent} at {format_time(lots[child].created)}.\n")
+    child = parent
+  }
+
+  text
+}
+
+fn legs(mission: Mission, assessment: Assessment) -> Text {
+  var rows: List<List<Text>> = [["From", "Where", "Logger", "Logged", "Unknown", "Hot", "Range"]]
+  for leg in assessment.legs {
+    total = mission.tracking.measure([leg])
+    rows.push([
+      format_time(leg.from),
+      leg.places.join(" in "),
+      mission.tracking.logger(leg) else "-",
+      format_length(total.logged()),
+      format_length(total.unknown),
+      format_length(total.minutes_above(assessment.allowance.hot_above)),
+      format_range(total),
+    ])
+  }
+
+  unicode.format_table(rows, [])
 }
 
 fn format_mkt(mkt: Celsius?) -> Text { mkt.map(mean => "{mean}") else "-" }
