@@ -1,3 +1,5 @@
+import ./model { World }
+
 // A small valid mission, with extra rows at the end of any of its files.
 fn with_rows(allowance: Str = "", place: Str = "", event: Str = "", reading: Str = "") -> Records {
   limits = "product,absolute_min,absolute_max,hot_above,max_hot_time,max_mkt,max_unknown_time"
@@ -81,4 +83,42 @@ test "a file with no header, or a history with no lots, isn't taken as good news
 
   records.packing.text = "time,action,item,into,product,from"
   expect records.complaint() == "packing 1: no lot is ever received"
+}
+
+// Returns each lot's status, once the program and the model have agreed on everything about it.
+fn compare_with_model(seed: Int) -> List<Text> {
+  world = World.new(seed)
+  log = Sheet { name: "log", text: world.log_csv() }
+  records = Records {
+    allowances: Sheet { name: "allowances", text: model.allowances_csv },
+    places: Sheet { name: "places", text: model.places_csv },
+    packing: Sheet { name: "packing", text: world.packing_csv },
+    logs: if seed % 2 == 0 { [log] } else { [log, log] },  // A second copy changes nothing.
+  }
+
+  actual = records.read().review(model.length)
+  expected = world.lots.sorted_by(
+    lot => (-lot.hot() - lot.unknown(), -(lot.mkt_in_hundredths() else 9999), lot.name)
+  )
+  expect actual.map(each => each.name) == expected.map(lot => lot.name)
+  for index, lot in expected {
+    found = actual[index]
+    expect found.total.logged() == lot.peaks().size and found.total.unknown == lot.unknown()
+    expect found.hot_time() == lot.hot()
+    expect found.mkt.map(mkt => mkt.units) == lot.mkt_in_hundredths()
+    expect found.status.name == lot.status()
+  }
+
+  expected.map(lot => "{lot.status()}")
+}
+
+test "a review agrees with the model" (seed: Int) { _ = compare_with_model(seed) }
+
+test "the model's missions often reach each status" {
+  var statuses = Map<Text, Int>()
+  for seed in 0..200 {
+    for status in compare_with_model(seed) { statuses.increment(status) }
+  }
+
+  expect ["hold", "usable", "finished"].all(status => statuses[status] > 100)
 }
