@@ -1,0 +1,45 @@
+#!/bin/sh
+# Runs a large mission through $PROGRAM: 50 loggers that read every 5 minutes for 84 days, which is
+# 1.2 million readings, and 2,000 lots, of which half are split off. Each is repacked every week.
+set -eu
+mkdir -p mission/logs
+cd mission
+
+cat > allowances.csv <<END
+product,absolute_min,absolute_max,hot_above,max_hot_time,max_mkt,max_unknown_time
+drug,0,40,25,84d,30,0m
+END
+
+awk '
+function stamp(minute,  day, month) {
+  day = int(minute / 1440)
+  month = day < 31 ? 1 : day < 59 ? 2 : 3
+  day -= month == 1 ? 0 : month == 2 ? 31 : 59
+  return sprintf("2027-%02d-%02dT%02d:%02dZ", month, day + 1, minute % 1440 / 60, minute % 60)
+}
+BEGIN {
+  print "place,logs_every" > "places.csv"
+  for (box = 0; box < 50; box++) {
+    print "box" box ",5m" > "places.csv"
+    file = "logs/box" box ".csv"
+    print "time,place,celsius" > file
+    for (minute = 0; minute < 84 * 1440; minute += 5)
+      print stamp(minute) ",box" box "," 18 + minute % 1440 / 100 > file
+    close(file)
+  }
+
+  print "time,action,item,into,product,from" > "packing.csv"
+  for (lot = 0; lot < 1000; lot++) {
+    print stamp(0) ",receive,A" lot ",box" lot % 50 ",drug," > "packing.csv"
+    print stamp(lot) ",split,B" lot ",box" (lot + 1) % 50 ",,A" lot > "packing.csv"
+    for (week = 1; week < 12; week++) {
+      print stamp(week * 10080 + lot) ",move,A" lot ",box" (lot + week) % 50 ",," > "packing.csv"
+      print stamp(week * 10080 + lot) ",move,B" lot ",box" (lot * week) % 50 ",," > "packing.csv"
+    }
+  }
+}'
+
+"$PROGRAM" . --until 2027-03-26T00:00Z > ../out
+
+# Every box has the same daily cycle, so every lot has the same totals, however it was repacked.
+test "$(grep -cE '^[AB][0-9]+ +drug +84d +0m of 0m +42d 21h of 84d +26.07 +18.00 to 32.35$' ../out)" = 2000
