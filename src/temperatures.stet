@@ -12,6 +12,10 @@ pub fn Extremes.exactly(temperature: Celsius) -> Extremes {
   Extremes { coldest: temperature, hottest: temperature }
 }
 
+pub spec fn Extremes.includes(self, other: Extremes) -> Bool {
+  @coldest <= other.coldest and other.hottest <= @hottest
+}
+
 pub fn Extremes.widened(self, other: Extremes?) -> Extremes {
   more = other else return self
   Extremes { coldest: min(@coldest, more.coldest), hottest: max(@hottest, more.hottest) }
