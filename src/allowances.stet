@@ -1,7 +1,7 @@
 // What a manufacturer allows, and whether an exposure is within that.
-import ./exposure { Exposure }
+import ./exposure { Exposure, count_above }
 import ./minutes { Minutes }
-import ./temperatures { Celsius }
+import ./temperatures { Celsius, Extremes }
 
 pub data Allowance {
   absolute_min: Celsius,
@@ -20,8 +20,23 @@ pub type Concern =
   | hot_too_long(Minutes)
   | mkt_too_high(Celsius)
 
+// Whether a journey's minutes call for a hold, whatever their average.
+pub spec fn Allowance.rules_out(self, counted: [Extremes?]) -> Bool {
+  counted.count(minute => minute is none) > @max_unknown_time or any minute in counted {
+    minute is some(logged) and (logged.coldest < @absolute_min or logged.hottest > @absolute_max)
+  }
+}
+
+pub spec fn Allowance.is_met(self, counted: [Extremes?], mkt: Celsius?) -> Bool {
+  not @rules_out(counted)
+    and count_above(counted, @hot_above) <= @max_hot_time
+    and not (mkt is some(mean) and mean > @max_mkt)
+}
+
 // Reaching a limit is allowed, and passing it isn't.
 pub fn Allowance.concerns(self, total: Exposure, mkt: Celsius?) -> List<Concern> {
+  claim result.is_empty() == @is_met(total.counted, mkt)
+
   var found = List<Concern>()
   if total.extremes is some(extremes) {
     if extremes.hottest > @absolute_max { found.push(:too_hot(extremes.hottest)) }
