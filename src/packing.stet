@@ -57,9 +57,61 @@ pub fn Packing.new(place_names: [Text]) -> Packing {
   Packing { lots: Map(), places, latest: none }
 }
 
+// The places around a lot during one minute, innermost first.
+pub spec fn Packing.whereabouts(self, lot: Lot, minute: Int) -> [Text] {
+  outward(@places, lot.inside.at(minute), minute, @places.size)
+}
+
+spec fn outward(places: Places, from: Text?, minute: Int, depth: Int) -> [Text] {
+  place = from else return []
+  inside = places.get(place) else return []
+  if depth <= 0 {
+    []
+  } else {
+    [place] + outward(places, inside.at(minute), minute, depth - 1)
+  }
+}
+
+// Whether `lot` has the same journey before `minute` as `source` had in an earlier history.
+pub spec fn Packing.carries_on(self, lot: Lot, earlier: Packing, source: Lot, minute: Int) -> Bool {
+  lot.product == source.product
+    and lot.start == source.start
+    and every past in source.start..minute {
+      @whereabouts(lot, past) == earlier.whereabouts(source, past)
+    }
+}
+
+spec fn agree_at(a: Places, b: Places, minute: Int) -> Bool {
+  every place: Text {
+    a.has(place) == b.has(place) and if a.has(place) { a[place].at(minute) == b[place].at(minute) }
+  }
+}
+
+proof fn same_way_out(a: Places, b: Places, from: Text?, minute: Int, depth: Int) {
+  require agree_at(a, b, minute)
+  claim outward(a, from, minute, depth) == outward(b, from, minute, depth)
+
+  if depth > 0 and from is some(place) and a.has(place) {
+    same_way_out(a, b, a[place].at(minute), minute, depth - 1)
+  }
+}
+
 pub fn Packing.apply(edit self, event: Event) {
   // Events come in order of time, so a timeline's last value is where its item is now.
   require if @latest is some(latest) { latest <= event.minute }
+
+  // No event drops a lot or changes its past.
+  claim every name, lot in old @lots {
+    @lots.has(name) and @carries_on(@lots[name], old self, lot, event.minute)
+  }
+
+  // A lot that's split off has its parent's past.
+  claim if succeeds and event.action is :split(parent, _) {
+    @carries_on(@lots[event.item], old self, (old @lots)[parent], event.minute)
+  }
+
+  // A new lot's journey starts when it's received.
+  claim if succeeds and event.action is :receive(_, _) { @lots[event.item].start == event.minute }
 
   Event { minute, item, action } = event
   match action {
@@ -99,6 +151,12 @@ fn Packing.move_lot(edit self, name: Str, into: Str, minute: Minute) {
 }
 
 fn Packing.move_place(edit self, name: Str, into: Str, minute: Minute) {
+  claim every lot: Lot, past: Int {
+    if past < minute { @whereabouts(lot, past) == (old self).whereabouts(lot, past) }
+  } by {
+    same_way_out(@places, old @places, lot.inside.at(past), past, @places.size)
+  }
+
   @check_place(into)
   var outer: Text? = into
   while outer is some(place) {
@@ -138,10 +196,18 @@ pub data Leg {
 // Returns the leg of a lot's journey that begins at `from`, cut short at `limit`.
 pub fn Packing.leg(self, lot: Lot, from: Minute, limit: Minute) -> Leg {
   require from < limit
+  claim result.from == from and from < result.until <= limit
+  claim every minute in from..result.until { result.places == @whereabouts(lot, minute) }
 
   (innermost, repacked) = lot.inside.stretch(from, limit)
   var leg = Leg { from, until: repacked, places: [] }, next = innermost
   while next is some(place) {
+    invariant leg.from == from and from < leg.until <= limit
+    invariant every minute in from..leg.until {
+      @whereabouts(lot, minute)
+        == leg.places + outward(@places, next, minute, @places.size - leg.places.size)
+    }
+
     if leg.places.size >= @places.size { panic("no place is inside itself") }
     (outer, moved) = @places[place].stretch(from, leg.until)
     leg.places.push(place)
