@@ -3,14 +3,52 @@ import ./exposure { Exposure }
 import ./logs { TemperatureLog }
 import ./minutes { Minute }
 import ./packing { Leg, Lot, Packing }
+import ./temperatures { Extremes }
 
 // The log of each place that has a logger, even if none of its readings were supplied.
 pub type Logs = Map<Text, TemperatureLog>
 
 pub data Tracking { packing: Packing, logs: Logs }
 
+// What the nearest logger among `places` says of one minute.
+spec fn Tracking.temperature(self, places: [Text], minute: Int) -> Extremes? {
+  logger = try places.first_where(place => @logs.has(place))
+  @logs[logger].at(minute)
+}
+
+// One entry for each minute of a lot's journey up to `end`: its temperature, or none if unknown.
+pub spec fn Tracking.every_minute(self, lot: Lot, end: Int) -> [Extremes?] {
+  range_list(lot.start, end).map(minute => @temperature(@packing.whereabouts(lot, minute), minute))
+}
+
+// After any split or repacking, a lot's minutes begin with all those from before.
+pub proof fn exposure_is_kept(
+  before: Tracking,
+  source: Lot,
+  after: Tracking,
+  lot: Lot,
+  at: Int,
+  end: Int,
+) {
+  require after.packing.carries_on(lot, before.packing, source, at)
+  require identical(after.logs, before.logs), source.start <= at <= end
+  claim after.every_minute(lot, end)[..at - source.start] == before.every_minute(source, at)
+}
+
+spec fn reached(legs: [Leg], lot: Lot) -> Int { legs.last()?.until else lot.start }
+
+spec fn Tracking.is_journey(self, legs: [Leg], lot: Lot) -> Bool {
+  every index, leg in legs {
+    leg.from == reached(legs[..index], lot)
+      and lot.start <= leg.from < leg.until
+      and every minute in leg.from..leg.until { leg.places == @packing.whereabouts(lot, minute) }
+  }
+}
+
 // Returns a lot's journey up to `end`, as legs that follow each other with no gap or overlap.
 pub fn Tracking.legs(self, lot: Lot, end: Minute) -> List<Leg> {
+  claim @is_journey(result, lot) and reached(result, lot) == max(lot.start, end)
+
   var legs = List<Leg>(), minute = lot.start
   while minute < end {
     leg = @packing.leg(lot, minute, end)
@@ -28,12 +66,29 @@ pub fn Tracking.logger(self, leg: Leg) -> Text? {
 }
 
 pub fn Tracking.measure(self, legs: [Leg]) -> Exposure {
+  claim every lot: Lot {
+    if @is_journey(legs, lot) { result.counted == @every_minute(lot, reached(legs, lot)) }
+  }
+
   var total = Exposure.new()
-  for leg in legs { @count_leg(leg, edit total) }
+  for index, leg in legs {
+    invariant every lot: Lot {
+      if @is_journey(legs, lot) {
+        total.counted == @every_minute(lot, reached(legs[..index], lot))
+      }
+    }
+
+    @count_leg(leg, edit total)
+  }
+
   total
 }
 
 fn Tracking.count_leg(self, leg: Leg, edit total: Exposure) {
+  claim total.counted
+    == old total.counted
+      + range_list(leg.from, leg.until).map(each => @temperature(leg.places, each))
+
   logger = @logger(leg) else {
     total.add(none, leg.until - leg.from)
     return
@@ -42,6 +97,10 @@ fn Tracking.count_leg(self, leg: Leg, edit total: Exposure) {
   log = @logs[logger]
   var minute = leg.from
   while minute < leg.until {
+    invariant total.counted
+      == old total.counted
+        + range_list(leg.from, minute).map(each => @temperature(leg.places, each))
+
     (temperature, until) = log.stretch(minute, leg.until)
     total.add(temperature, until - minute)
     minute = until
