@@ -23,7 +23,35 @@ pub data Assessment {
   status: Status,
 }
 
+// Whether an assessment counts each minute of its lot's journey once, and has the verdict that
+// those minutes call for.
+spec fn Mission.is_right(self, found: Assessment, until: Minute) -> Bool {
+  lot = @tracking.packing.lots.get(found.name) else return false
+  allowance = @allowances.get(lot.product) else return false
+  minutes = @tracking.every_minute(lot, min(until, lot.finished else until))
+  exists = lot.created <= until
+  is_finished = lot.finished is some(minute) and minute <= until
+  is_met = allowance.is_met(minutes, found.mkt)
+
+  found.total.counted == minutes
+    and (found.status is :hold) == (exists and not is_met)
+    and (found.status is :usable) == (exists and is_met and not is_finished)
+    and (found.status is :finished) == (exists and is_met and is_finished)
+}
+
 pub fn Mission.assess(self, name: Str, until: Minute) -> Assessment {
+  claim result.name == name and @is_right(result, until)
+
+  // Whatever C answers, nobody is told to use a lot that's known to have frozen or overheated.
+  claim if result.status is :usable {
+    every minute in @tracking.every_minute(result.lot, until) {
+      if minute is some(logged) {
+        @allowances[result.lot.product].absolute_min <= logged.coldest
+          and logged.hottest <= @allowances[result.lot.product].absolute_max
+      }
+    }
+  }
+
   lot = @tracking.packing.lots[name]
   allowance = @allowances[lot.product]
   finished = lot.finished_by(until)
@@ -49,6 +77,9 @@ fn Assessment.worst_case(self) -> Int { @hot_time() + @total.unknown }
 
 // Assesses every lot. They're grouped by product, each in the order that its lots should be used.
 pub fn Mission.review(self, until: Minute) -> List<Assessment> {
+  claim is_permutation(result.map(each => each.name), @tracking.packing.lots.keys())
+  claim every each in result { @is_right(each, until) }
+
   var assessments = @tracking.packing.lots.keys().map(name => @assess(name, until))
   assessments.sort_by(each => {
     warmth = each.mkt.map(mkt => mkt.units) else Int.max_value()  // With no log, assume the worst.
