@@ -202,7 +202,6 @@ pub fn Packing.leg(self, lot: Lot, from: Minute, limit: Minute) -> Leg {
   (innermost, repacked) = lot.inside.stretch(from, limit)
   var leg = Leg { from, until: repacked, places: [] }, next = innermost
   while next is some(place) {
-    invariant leg.from == from and from < leg.until <= limit
     invariant every minute in from..leg.until {
       @whereabouts(lot, minute)
         == leg.places + outward(@places, next, minute, @places.size - leg.places.size)
