@@ -37,6 +37,7 @@ pub type Conflict =
   | name_taken(Text)
   | no_such_lot(Text)
   | no_such_place(Text)
+  | no_such_item(Text)
   | finished(Text)
   | moved_twice(Text)
   | inside_itself(Text)
@@ -46,6 +47,7 @@ pub fn Conflict.message(self) -> Text {
     :name_taken(name) => "there's already a lot or a place named {name}"
     :no_such_lot(name) => "no lot named {name} has been received or split off by then"
     :no_such_place(name) => "there's no place named {name}"
+    :no_such_item(name) => "{name} isn't a place, or a lot that exists by then"
     :finished(name) => "{name} is already finished by then"
     :moved_twice(name) => "{name} is put somewhere twice in the same minute"
     :inside_itself(name) => "{name} would be inside itself"
@@ -118,7 +120,8 @@ pub fn Packing.apply(edit self, event: Event) {
     :receive(product, into) => @receive(item, product, into, minute)
     :split(parent, into) => @split(item, parent, into, minute)
     :move(into) if @places.has(item) => @move_place(item, into, minute)
-    :move(into) => @move_lot(item, into, minute)
+    :move(into) if @lots.has(item) => @move_lot(item, into, minute)
+    :move(_) => fail Conflict.no_such_item(item)
     :finish => @finish(item, minute)
   }
 

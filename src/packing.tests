@@ -51,7 +51,7 @@ test "a lot can't start afresh under its old name" {
 
 test "a history that can't have happened is refused" {
   expect after([(5, "crate", :receive("oxytocin", "box"))]) fails :name_taken("crate")
-  expect after([(5, "B", :move("box"))]) fails :no_such_lot("B")
+  expect after([(5, "B", :move("box"))]) fails :no_such_item("B")
   expect after([(5, "B", :split("box", "crate"))]) fails :no_such_lot("box")
   expect after([(5, each("A", "box"), :move("moon"))]) fails :no_such_place("moon")
   expect after([(5, "B", :split("A", "A"))]) fails :no_such_place("A")

@@ -89,6 +89,12 @@ table Verb | columns: Str {
   finish   | "no into, product or from"
 }
 
+Verb is Shown, FromText {
+  misfit = "must be receive, split, move or finish"
+  fn text(self) -> Text { @name }
+  fn read(text: Str) -> Verb? { Verb.from_name(text) }
+}
+
 data PackingRow {
   time: WrittenTime,
   action: Verb,

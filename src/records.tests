@@ -56,6 +56,10 @@ test "mistakes in the places" {
 }
 
 test "mistakes in the packing history" {
+  expect with_rows(event: "1970-01-01T00:20Z,pack,A,fridge,,").complaint()
+    == "packing 3: action must be receive, split, move or finish"
+  expect with_rows(event: "1970-01-01T00:20Z,move,bog,fridge,,").complaint()
+    == "packing 3: bog isn't a place, or a lot that exists by then"
   expect with_rows(event: "1970-01-01T00:20Z,receive,B,bag,q,").complaint()
     == "packing 3: there are no allowances for q"
   expect with_rows(event: "1970-01-01T00:20Z,receive,B,bag,p,A").complaint()
