@@ -3,6 +3,7 @@
 ## Open questions
 - **Should unknown time also use up the allowance for hot time?** Here each has its own allowance, so a lot can pass both although the two together exceed the hot one. Unknown time does count as hot in choosing which lot to use first.
 - **May a room's log speak for a box inside it?** Here it does only if the box has no logger of its own. A gap in a box's own log is unknown time, whatever the room's log says.
+- **What was the temperature between two readings?** Here a reading stands for the interval that follows it, and nothing is interpolated. So a lot that leaves a place just before a hot reading isn't charged with it.
 - **Should expiry dates affect which lot is used first?** The spec's inputs have none, so the order goes by exposure alone, and nothing checks expiry.
 - **Is there an allowance for time spent too cold?** The spec speaks of heat, so cold counts only when it breaks the absolute minimum.
 
@@ -14,3 +15,15 @@
 5. A cooler reading never hides a hotter one.
 6. Mean kinetic temperature gives heat extra weight: it's never below the plain average, or above the hottest minute.
 7. No lot is left out of the report, and no report is made from records that contradict each other.
+
+## Other rules
+- Seconds are dropped. A journey includes the minute in which it starts, and not the one in which it's finished or the one that `--until` names. The minute of a move belongs to the new place.
+- Packing rows for the same minute apply in the file's order. An item can be put somewhere only once in a minute.
+- A reading with more than two decimals is rounded outward, so 40.001 breaks a maximum of 40. MKT is rounded to the nearest hundredth before it's compared with its limit.
+- A temperature has to be above -273.15 °C and at most 1000 °C. Anything else in a log, even an empty cell, is refused.
+- `hot_above` and `max_mkt` have to lie within the absolute limits.
+- A lot with no logged minutes has no MKT, and is judged by its unknown time alone. In a tie for first use, it counts as the warmest.
+- Names are case-sensitive. Lots and places can't share a name, and a finished lot's name can't be used again, so lots can't be merged.
+- Rows dated after `--until` are checked but not counted. The report says so if the packing history has any, and lists the lots that don't exist yet.
+- A packing history with no lots is refused.
+- Hidden files in logs/ are skipped. Anything else there that isn't a log, such as a folder, is refused.
