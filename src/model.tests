@@ -6,6 +6,8 @@ pub const length = 59
 pub const allowances_csv = """
   product,absolute_min,absolute_max,hot_above,max_hot_time,max_mkt,max_unknown_time
   p,0,40,8,15m,24,20m
+  q,-0.5,40.25,8.01,25m,12.5,12m
+  r,2.25,50,27.5,3m,30,1h
   """
 
 pub const places_csv = "place,logs_every\nbag,\ncarton,\ncooler,3m\nroom,7m"
@@ -13,17 +15,26 @@ pub const places_csv = "place,logs_every\nbag,\ncarton,\ncooler,3m\nroom,7m"
 const places: List<Text> = ["bag", "carton", "cooler", "room"]
 const intervals: Map<Text, Int> = Map.of_pairs([("cooler", 3), ("room", 7)])
 
+// The same allowances. The model's temperatures are in thousandths of a degree.
+pub table Product | lowest: Int | highest: Int | hot: Int | max_hot: Int | max_mkt: Int
+    | max_unknown: Int {
+  p | 0    | 40_000 | 8000   | 15 | 24_000 | 20
+  q | -500 | 40_250 | 8010   | 25 | 12_500 | 12
+  r | 2250 | 50_000 | 27_500 | 3  | 30_000 | 60
+}
+
 pub data ModelLot {
   name: Text,
+  product: Product,
   is_finished: Bool = false,
   minutes: List<List<Int>> = [],  // for each minute, the readings that cover it
 }
 
-data ModelReading { minute: Int, place: Text, celsius: Int }
+data ModelReading { minute: Int, place: Text, thousandths: Int }
 
 pub type World {
   pub readonly lots: List<ModelLot> = [],
-  pub readonly packing_csv: Text = "time,action,item,into,product,from\n",
+  packing_rows: List<(Int, Text)> = [],  // each row's minute, and the cells after its time
   inside: Map<Text, Text> = Map(),
   moved_this_minute: Set<Text> = Set(),
   readings: List<ModelReading> = [],
@@ -32,7 +43,7 @@ pub type World {
 
 pub fn World.new(seed: Int) -> World {
   var world = World {}, rng = random.new(seed)
-  world.add_lot([], "receive", "cooler", "p,")
+  world.receive(:p, "cooler")
   for _ in 0..length {
     while rng.below(5) < 2 { world.repack(edit rng) }
     while rng.below(5) < 2 { world.take_reading(edit rng) }
@@ -42,17 +53,52 @@ pub fn World.new(seed: Int) -> World {
   world
 }
 
-fn stamp(minute: Int) -> Text { "1970-01-01T00:{minute.zero_pad(2)}Z" }
-
-pub fn World.log_csv(self) -> Text {
-  rows = @readings.reversed().map(each => "{stamp(each.minute)},{each.place},{each.celsius}\n")
-  "time,place,celsius\n" + rows.join("")
+// Writes a minute in one of the ways that people and loggers do.
+fn written(minute: Int, edit rng: Rng) -> Text {
+  match rng.below(3) {
+    0 => "1970-01-01T00:{minute.zero_pad(2)}Z"
+    1 => "1970-01-01T03:{minute.zero_pad(2)}:{rng.below(60).zero_pad(2)}+03:00"
+    else => "1969-12-31T19:{minute.zero_pad(2)}-05:00"
+  }
 }
 
+// The minutes come in any order, and the rows of one minute stay in theirs.
+pub fn World.packing_csv(self, edit rng: Rng) -> Text {
+  var groups = @packing_rows.group_by(row => row.0).values()
+  rng.shuffle(edit groups)
+  var text = "time,action,item,into,product,from\n"
+  for (minute, cells) in groups.join([]) { text.add("{written(minute, edit rng)},{cells}\n") }
+  text
+}
+
+// Deals the readings out to a few files, in any order and whatever their place. Some are dealt
+// twice, which changes nothing.
+pub fn World.log_csvs(self, edit rng: Rng) -> List<Text> {
+  var dealt = @readings + rng.sample(@readings, rng.below(@readings.size + 1))
+  rng.shuffle(edit dealt)
+  var files = List.filled(1 + rng.below(4), copy "time,place,celsius\n")
+  for each in dealt {
+    celsius = (F64(each.thousandths) / 1000.0).to_fixed(3)
+    row = "{written(each.minute, edit rng)},{each.place},{celsius}\n"
+    files[rng.below(files.size)].add(row)
+  }
+
+  files
+}
+
+// Many readings are at a limit, or within a hundredth of one.
 fn World.take_reading(edit self, edit rng: Rng) {
-  choices = if rng.below(8) == 0 { [-1, 0, 40, 41] } else { [4, 8, 9, 27] }
+  product = Product.all[rng.below(3)]
+  nudge = [-10, -1, 0, 0, 1, 10][rng.below(6)]
+  thousandths = match rng.below(16) {
+    0 => product.lowest + nudge
+    1 => product.highest + nudge
+    2..=7 => product.hot + nudge
+    else => 3000 + rng.below(7000)
+  }
+
   place = if rng.below(3) == 0 { "room" } else { "cooler" }
-  @readings.push(ModelReading { minute: @now, place, celsius: choices[rng.below(4)] })
+  @readings.push(ModelReading { minute: @now, place, thousandths })
 }
 
 fn World.repack(edit self, edit rng: Rng) {
@@ -61,28 +107,34 @@ fn World.repack(edit self, edit rng: Rng) {
   index = rng.below(@lots.size)
   lot = @lots[index]
   match rng.below(8) {
-    0 => @add_lot([], "receive", into, "p,")
-    1 | 2 if not lot.is_finished => @add_lot(lot.minutes, "split", into, ",{lot.name}")
+    0 => @receive(Product.all[rng.below(3)], into)
+    1 | 2 if not lot.is_finished => @split(lot, into)
     3 | 4 if not lot.is_finished => @put("move", lot.name, into, ",")
     5 if not lot.is_finished => {
       @lots[index].is_finished = true
-      @packing_csv.add("{stamp(@now)},finish,{lot.name},,,\n")
+      @packing_rows.push((@now, "finish,{lot.name},,,"))
     }
     else => if box != into and not @around(into).has(box) { @put("move", box, into, ",") }
   }
 }
 
-fn World.add_lot(edit self, take minutes: List<List<Int>>, action: Str, into: Str, rest: Str) {
+fn World.receive(edit self, product: Product, into: Str) {
   name = "L{@lots.size}"
-  @lots.push(ModelLot { name, minutes })
-  @put(action, name, into, rest)
+  @lots.push(ModelLot { name, product })
+  @put("receive", name, into, "{product.name},")
+}
+
+fn World.split(edit self, parent: ModelLot, into: Str) {
+  name = "L{@lots.size}"
+  @lots.push(ModelLot { ..parent, name })
+  @put("split", name, into, ",{parent.name}")
 }
 
 fn World.put(edit self, action: Str, item: Str, into: Str, rest: Str) {
   if @moved_this_minute.has(item) { return }
   @moved_this_minute.add(item)
   @inside[item] = into
-  @packing_csv.add("{stamp(@now)},{action},{item},{into},{rest}\n")
+  @packing_rows.push((@now, "{action},{item},{into},{rest}"))
 }
 
 fn World.around(self, item: Str) -> List<Text> {
@@ -95,7 +147,7 @@ fn World.readings_for(self, item: Str) -> List<Int> {
   logger = around.first_where(place => intervals.has(place)) else return []
   current =
     @readings.filter(each => each.place == logger and @now - each.minute < intervals[logger])
-  current.map(each => each.celsius)
+  current.map(each => each.thousandths)
 }
 
 fn World.tick(edit self) {
@@ -110,20 +162,21 @@ fn World.tick(edit self) {
 
 pub fn ModelLot.peaks(self) -> List<Int> { @minutes.filter_map(readings => readings.max()) }
 pub fn ModelLot.unknown(self) -> Int { @minutes.count(readings => readings.is_empty()) }
-pub fn ModelLot.hot(self) -> Int { @peaks().count(peak => peak > 8) }
+pub fn ModelLot.hot(self) -> Int { @peaks().count(peak => peak > @product.hot) }
 
 pub fn ModelLot.mkt_in_hundredths(self) -> Int? {
-  peaks = @peaks()
+  peaks = @peaks().map(peak => F64(peak.ceil_div(10)) / 100.0)
   if peaks.is_empty() { return none }
-  rate = peaks.sum(peak => (-10_000.0 / (F64(peak) + 273.15)).exp()) / F64(peaks.size)
+  rate = peaks.sum(peak => (-10_000.0 / (peak + 273.15)).exp()) / F64(peaks.size)
   ((10_000.0 / -rate.ln() - 273.15) * 100.0).round().to_int()
 }
 
 pub fn ModelLot.status(self) -> Str {
-  is_held = @minutes.any(readings => readings.any(celsius => celsius < 0 or celsius > 40))
-    or @unknown() > 20
-    or @hot() > 15
-    or (@mkt_in_hundredths() is some(mkt) and mkt > 2400)
+  is_held = @minutes.join([])
+      .any(reading => reading < @product.lowest or reading > @product.highest)
+    or @unknown() > @product.max_unknown
+    or @hot() > @product.max_hot
+    or (@mkt_in_hundredths() is some(mkt) and mkt * 10 > @product.max_mkt)
 
   if is_held { "hold" } else if @is_finished { "finished" } else { "usable" }
 }

@@ -1,3 +1,4 @@
+import random
 import ./model { World }
 
 // A small valid mission, with extra rows at the end of any of its files.
@@ -92,21 +93,27 @@ test "a file with no header, or a history with no lots, isn't taken as good news
 // Returns each lot's status, once the program and the model have agreed on everything about it.
 fn compare_with_model(seed: Int) -> List<Text> {
   world = World.new(seed)
-  log = Sheet { name: "log", text: world.log_csv() }
+  var rng = random.stream(seed, 1)
   records = Records {
     allowances: Sheet { name: "allowances", text: model.allowances_csv },
     places: Sheet { name: "places", text: model.places_csv },
-    packing: Sheet { name: "packing", text: world.packing_csv },
-    logs: if seed % 2 == 0 { [log] } else { [log, log] },  // A second copy changes nothing.
+    packing: Sheet { name: "packing", text: world.packing_csv(edit rng) },
+    logs: world.log_csvs(edit rng).map(text => Sheet { name: "log", text }),
   }
 
   actual = records.read().review(model.length)
   expected = world.lots.sorted_by(
-    lot => (-lot.hot() - lot.unknown(), -(lot.mkt_in_hundredths() else 9999), lot.name)
+    lot => (
+      lot.product.name,
+      -lot.hot() - lot.unknown(),
+      -(lot.mkt_in_hundredths() else 9999),
+      lot.name,
+    )
   )
   expect actual.map(each => each.name) == expected.map(lot => lot.name)
   for index, lot in expected {
     found = actual[index]
+    expect found.lot.product == lot.product.name
     expect found.total.logged() == lot.peaks().size and found.total.unknown == lot.unknown()
     expect found.hot_time() == lot.hot()
     expect found.mkt.map(mkt => mkt.units) == lot.mkt_in_hundredths()
