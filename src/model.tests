@@ -26,14 +26,17 @@ pub table Product | lowest: Int | highest: Int | hot: Int | max_hot: Int | max_m
 pub data ModelLot {
   name: Text,
   product: Product,
-  is_finished: Bool = false,
+  start: Int,
+  created: Int,
+  finished: Int? = none,
+  exists: Bool = true,
   minutes: List<List<Int>> = [],  // for each minute, the readings that cover it
 }
 
 data ModelReading { minute: Int, place: Text, thousandths: Int }
 
 pub type World {
-  pub readonly lots: List<ModelLot> = [],
+  lots: List<ModelLot> = [],
   packing_rows: List<(Int, Text)> = [],  // each row's minute, and the cells after its time
   inside: Map<Text, Text> = Map(),
   moved_this_minute: Set<Text> = Set(),
@@ -51,6 +54,25 @@ pub fn World.new(seed: Int) -> World {
   }
 
   world
+}
+
+// The lots as a review at `until` should find them, in the order that it should list them.
+pub fn World.lots_at(self, until: Int) -> List<ModelLot> {
+  lots = @lots.map(lot => ModelLot {
+    ..lot,
+    exists: lot.created <= until,
+    finished: if lot.finished is some(minute) and minute <= until { minute } else { none },
+    minutes: copy lot.minutes.first_items(max(until - lot.start, 0)),
+  })
+
+  lots.sorted_by(
+    lot => (
+      lot.product.name,
+      -lot.hot() - lot.unknown(),
+      -(lot.mkt_in_hundredths() else 9999),
+      lot.name,
+    )
+  )
 }
 
 // Writes a minute in one of the ways that people and loggers do.
@@ -108,10 +130,10 @@ fn World.repack(edit self, edit rng: Rng) {
   lot = @lots[index]
   match rng.below(8) {
     0 => @receive(Product.all[rng.below(3)], into)
-    1 | 2 if not lot.is_finished => @split(lot, into)
-    3 | 4 if not lot.is_finished => @put("move", lot.name, into, ",")
-    5 if not lot.is_finished => {
-      @lots[index].is_finished = true
+    1 | 2 if lot.finished is none => @split(lot, into)
+    3 | 4 if lot.finished is none => @put("move", lot.name, into, ",")
+    5 if lot.finished is none => {
+      @lots[index].finished = @now
       @packing_rows.push((@now, "finish,{lot.name},,,"))
     }
     else => if box != into and not @around(into).has(box) { @put("move", box, into, ",") }
@@ -120,13 +142,13 @@ fn World.repack(edit self, edit rng: Rng) {
 
 fn World.receive(edit self, product: Product, into: Str) {
   name = "L{@lots.size}"
-  @lots.push(ModelLot { name, product })
+  @lots.push(ModelLot { name, product, start: @now, created: @now })
   @put("receive", name, into, "{product.name},")
 }
 
 fn World.split(edit self, parent: ModelLot, into: Str) {
   name = "L{@lots.size}"
-  @lots.push(ModelLot { ..parent, name })
+  @lots.push(ModelLot { ..parent, name, created: @now })
   @put("split", name, into, ",{parent.name}")
 }
 
@@ -153,7 +175,7 @@ fn World.readings_for(self, item: Str) -> List<Int> {
 fn World.tick(edit self) {
   for index in 0..@lots.size {
     current = @readings_for(@lots[index].name)
-    if not @lots[index].is_finished { @lots[index].minutes.push(current) }
+    if @lots[index].finished is none { @lots[index].minutes.push(current) }
   }
 
   @moved_this_minute = Set()
@@ -172,11 +194,13 @@ pub fn ModelLot.mkt_in_hundredths(self) -> Int? {
 }
 
 pub fn ModelLot.status(self) -> Str {
+  if not @exists { return "upcoming" }
+
   is_held = @minutes.join([])
       .any(reading => reading < @product.lowest or reading > @product.highest)
     or @unknown() > @product.max_unknown
     or @hot() > @product.max_hot
     or (@mkt_in_hundredths() is some(mkt) and mkt * 10 > @product.max_mkt)
 
-  if is_held { "hold" } else if @is_finished { "finished" } else { "usable" }
+  if is_held { "hold" } else if @finished is not none { "finished" } else { "usable" }
 }

@@ -1,5 +1,6 @@
 import random
-import ./model { World }
+import ./model { ModelLot, World }
+import ./review { Assessment }
 
 // A small valid mission, with extra rows at the end of any of its files.
 fn with_rows(allowance: Str = "", place: Str = "", event: Str = "", reading: Str = "") -> Records {
@@ -90,26 +91,17 @@ test "a file with no header, or a history with no lots, isn't taken as good news
   expect records.complaint() == "packing 1: no lot is ever received"
 }
 
-// Returns each lot's status, once the program and the model have agreed on everything about it.
-fn compare_with_model(seed: Int) -> List<Text> {
-  world = World.new(seed)
+fn records_of(world: World, seed: Int) -> Records {
   var rng = random.stream(seed, 1)
-  records = Records {
+  Records {
     allowances: Sheet { name: "allowances", text: model.allowances_csv },
     places: Sheet { name: "places", text: model.places_csv },
     packing: Sheet { name: "packing", text: world.packing_csv(edit rng) },
     logs: world.log_csvs(edit rng).map(text => Sheet { name: "log", text }),
   }
+}
 
-  actual = records.read().review(model.length)
-  expected = world.lots.sorted_by(
-    lot => (
-      lot.product.name,
-      -lot.hot() - lot.unknown(),
-      -(lot.mkt_in_hundredths() else 9999),
-      lot.name,
-    )
-  )
+fn expect_same(actual: [Assessment], expected: [ModelLot]) {
   expect actual.map(each => each.name) == expected.map(lot => lot.name)
   for index, lot in expected {
     found = actual[index]
@@ -119,17 +111,25 @@ fn compare_with_model(seed: Int) -> List<Text> {
     expect found.mkt.map(mkt => mkt.units) == lot.mkt_in_hundredths()
     expect found.status.name == lot.status()
   }
-
-  expected.map(lot => "{lot.status()}")
 }
 
-test "a review agrees with the model" (seed: Int) { _ = compare_with_model(seed) }
+test "a review at any minute agrees with the model" (seed: Int) {
+  world = World.new(seed)
+  mission = records_of(world, seed).read()
+  for until in -1..=model.length { expect_same(mission.review(until), world.lots_at(until)) }
+}
 
 test "the model's missions often reach each status" {
   var statuses = Map<Text, Int>()
   for seed in 0..200 {
-    for status in compare_with_model(seed) { statuses.increment(status) }
+    world = World.new(seed)
+    mission = records_of(world, seed).read()
+    for until in [seed % model.length, model.length] {
+      expected = world.lots_at(until)
+      expect_same(mission.review(until), expected)
+      for lot in expected { statuses.increment(lot.status()) }
+    }
   }
 
-  expect ["hold", "usable", "finished"].all(status => statuses[status] > 100)
+  expect ["hold", "usable", "finished", "upcoming"].all(status => statuses[status] > 100)
 }
