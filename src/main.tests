@@ -1,5 +1,8 @@
 // These tests run the real main on a simulated machine, which has the example mission in m/.
+import random
 import server/scenarios { CommandResult, read_file, run_command, start_command, write_file }
+import ./model { World }
+import ./model_report { stamp }
 
 const example = embed "../example/"
 const expected_summary: Str = embed "../test/expected/summary.txt"
@@ -100,5 +103,43 @@ test "a report that's lost isn't taken as a verdict" with scenarios {
     process = start_command(on_arrival)
     process.close_output()
     expect process.wait_for_exit(1m) == 3
+  })
+}
+
+// Writes the files of one of the model's missions to m/.
+fn write_mission(world: World, seed: Int) {
+  var rng = random.stream(seed, 1)
+  write_file("m/allowances.csv", model.allowances_csv)
+  write_file("m/places.csv", model.places_csv)
+  write_file("m/packing.csv", world.packing_csv(edit rng))
+  for index, text in world.log_csvs(edit rng) { write_file("m/logs/{index}.csv", text) }
+}
+
+test "a random mission's report and exit code agree with the model" (seed: Int) with scenarios {
+  world = World.new(seed)
+  scenarios.run(main, autostart: false, () => {
+    write_mission(world, seed)
+    for until in [seed.floor_mod(15), seed.floor_mod(model.length), model.length] {
+      is_any_held = world.lots_at(until).any(lot => lot.status() == "hold")
+      expect run_command("m --until {stamp(until)}") == CommandResult {
+        exit_code: if is_any_held { 1 } else { 0 },
+        stdout: model_report.summary(world, until),
+      }
+    }
+  })
+}
+
+test "with --lot, each lot has the model's verdict and exit code" (seed: Int) with scenarios {
+  world = World.new(seed)
+  until = seed.floor_mod(model.length + 1)
+  scenarios.run(main, autostart: false, () => {
+    write_mission(world, seed)
+    for lot in world.lots_at(until) {
+      result = run_command("m --until {stamp(until)} --lot {lot.name}")
+      (verdict, journey) = result.stdout.cut_text("\nJOURNEY\n")
+      expect verdict == model_report.verdict(world, until, lot)
+      expect (journey is not none) == lot.exists
+      expect result.exit_code == if lot.status() == "hold" { 1 } else { 0 }
+    }
   })
 }

@@ -75,6 +75,8 @@ pub fn World.lots_at(self, until: Int) -> List<ModelLot> {
   )
 }
 
+pub fn World.last_packed(self) -> Int { @packing_rows[@packing_rows.size - 1].0 }
+
 // Writes a minute in one of the ways that people and loggers do.
 fn written(minute: Int, edit rng: Rng) -> Text {
   match rng.below(3) {

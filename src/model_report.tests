@@ -1,0 +1,127 @@
+// The report that the command should print for one of the model's missions. Like the model, it
+// shares no code with the program.
+import ./model { ModelLot, World }
+
+pub fn stamp(minute: Int) -> Text { "1970-01-01T00:{minute.zero_pad(2)}Z" }
+
+pub fn summary(world: World, until: Int) -> Text {
+  lots = world.lots_at(until)
+  var text = preamble(world, until)
+  for status in ["hold", "usable", "finished", "upcoming"] {
+    listed = lots.filter(lot => lot.status() == status)
+    if listed.size > 0 or status == "hold" or status == "usable" { text += section(status, listed) }
+  }
+
+  var offers = ""
+  for product in model.Product.all {
+    names =
+      lots.filter(lot => lot.product == product and lot.status() == "usable").map(lot => lot.name)
+    if names.size > 0 { offers += "{product.name}: {names.join(", then ")}\n" }
+  }
+
+  "{text}\nUSE FIRST\n{if offers == "" { "none\n" } else { offers }}"
+}
+
+// What --lot prints above the lot's journey.
+pub fn verdict(world: World, until: Int, lot: ModelLot) -> Text {
+  preamble(world, until) + section(lot.status(), [lot])
+}
+
+fn preamble(world: World, until: Int) -> Text {
+  var text = "Heat exposure until {stamp(until)}\n"
+  text += "Temperatures are in °C. MKT is mean kinetic temperature.\n"
+  if world.last_packed() > until {
+    text += "Note: later packing entries, up to {stamp(world.last_packed())}, aren't counted.\n"
+  }
+
+  text
+}
+
+fn section(status: Str, lots: [ModelLot]) -> Text {
+  heading = match status {
+    "hold" => "HOLD FOR A PHARMACIST'S REVIEW"
+    "usable" => "WITHIN ALLOWANCES"
+    "finished" => "FINISHED WITHIN ALLOWANCES"
+    else => "NOT YET RECEIVED OR SPLIT OFF"
+  }
+
+  var text = "\n{heading}\n"
+  if lots.is_empty() { return text + "none\n" }
+  if status == "upcoming" {
+    return text + lots.map(lot => "{lot.name} is dated {stamp(lot.created)}\n").join("")
+  }
+
+  titles: List<Text> = ["Lot", "Product", "Logged", "Unknown", "Hot", "MKT", "Range"]
+  rows = [titles] + lots.map(lot => cells(lot))
+  for index, row in rows {
+    for column in 0..6 {
+      width = rows.map(each => each[column].size).max() else 0
+      text += row[column].pad_end(width + 2)
+    }
+
+    text += "{row[6]}\n"
+    if index > 0 { text += reasons(lots[index - 1]) }
+  }
+
+  text
+}
+
+fn cells(lot: ModelLot) -> List<Text> {
+  readings = lot.minutes.join([])
+  range = if readings.min() is some(low) and readings.max() is some(high) {
+    "{degrees(low.floor_div(10))} to {degrees(high.ceil_div(10))}"
+  } else {
+    "-"
+  }
+
+  [
+    lot.name,
+    lot.product.name,
+    length(lot.peaks().size),
+    "{length(lot.unknown())} of {length(lot.product.max_unknown)}",
+    "{length(lot.hot())} of {length(lot.product.max_hot)}",
+    lot.mkt_in_hundredths().map(mkt => degrees(mkt)) else "-",
+    range,
+  ]
+}
+
+fn reasons(lot: ModelLot) -> Text {
+  limits = lot.product
+  readings = lot.minutes.join([])
+  var text = ""
+  if readings.max() is some(high) and high > limits.highest {
+    text += "  - reached {degrees(high.ceil_div(10))}, "
+    text += "above the absolute maximum of {degrees(limits.highest / 10)}\n"
+  }
+
+  if readings.min() is some(low) and low < limits.lowest {
+    text += "  - fell to {degrees(low.floor_div(10))}, "
+    text += "below the absolute minimum of {degrees(limits.lowest / 10)}\n"
+  }
+
+  if lot.unknown() > limits.max_unknown {
+    text += "  - unknown for {length(lot.unknown())}, over the {length(limits.max_unknown)} allowed\n"
+  }
+
+  if lot.hot() > limits.max_hot {
+    text += "  - above {degrees(limits.hot / 10)} for {length(lot.hot())}, "
+    text += "over the {length(limits.max_hot)} allowed\n"
+  }
+
+  if lot.mkt_in_hundredths() is some(mkt) and mkt * 10 > limits.max_mkt {
+    text += "  - MKT of {degrees(mkt)}, over the {degrees(limits.max_mkt / 10)} allowed\n"
+  }
+
+  if text != "" and lot.finished is some(minute) {
+    text += "  - was finished at {stamp(minute)}, so it may have been used\n"
+  }
+
+  text
+}
+
+fn degrees(hundredths: Int) -> Text { (F64(hundredths) / 100.0).to_fixed(2) }
+
+// Nothing in the model lasts more than an hour.
+fn length(minutes: Int) -> Text {
+  if minutes == 60 { "1h" } else { "{minutes}m" }
+}
