@@ -1,4 +1,3 @@
-import ./kinetic
 import ./samples { chilled }
 import ./temperatures { Extremes }
 
@@ -8,7 +7,7 @@ fn concerns_after(stays: [(Celsius?, Minutes)]) -> List<Concern> {
     total.add(temperature.map(value => Extremes.exactly(value)), length)
   }
 
-  chilled.concerns(total, kinetic.mean(total.minutes_at))
+  chilled.concerns(total, total.mkt())
 }
 
 test "a lot may reach every limit" {

@@ -12,6 +12,11 @@ pub type Exposure {
 }
   claim @unknown == @counted.count(minute => minute is none)
   claim @unknown + @minutes_at.values().sum() == @counted.size
+  claim every temperature: Celsius {
+    (@minutes_at.get(temperature) else 0) == count_at(@counted, temperature)
+  }
+  claim every _, minutes in @minutes_at { minutes > 0 }
+  claim kinetic.weighted_sum(@minutes_at) == total_heat(@counted)
   claim every limit: Celsius {
     @minutes_at.entry_list().sum(entry => if entry.key > limit { entry.value } else { 0 })
       == count_above(@counted, limit)
@@ -23,6 +28,19 @@ pub type Exposure {
     (any minute in @counted { minute is some(logged) and logged.hottest == all.hottest })
       and (any minute in @counted { minute is some(logged) and logged.coldest == all.coldest })
   }
+
+pub spec fn count_logged(counted: [Extremes?]) -> Int {
+  counted.count(minute => minute is not none)
+}
+
+spec fn count_at(counted: [Extremes?], temperature: Celsius) -> Int {
+  counted.count(minute => minute is some(logged) and logged.hottest == temperature)
+}
+
+// The sum of the logged minutes' temperatures, in hundredths of a degree.
+pub spec fn total_heat(counted: [Extremes?]) -> Int {
+  counted.sum(minute => if minute is some(logged) { logged.hottest.units } else { 0 })
+}
 
 pub spec fn count_above(counted: [Extremes?], limit: Celsius) -> Int {
   counted.count(minute => minute is some(logged) and logged.hottest > limit)
@@ -46,6 +64,21 @@ pub fn Exposure.add(edit self, temperature: Extremes?, length: Minutes) {
   @counted = proof_only(@counted + steady(temperature, length))
   if temperature is some(logged) {
     @minutes_at.get_or_insert(logged.hottest, 0) += length
+    prove total_heat(steady(temperature, length)) == logged.hottest.units * length
+    prove kinetic.weighted_sum(@minutes_at)
+      == kinetic.weighted_sum(old @minutes_at) + logged.hottest.units * length
+    prove every limit: Celsius {
+      count_above(steady(temperature, length), limit)
+        == if logged.hottest > limit { length } else { 0 }
+    }
+
+    prove every limit: Celsius {
+      @minutes_at.entry_list().sum(entry => if entry.key > limit { entry.value } else { 0 })
+        == (old @minutes_at).entry_list()
+            .sum(entry => if entry.key > limit { entry.value } else { 0 })
+          + if logged.hottest > limit { length } else { 0 }
+    }
+
     @extremes = logged.widened(@extremes)
   } else {
     @unknown += length
@@ -62,4 +95,27 @@ pub fn Exposure.minutes_above(self, limit: Celsius) -> Minutes {
   claim result == count_above(@counted, limit)
 
   @minutes_at.entry_list().sum(entry => if entry.key > limit { entry.value } else { 0 })
+}
+
+// Whether `mkt` could be the mean kinetic temperature of these minutes. There is one if any minute
+// is logged, and it lies from their plain average, rounded down, to the hottest of them.
+pub spec fn could_be_mkt(mkt: Celsius?, counted: [Extremes?]) -> Bool {
+  mean = mkt else return every minute in counted { minute is none }
+  (mean.units + 1) * count_logged(counted) > total_heat(counted)
+    and any minute in counted { minute is some(logged) and mean <= logged.hottest }
+}
+
+// Whether `kinetic.mean` was given just these minutes, each once, and answered `mkt`.
+pub spec fn was_averaged(counted: [Extremes?], mkt: Celsius?) -> Bool {
+  any kinetic.mean(minutes_at) returned answer {
+    answer == mkt and every temperature: Celsius {
+      (minutes_at.get(temperature) else 0) == count_at(counted, temperature)
+    }
+  }
+}
+
+pub fn Exposure.mkt(self) -> Celsius? {
+  claim was_averaged(@counted, result) and could_be_mkt(result, @counted)
+
+  kinetic.mean(@minutes_at)
 }

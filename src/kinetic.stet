@@ -11,12 +11,26 @@ const zero_celsius = 273.15
 
 pub type MinutesByTemperature = Map<Celsius, Int>
 
+// The sum of every minute's temperature, in hundredths of a degree.
+pub spec fn weighted_sum(minutes_at: MinutesByTemperature) -> Int {
+  minutes_at.entry_list().sum(entry => entry.key.units * entry.value)
+}
+
+// Whether `answer` is neither below the plain average, rounded down, nor above the hottest minute.
+pub spec fn is_plausible(answer: Celsius, minutes_at: MinutesByTemperature) -> Bool {
+  (answer.units + 1) * minutes_at.values().sum() > weighted_sum(minutes_at)
+    and any temperature, _ in minutes_at { answer <= temperature }
+}
+
 // Returns the mean to the nearest hundredth of a degree, or none if there's nothing to average.
 pub fn mean(minutes_at: MinutesByTemperature) -> Celsius? {
   require every _, minutes in minutes_at { minutes > 0 }
+  claim (result is none) == minutes_at.is_empty()
+
+  // C isn't proved, so this holds because its answer is checked.
+  claim if result is some(answer) { is_plausible(answer, minutes_at) }
 
   temperatures = minutes_at.keys().sorted()
-  coldest = try temperatures.first()
   hottest = try temperatures.last()
 
   // Rates are relative to the hottest minute's, so that their sum can't underflow to zero.
@@ -29,13 +43,29 @@ pub fn mean(minutes_at: MinutesByTemperature) -> Celsius? {
     minutes += F64(minutes_at[temperature])
   }
 
+  plain = plain_average(minutes_at)
   kelvins = activation / (exponent(hottest) - Glibc.log(total / minutes))
   if Degrees.from_float(kelvins - zero_celsius, :half_up) is some(answer)
-      and coldest <= answer <= hottest {
+      and plain <= answer.units <= hottest.units {
+    proof at_least(answer.units + 1, plain + 1, minutes_at.values().sum())
     return answer
   }
 
-  panic("the C library's answers give a mean outside the temperatures that it averages")
+  panic("the C library's answers give a mean below the plain average, or above the hottest minute")
+}
+
+// In hundredths of a degree, rounded down.
+fn plain_average(minutes_at: MinutesByTemperature) -> Int {
+  require minutes_at.values().sum() > 0
+  claim (result + 1) * minutes_at.values().sum() > weighted_sum(minutes_at)
+
+  total = minutes_at.entry_list().sum(entry => entry.key.units * entry.value)
+  total.floor_div(minutes_at.values().sum())
 }
 
 fn exponent(temperature: Celsius) -> F64 { activation / (F64(temperature) + zero_celsius) }
+
+proof fn at_least(a: Int, b: Int, n: Int) {
+  require a >= b, n >= 0
+  claim a * n >= b * n
+}

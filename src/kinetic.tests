@@ -32,9 +32,10 @@ test "the mean is between the plain average and the hottest minute" (stays: List
   expect plain <= answer.units <= hottest.units
 }
 
+// A log of -0.6 would give 24.58, which is within the range but below the plain average of 25.
 test "a wild answer from C is never reported as a mean" {
   sim.allow_panics(1)
-  Glibc.log.answer_next(each(-5.0, 5.0, F64.infinity()))
+  Glibc.log.answer_next(each(-5.0, 5.0, F64.infinity(), -0.6))
   expect tasks.isolated(() => mean(Map.of_pairs([(20, 60), (30, 60)]))) fails tasks.StopReport {
     reason: :panic,
     ..,

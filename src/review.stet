@@ -1,8 +1,7 @@
 // Decides which lots to hold, and in what order to use the rest.
 import ./allowances { Allowance, Concern }
-import ./exposure { Exposure }
+import ./exposure { Exposure, could_be_mkt, count_logged, total_heat, was_averaged }
 import ./journey { Tracking }
-import ./kinetic
 import ./minutes { Minute, Minutes }
 import ./packing { Leg, Lot }
 import ./temperatures { Celsius }
@@ -33,7 +32,10 @@ spec fn Mission.is_right(self, found: Assessment, until: Minute) -> Bool {
   is_finished = lot.finished is some(minute) and minute <= until
   is_met = allowance.is_met(minutes, found.mkt)
 
-  found.total.counted == minutes
+  identical(found.lot, lot)
+    and found.allowance == allowance
+    and found.total.counted == minutes
+    and could_be_mkt(found.mkt, minutes)
     and (found.status is :hold) == (exists and not is_met)
     and (found.status is :usable) == (exists and is_met and not is_finished)
     and (found.status is :finished) == (exists and is_met and is_finished)
@@ -41,6 +43,7 @@ spec fn Mission.is_right(self, found: Assessment, until: Minute) -> Bool {
 
 pub fn Mission.assess(self, name: Str, until: Minute) -> Assessment {
   claim result.name == name and @is_right(result, until)
+  claim was_averaged(result.total.counted, result.mkt)
 
   // Whatever C answers, nobody is told to use a lot that's known to have frozen or overheated.
   claim if result.status is :usable {
@@ -52,12 +55,18 @@ pub fn Mission.assess(self, name: Str, until: Minute) -> Assessment {
     }
   }
 
+  // Nor one whose plain average, rounded down, is over the limit for its MKT.
+  claim if result.status is :usable and count_logged(result.total.counted) > 0 {
+    total_heat(result.total.counted)
+      < (result.allowance.max_mkt.units + 1) * count_logged(result.total.counted)
+  }
+
   lot = @tracking.packing.lots[name]
   allowance = @allowances[lot.product]
   finished = lot.finished_by(until)
   legs = @tracking.legs(lot, finished else until)
   total = @tracking.measure(legs)
-  mkt = kinetic.mean(total.minutes_at)
+  mkt = total.mkt()
   concerns = allowance.concerns(total, mkt)
   status = status_of(lot, concerns, until)
   Assessment { name, lot, allowance, finished, legs, total, mkt, concerns, status }
@@ -79,6 +88,7 @@ fn Assessment.worst_case(self) -> Int { @hot_time() + @total.unknown }
 pub fn Mission.review(self, until: Minute) -> List<Assessment> {
   claim is_permutation(result.map(each => each.name), @tracking.packing.lots.keys())
   claim every each in result { @is_right(each, until) }
+  claim every each in result { was_averaged(each.total.counted, each.mkt) }
 
   var assessments = @tracking.packing.lots.keys().map(name => @assess(name, until))
   assessments.sort_by(each => {
