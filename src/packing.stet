@@ -8,6 +8,14 @@ pub type Action =
   | move(into: Text)
   | finish
 
+// The place that an action puts its item into.
+pub spec fn Action.destination(self) -> Text? {
+  match self {
+    :receive(_, into) | :split(_, into) | :move(into) => into
+    :finish => none
+  }
+}
+
 pub data Event { minute: Minute, item: Text, action: Action }
 
 pub data Lot {
@@ -98,9 +106,91 @@ proof fn same_way_out(a: Places, b: Places, from: Text?, minute: Int, depth: Int
   }
 }
 
+// What a place or a lot is directly inside, over time.
+pub spec fn Packing.inside(self, item: Text) -> Timeline<Text>? {
+  @places.get(item) else @lots.get(item)?.inside
+}
+
+pub spec fn Packing.is_in_stock(self, name: Text) -> Bool {
+  @lots.get(name) is some(lot) and lot.finished is none
+}
+
+// Whether an event agrees with the history so far.
+pub spec fn Packing.allows(self, event: Event) -> Bool {
+  Event { minute, item, action } = event
+  match action {
+    :receive(_, into) => @inside(item) is none and @places.has(into)
+    :split(parent, into) => @inside(item) is none and @places.has(into) and @is_in_stock(parent)
+    :move(into) => @places.has(into)
+      and @inside(item) is some(inside)
+      and inside.last_set() != minute
+      and if @places.has(item) {
+        not outward(@places, into, minute, @places.size).has(item)
+      } else {
+        @is_in_stock(item)
+      }
+    :finish => @is_in_stock(item)
+  }
+}
+
+// Whether `after` is `before`, but in the place `into` from `minute` on.
+spec fn is_put(after: Timeline<Text>, before: Timeline<Text>?, into: Text, minute: Minute) -> Bool {
+  after.last_set() == minute and every each: Int {
+    after.at(each)
+      == if each >= minute { some(into) } else if before is some(was) { was.at(each) } else { none }
+  }
+}
+
+// Whether this is `before`, with the event's item changed as the event says, and nothing else.
+pub spec fn Packing.is_after(self, before: Packing, event: Event) -> Bool {
+  Event { minute, item, action } = event
+  is_place_moved = action is :move(_) and before.places.has(item)
+
+  @latest == minute
+    and (every name: Text {
+      (name == item and is_place_moved) or identical(@places.get(name), before.places.get(name))
+    })
+    and (every name: Text {
+      (name == item and not is_place_moved) or identical(@lots.get(name), before.lots.get(name))
+    })
+    and if is_place_moved and action is :move(into) {
+      @places.has(item) and is_put(@places[item], before.places[item], into, minute)
+    } else {
+      @lots.get(item) is some(lot) and lot.is_after(before, event)
+    }
+}
+
+spec fn Lot.is_after(self, before: Packing, event: Event) -> Bool {
+  Event { minute, item, action } = event
+  match action {
+    :receive(product, into) => @product == product
+      and @parent is none
+      and @start == minute
+      and @created == minute
+      and @finished is none
+      and is_put(@inside, none, into, minute)
+    :split(parent, into) => before.lots.get(parent) is some(source)
+      and @product == source.product
+      and @parent == parent
+      and @start == source.start
+      and @created == minute
+      and @finished is none
+      and is_put(@inside, source.inside, into, minute)
+    :move(into) => before.lots.get(item) is some(was)
+      and identical(self, Lot { ..was, inside: @inside })
+      and is_put(@inside, was.inside, into, minute)
+    :finish =>
+      before.lots.get(item) is some(was) and identical(self, Lot { ..was, finished: minute })
+  }
+}
+
 pub fn Packing.apply(edit self, event: Event) {
-  // Events come in order of time, so a timeline's last value is where its item is now.
+  // Events come in order of time, so none can undo one that's dated later.
   require if @latest is some(latest) { latest <= event.minute }
+
+  // An event is refused exactly when it contradicts the history. Otherwise it takes effect.
+  claim succeeds == (old self).allows(event)
+  claim if succeeds { @is_after(old self, event) }
 
   // No event drops a lot or changes its past.
   claim every name, lot in old @lots {
@@ -161,13 +251,27 @@ fn Packing.move_place(edit self, name: Str, into: Str, minute: Minute) {
   }
 
   @check_place(into)
-  var outer: Text? = into
-  while outer is some(place) {
-    if place == name { fail Conflict.inside_itself(name) }
-    outer = @places[place].last_value()
+  if @is_within(into, name, minute) { fail Conflict.inside_itself(name) }
+  record_move(edit @places[name], name, into, minute)
+}
+
+// Whether a place is `box`, or is somewhere inside it.
+fn Packing.is_within(self, inner: Str, box: Str, minute: Minute) -> Bool {
+  claim result == outward(@places, inner, minute, @places.size).has(box)
+
+  var next: Text? = inner, depth = @places.size
+  while next is some(place) {
+    invariant outward(@places, inner, minute, @places.size).has(box)
+      == outward(@places, next, minute, depth).has(box)
+
+    if depth == 0 { panic("no place is inside itself") }
+    inside = @places[place]
+    if place == box { return true }
+    next = inside.value_at(minute)
+    depth -= 1
   }
 
-  record_move(edit @places[name], name, into, minute)
+  false
 }
 
 fn record_move(edit inside: Timeline<Text>, name: Str, into: Str, minute: Minute) {

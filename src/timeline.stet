@@ -24,6 +24,8 @@ pub fn Timeline.set(edit self, from: Minute, take value: T?) {
     identical(@at(minute), if minute < from { (old self).at(minute) } else { old value })
   }
 
+  claim @last_set() == from
+
   @changes.truncate(@changes.partition_point(change => change.from < from))
   @changes.push(Change { from, value })
 }
@@ -42,4 +44,9 @@ pub fn Timeline.stretch<T: Copy>(self, from: Minute, limit: Minute) -> (T?, Minu
 
 pub fn Timeline.last_set(self) -> Minute? { @changes.last()?.from }
 
-pub fn Timeline.last_value<T: Copy>(self) -> T? { (try @changes.last()).value }
+pub fn Timeline.value_at<T: Copy>(self, minute: Minute) -> T? {
+  claim identical(result, @at(minute))
+
+  next = @changes.partition_point(change => change.from <= minute)
+  if next > 0 { @changes[next - 1].value } else { none }
+}
