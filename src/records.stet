@@ -2,6 +2,7 @@
 // names something unknown is never skipped, since it may be the one that shows the heat.
 import csv
 import ./allowances { Allowance }
+import ./history { Entry }
 import ./journey { Logs, Tracking }
 import ./logs { Interval, Reading }
 import ./minutes { WrittenLength, WrittenTime }
@@ -15,11 +16,8 @@ pub data Records { allowances: Sheet, places: Sheet, packing: Sheet, logs: List<
 pub fn Records.read(self) -> Mission {
   products = read_allowances(@allowances)
   places = read_places(@places)
-  history = read_packing(@packing, products, places)
-  Mission {
-    allowances: products,
-    tracking: Tracking { packing: history, logs: read_logs(@logs, places) },
-  }
+  packing = read_packing(@packing, products, places)
+  Mission { allowances: products, tracking: Tracking { packing, logs: read_logs(@logs, places) } }
 }
 
 type Name = Text
@@ -117,7 +115,23 @@ fn PackingRow.to_action(self) -> Action? {
 }
 
 fn read_packing(sheet: Sheet, products: Map<Text, Allowance>, places: Intervals) -> Packing {
-  var events = List<(Event, Int)>()
+  claim if succeeds and read_entries(sheet, products) returns entries {
+    history.follows(result, entries)
+  }
+
+  packing = history.replay(
+    places.keys(),
+    read_entries(sheet, products),
+  ) catch history.Contradiction(found) {
+    fail sheet.mistake(found.line, found.conflict.message())
+  }
+
+  if packing.lots.is_empty() { fail sheet.mistake(1, "no lot is ever received") }
+  packing
+}
+
+fn read_entries(sheet: Sheet, products: Map<Text, Allowance>) -> List<Entry> {
+  var entries = List<Entry>()
   sheet.each_row<PackingRow>((row, line) => {
     action =
       row.to_action() else fail sheet.mistake(line, "{row.action.name} takes {row.action.columns}")
@@ -125,18 +139,10 @@ fn read_packing(sheet: Sheet, products: Map<Text, Allowance>, places: Intervals)
       fail sheet.mistake(line, "there are no allowances for {product}")
     }
 
-    events.push((Event { minute: row.time.minute, item: row.item, action }, line))
+    entries.push(Entry { event: Event { minute: row.time.minute, item: row.item, action }, line })
   })
 
-  // The sort is stable, so rows for the same minute stay in the file's order.
-  events.sort_by_int(((event, _)) => event.minute)
-  var history = Packing.new(places.keys())
-  for (event, line) in events {
-    history.apply(event) catch conflict { fail sheet.mistake(line, conflict.message()) }
-  }
-
-  if history.lots.is_empty() { fail sheet.mistake(1, "no lot is ever received") }
-  history
+  entries
 }
 
 data ReadingRow { time: WrittenTime, place: Name, celsius: F64 }

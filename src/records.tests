@@ -72,6 +72,18 @@ test "mistakes in the packing history" {
     == "packing 3: time must be a time with its zone, such as 2027-01-04T08:00+03:00"
 }
 
+test "a contradiction is reported at its own line, wherever that is in the file" {
+  at_20 = "1970-01-01T00:20Z"
+  expect with_rows(event: "1970-01-01T00:05Z,receive,A,bag,p,").complaint()
+    == "packing 2: there's already a lot or a place named A"
+  expect with_rows(event: "{at_20},move,A,moon,,").complaint()
+    == "packing 3: there's no place named moon"
+  expect with_rows(event: "{at_20},move,A,fridge,,\n1970-01-01T00:15Z,finish,A,,,").complaint()
+    == "packing 3: A is already finished by then"
+  expect with_rows(event: "{at_20},move,A,fridge,,\n{at_20},move,A,bag,,").complaint()
+    == "packing 4: A is put somewhere twice in the same minute"
+}
+
 test "mistakes in a log" {
   place = each("Fridge", "bag")
   expect with_rows(reading: "1970-01-01T00:20Z,{place},4").complaint()
