@@ -38,7 +38,8 @@ AllowanceRow is csv.Csv
 
 fn read_allowances(sheet: Sheet) -> Map<Text, Allowance> {
   var products = Map<Text, Allowance>()
-  sheet.each_row<AllowanceRow>((row, line) => {
+  var rows = sheet.rows<AllowanceRow>()
+  while rows.next() is some((row, line)) {
     if products.has(row.product) { fail sheet.mistake(line, "{row.product} is listed twice") }
     if not [row.hot_above, row.max_mkt].all(
       limit => row.absolute_min <= limit <= row.absolute_max
@@ -54,7 +55,7 @@ fn read_allowances(sheet: Sheet) -> Map<Text, Allowance> {
       max_mkt: row.max_mkt,
       max_unknown_time: row.max_unknown_time.minutes,
     }
-  })
+  }
 
   products
 }
@@ -68,14 +69,15 @@ type Intervals = Map<Text, Interval?>
 
 fn read_places(sheet: Sheet) -> Intervals {
   var places: Intervals = Map()
-  sheet.each_row<PlaceRow>((row, line) => {
+  var rows = sheet.rows<PlaceRow>()
+  while rows.next() is some((row, line)) {
     if places.has(row.place) { fail sheet.mistake(line, "{row.place} is listed twice") }
     places[row.place] = if row.logs_every is some(length) {
       Interval.of(length.minutes) else fail sheet.mistake(line, "logs_every must be at least 1m")
     } else {
       none
     }
-  })
+  }
 
   places
 }
@@ -132,7 +134,8 @@ fn read_packing(sheet: Sheet, products: Map<Text, Allowance>, places: Intervals)
 
 fn read_entries(sheet: Sheet, products: Map<Text, Allowance>) -> List<Entry> {
   var entries = List<Entry>()
-  sheet.each_row<PackingRow>((row, line) => {
+  var rows = sheet.rows<PackingRow>()
+  while rows.next() is some((row, line)) {
     action =
       row.to_action() else fail sheet.mistake(line, "{row.action.name} takes {row.action.columns}")
     if row.product is some(product) and not products.has(product) {
@@ -140,7 +143,7 @@ fn read_entries(sheet: Sheet, products: Map<Text, Allowance>) -> List<Entry> {
     }
 
     entries.push(Entry { event: Event { minute: row.time.minute, item: row.item, action }, line })
-  })
+  }
 
   entries
 }
@@ -152,7 +155,8 @@ ReadingRow is csv.Csv
 fn read_logs(log_sheets: [Sheet], places: Intervals) -> Logs {
   var readings = Map<Text, List<Reading>>()
   for sheet in log_sheets {
-    sheet.each_row<ReadingRow>((row, line) => {
+    var rows = sheet.rows<ReadingRow>()
+    while rows.next() is some((row, line)) {
       if places.get(row.place) is not some(some(_)) {
         fail sheet.mistake(line, "{row.place} isn't listed as a place with a logger")
       }
@@ -160,7 +164,7 @@ fn read_logs(log_sheets: [Sheet], places: Intervals) -> Logs {
       temperature = Extremes.around(row.celsius)
         else fail sheet.mistake(line, "celsius must be above -273.15 and at most 1000")
       readings.get_or_insert(row.place, []).push(Reading { minute: row.time.minute, temperature })
-    })
+    }
   }
 
   var merged: Logs = Map()

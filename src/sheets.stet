@@ -8,27 +8,49 @@ pub fn Sheet.mistake(self, line: Int, message: Str) -> Mistake {
   Mistake { sheet: @name, line, message }
 }
 
-// Passes each row and its line number to `handle`. Columns that Row doesn't have are ignored.
-pub fn Sheet.each_row<Row: csv.Csv + Owned>(self, handle: fn(Row, Int) fails Mistake) {
-  @read_rows<Row>(handle) catch e {
-    fail match e {
-      Mistake(mistake) => mistake
-      csv.ParseError(error) => @mistake(error.line, "{error.kind.message()}")
-      csv.RecordError(error) => @mistake(error.line, "{error.column} {error.message}")
-    }
-  }
-}
+// The rows of a sheet that are still to be read.
+pub type Rows<Row> { sheet: read Sheet, reader: csv.Reader }
 
-fn Sheet.read_rows<Row: csv.Csv + Owned>(self, handle: fn(Row, Int) fails Mistake) {
-  var reader = csv.named_reader(@text, ',')
-  reader.rename_columns(name => name.trim().lower_ascii())
+// Checks the header. Columns that Row doesn't have are ignored.
+pub fn Sheet.rows<Row: csv.Csv + Owned>(self) -> Rows<Row> {
+  claim before csv.named_reader(text, _, _) { text == @text }
+  claim after csv.named_reader(_, _, _) returned _ { csv.Reader.next never called }
+
+  var reader = csv.named_reader(@text, ',') catch e { fail @unparsed(e) }
+  reader.rename_columns(name => name.trim().lower_ascii()) catch e { fail @unparsed(e) }
   for column in csv.column_names<Row>() {
     if not reader.names.has(column) { fail @mistake(1, "the column {column} is missing") }
   }
 
-  while reader.next() {
-    // A spreadsheet saves an empty row as a line of commas.
-    if reader.row.all(cell => cell.is_blank()) { continue }
-    handle(reader.decode<Row>(csv.RecordOptions { trim_cells: true }), reader.line)
+  Rows { sheet: self, reader }
+}
+
+// Returns the next row and its line number.
+pub fn Rows.next<Row: csv.Csv + Owned>(edit self) -> (Row, Int)? {
+  // It passes over blank rows alone, and ends only where the text does.
+  claim before csv.Reader.next(reader) {
+    csv.Reader.next never called or reader.row.all(cell => cell.is_blank())
   }
+
+  claim if succeeds and result is none { last csv.Reader.next returned false }
+  claim if succeeds and result is some((row, _)) {
+    any csv.Reader.decode<Row>(_, _) returned decoded { identical(decoded, row) }
+  }
+
+  loop {
+    has_row = @reader.next() catch e { fail @sheet.unparsed(e) }
+    if not has_row { return none }
+
+    // A spreadsheet saves an empty row as a line of commas.
+    if @reader.row.all(cell => cell.is_blank()) { continue }
+    row = @reader.decode<Row>(csv.RecordOptions { trim_cells: true }) catch e {
+      fail @sheet.mistake(e.line, "{e.column} {e.message}")
+    }
+
+    return (row, @reader.line)
+  }
+}
+
+fn Sheet.unparsed(self, error: csv.ParseError) -> Mistake {
+  @mistake(error.line, "{error.kind.message()}")
 }
