@@ -15,7 +15,7 @@ spec fn Reading.covers(self, minute: Int, interval: Int) -> Bool {
 }
 
 // Whether a minute's temperature takes in every reading that covers it, and makes nothing up.
-spec fn is_faithful(
+pub spec fn is_faithful(
   temperature: Extremes?,
   minute: Int,
   readings: [Reading],

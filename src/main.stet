@@ -29,23 +29,56 @@ Options is cli.Cli {
   folder as "FOLDER", until as "--until TIME", lot as "--lot NAME"
 }
 
+fn path_in(folder: Path, name: Str) -> Path { "{folder}/{name}" }
+
 fn read_sheet(folder: Path, name: Str) -> Sheet {
-  Sheet { name, text: io.read_text("{folder}/{name}") }
+  claim if succeeds {
+    any io.read_text(path, _) returned text {
+      path == path_in(folder, name) and text == result.text
+    }
+  }
+
+  Sheet { name, text: io.read_text(path_in(folder, name)) }
 }
 
 fn read_records(folder: Path) -> Records {
+  claim if succeeds { has_each_log(result.logs, path_in(folder, "logs")) }
+
   Records {
     allowances: read_sheet(folder, "allowances.csv"),
     places: read_sheet(folder, "places.csv"),
     packing: read_sheet(folder, "packing.csv"),
-    logs: read_logs("{folder}/logs"),
+    logs: read_logs(path_in(folder, "logs")),
+  }
+}
+
+// Whether a file is hidden, or else was read and has its text among the sheets that were found.
+spec fn has_log(found: [Sheet], folder: Path, name: Text) -> Bool {
+  name.starts_with(".") or any read_sheet(from, file) returned read {
+    from == folder and file == name and any sheet in found { sheet.text == read.text }
+  }
+}
+
+spec fn has_each_log(found: [Sheet], folder: Path) -> Bool {
+  any io.list_names(listed) returned names {
+    listed == folder and every name in names { has_log(found, folder, name) }
   }
 }
 
 // Every file that isn't hidden is read, so that no log is passed over because of its extension.
 fn read_logs(folder: Path) -> List<Sheet> {
-  names = io.list_names(folder).filter(name => not name.starts_with("."))
-  names.map(name => Sheet { ..read_sheet(folder, name), name: "logs/{name}" })
+  claim if succeeds { has_each_log(result, folder) }
+
+  names = io.list_names(folder)
+  var found = List<Sheet>()
+  for index, name in names {
+    invariant every done in names[..index] { has_log(found, folder, done) }
+
+    if name.starts_with(".") { continue }
+    found.push(Sheet { ..read_sheet(folder, name), name: "logs/{name}" })
+  }
+
+  found
 }
 
 fn run(options: Options) -> Outcome {

@@ -1,19 +1,31 @@
 // Builds a Mission from the logistics lead's files, and refuses files that don't agree. A row that
 // names something unknown is never skipped, since it may be the one that shows the heat.
+part readings
+
 import csv
 import ./allowances { Allowance }
 import ./history { Entry }
 import ./journey { Logs, Tracking }
 import ./logs { Interval, Reading }
-import ./minutes { WrittenLength, WrittenTime }
+import ./minutes { Minute, WrittenLength, WrittenTime }
 import ./packing { Action, Event, Packing }
 import ./review { Mission }
-import ./sheets { Sheet }
+import ./sheets { Rows, Sheet }
 import ./temperatures { Celsius, Extremes }
 
 pub data Records { allowances: Sheet, places: Sheet, packing: Sheet, logs: List<Sheet> }
 
 pub fn Records.read(self) -> Mission {
+  claim if succeeds {
+    every sheet in @logs { was_read(sheet) }
+  }
+
+  claim if succeeds {
+    any read_places(sheet) returned places {
+      sheet == @places and is_as_logged(result.tracking.logs, places)
+    }
+  }
+
   products = read_allowances(@allowances)
   places = read_places(@places)
   packing = read_packing(@packing, products, places)
@@ -146,32 +158,4 @@ fn read_entries(sheet: Sheet, products: Map<Text, Allowance>) -> List<Entry> {
   }
 
   entries
-}
-
-data ReadingRow { time: WrittenTime, place: Name, celsius: F64 }
-
-ReadingRow is csv.Csv
-
-fn read_logs(log_sheets: [Sheet], places: Intervals) -> Logs {
-  var readings = Map<Text, List<Reading>>()
-  for sheet in log_sheets {
-    var rows = sheet.rows<ReadingRow>()
-    while rows.next() is some((row, line)) {
-      if places.get(row.place) is not some(some(_)) {
-        fail sheet.mistake(line, "{row.place} isn't listed as a place with a logger")
-      }
-
-      temperature = Extremes.around(row.celsius)
-        else fail sheet.mistake(line, "celsius must be above -273.15 and at most 1000")
-      readings.get_or_insert(row.place, []).push(Reading { minute: row.time.minute, temperature })
-    }
-  }
-
-  var merged: Logs = Map()
-  for place, logs_every in places {
-    interval = logs_every else continue
-    merged[place] = logs.merge(readings.swap_remove(place) else [], interval)
-  }
-
-  merged
 }
