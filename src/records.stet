@@ -16,13 +16,15 @@ import ./temperatures { Celsius, Extremes }
 pub data Records { allowances: Sheet, places: Sheet, packing: Sheet, logs: List<Sheet> }
 
 pub fn Records.read(self) -> Mission {
+  claim if succeeds { has_each_allowance(result.allowances) }
+  claim if succeeds { is_as_packed(result.tracking.packing) }
   claim if succeeds {
     every sheet in @logs { was_read(sheet) }
   }
 
   claim if succeeds {
     any read_places(sheet) returned places {
-      sheet == @places and is_as_logged(result.tracking.logs, places)
+      sheet == @places and has_each_place(places) and is_as_logged(result.tracking.logs, places)
     }
   }
 
@@ -48,10 +50,27 @@ data AllowanceRow {
 
 AllowanceRow is csv.Csv
 
+// Each product has the limits that its row gives.
+spec fn has_each_allowance(products: Map<Text, Allowance>) -> Bool {
+  every csv.Reader.decode<AllowanceRow>(_, _) returned row {
+    products.get(row.product) is some(allowed)
+      and (allowed.absolute_min, allowed.absolute_max) == (row.absolute_min, row.absolute_max)
+      and (allowed.hot_above, allowed.max_mkt) == (row.hot_above, row.max_mkt)
+      and allowed.max_hot_time == row.max_hot_time.minutes
+      and allowed.max_unknown_time == row.max_unknown_time.minutes
+  }
+}
+
 fn read_allowances(sheet: Sheet) -> Map<Text, Allowance> {
+  claim if succeeds {
+    has_each_allowance(result) and last Rows<AllowanceRow>.next(_) returned none
+  }
+
   var products = Map<Text, Allowance>()
   var rows = sheet.rows<AllowanceRow>()
   while rows.next() is some((row, line)) {
+    invariant has_each_allowance(products)
+
     if products.has(row.product) { fail sheet.mistake(line, "{row.product} is listed twice") }
     if not [row.hot_above, row.max_mkt].all(
       limit => row.absolute_min <= limit <= row.absolute_max
@@ -79,10 +98,22 @@ PlaceRow is csv.Csv
 // Every place, with its logger's interval if it has a logger.
 type Intervals = Map<Text, Interval?>
 
+spec fn has_each_place(places: Intervals) -> Bool {
+  every csv.Reader.decode<PlaceRow>(_, _) returned row {
+    places.get(row.place) is some(interval) and interval == row.logs_every?.minutes
+  }
+}
+
 fn read_places(sheet: Sheet) -> Intervals {
+  claim if succeeds {
+    has_each_place(result) and last Rows<PlaceRow>.next(_) returned none
+  }
+
   var places: Intervals = Map()
   var rows = sheet.rows<PlaceRow>()
   while rows.next() is some((row, line)) {
+    invariant has_each_place(places)
+
     if places.has(row.place) { fail sheet.mistake(line, "{row.place} is listed twice") }
     places[row.place] = if row.logs_every is some(length) {
       Interval.of(length.minutes) else fail sheet.mistake(line, "logs_every must be at least 1m")
@@ -128,10 +159,36 @@ fn PackingRow.to_action(self) -> Action? {
   }
 }
 
-fn read_packing(sheet: Sheet, products: Map<Text, Allowance>, places: Intervals) -> Packing {
-  claim if succeeds and read_entries(sheet, products) returns entries {
-    history.follows(result, entries)
+spec fn PackingRow.is_read_as(self, event: Event) -> Bool {
+  event.minute == @time.minute
+    and event.item == @item
+    and event.action.destination() == @into
+    and match event.action {
+      :receive(product, _) => @action is :receive and @product == product
+      :split(parent, _) => @action is :split and @from == parent
+      :move(_) => @action is :move
+      :finish => @action is :finish
+    }
+}
+
+// There's an entry for each packing row, and for nothing else.
+spec fn are_the_rows(entries: [Entry]) -> Bool {
+  (every csv.Reader.decode<PackingRow>(_, _) returned row {
+    any entry in entries { row.is_read_as(entry.event) }
+  })
+    and every entry in entries {
+      any csv.Reader.decode<PackingRow>(_, _) returned row { row.is_read_as(entry.event) }
+    }
+}
+
+spec fn is_as_packed(packing: Packing) -> Bool {
+  any read_entries(_, _) returned entries {
+    are_the_rows(entries) and history.follows(packing, entries)
   }
+}
+
+fn read_packing(sheet: Sheet, products: Map<Text, Allowance>, places: Intervals) -> Packing {
+  claim if succeeds { is_as_packed(result) }
 
   packing = history.replay(
     places.keys(),
@@ -145,9 +202,15 @@ fn read_packing(sheet: Sheet, products: Map<Text, Allowance>, places: Intervals)
 }
 
 fn read_entries(sheet: Sheet, products: Map<Text, Allowance>) -> List<Entry> {
+  claim if succeeds {
+    are_the_rows(result) and last Rows<PackingRow>.next(_) returned none
+  }
+
   var entries = List<Entry>()
   var rows = sheet.rows<PackingRow>()
   while rows.next() is some((row, line)) {
+    invariant are_the_rows(entries)
+
     action =
       row.to_action() else fail sheet.mistake(line, "{row.action.name} takes {row.action.columns}")
     if row.product is some(product) and not products.has(product) {
