@@ -88,6 +88,17 @@ test "each reason for a hold is explained" with scenarios {
   })
 }
 
+test "columns line up after a name whose letters are wide" with scenarios {
+  with_example(() => {
+    add_row("m/packing.csv", "2027-01-06T11:00Z,receive,縫合糸-é,fridge,sutures,")
+    add_row("m/packing.csv", "2027-01-06T11:30Z,finish,縫合糸-é,,,")
+    stdout = run_command(on_arrival).stdout
+    expect stdout.contains("\nLot       Product  Logged")
+      and stdout.contains("\nSUT-1B    sutures  2d 30m")
+    expect stdout.contains("\n縫合糸-é  sutures  30m")
+  })
+}
+
 test "bad input gives a message and no report" with scenarios {
   with_example(() => {
     expect run_command("x") == refusal("x/allowances.csv: no such file or folder")

@@ -17,18 +17,35 @@ pub fn preamble(mission: Mission, until: Minute) -> Text {
 }
 
 pub fn summary(assessments: [Assessment]) -> Text {
-  var text = ""
-  for status in Status.all {
-    listed = assessments.filter(each => each.status == status)
-    if listed.is_empty() and status is :finished | :upcoming { continue }
-    text.add(section(status, listed))
-  }
+  // Each section is written from the lots that have its status, and sees no others.
+  claim result
+    == section(:hold, having(:hold, assessments))
+      + section(:usable, having(:usable, assessments))
+      + section(:finished, having(:finished, assessments))
+      + section(:upcoming, having(:upcoming, assessments))
+      + order_of_use(offers(assessments))
 
-  text + order_of_use(assessments)
+  // No lot is left out.
+  claim every each in assessments { is_listed(result, each) }
+
+  var text = ""
+  for status in Status.all { text.add(section(status, having(status, assessments))) }
+  text + order_of_use(offers(assessments))
+}
+
+// Whether a line of the text begins with the lot's name.
+pub spec fn is_listed(text: [u8], lot: Assessment) -> Bool { text.contains("\n" + lot.name + " ") }
+
+fn having(status: Status, assessments: [Assessment]) -> List<Assessment> {
+  claim identical(result, assessments.filter(each => each.status == status))
+
+  assessments.filter(each => each.status == status)
 }
 
 // One lot's verdict, where it came from, and each leg of its journey.
 pub fn journey(mission: Mission, assessment: Assessment) -> Text {
+  claim result.starts_with(section(assessment.status, [assessment]))
+
   verdict = section(assessment.status, [assessment])
   if assessment.status is :upcoming { return verdict }
 
@@ -43,23 +60,41 @@ table heading(status: Status) -> Str {
 }
 
 fn section(status: Status, listed: [Assessment]) -> Text {
-  body = if listed.is_empty() {
-    "none\n"
-  } else if status is :upcoming {
-    listed.map(each => "{each.name} is dated {format_time(each.lot.created)}\n").join("")
-  } else {
-    totals(listed)
+  claim if listed.size > 0 { result.starts_with("\n{heading(status)}\n") }
+  claim every each in listed { is_listed(result, each) }
+
+  if listed.is_empty() {
+    return if status is :finished | :upcoming { "" } else { "\n{heading(status)}\nnone\n" }
   }
 
-  "\n{heading(status)}\n{body}"
+  (titles, details) = if status is :upcoming { dates(listed) } else { totals(listed) }
+  var text = "\n{heading(status)}\n"
+  if titles is some(line) { text.add("{line}\n") }
+  for index, each in listed {
+    invariant text.ends_with("\n") and text.starts_with("\n{heading(status)}\n")
+    invariant every done in listed[..index] { is_listed(text, done) }
+
+    text.add("{each.name} {details[index]}\n")
+  }
+
+  text
 }
 
-// A table with a row for each lot, and below the row, any reasons to hold it.
-fn totals(listed: [Assessment]) -> Text {
-  var rows: List<List<Text>> = [["Lot", "Product", "Logged", "Unknown", "Hot", "MKT", "Range"]]
+// A section's column titles, if it has any, and what follows each lot's name.
+type Body = (Text?, List<Text>)
+
+fn dates(listed: [Assessment]) -> Body {
+  (none, listed.map(each => "is dated {format_time(each.lot.created)}"))
+}
+
+// A table with a row for each lot, and below the row, any reasons to hold it. The names are left
+// for `section` to write, since a proof can't follow them through `format_table`.
+fn totals(listed: [Assessment]) -> Body {
+  var rows: List<List<Text>> = [["Product", "Logged", "Unknown", "Hot", "MKT", "Range"]]
+  var width = "Lot".size
   for each in listed {
+    width = max(width, unicode.display_width(each.name))
     rows.push([
-      each.name,
       each.lot.product,
       format_length(each.total.logged()),
       "{format_length(each.total.unknown)} of {format_length(each.allowance.max_unknown_time)}",
@@ -71,9 +106,13 @@ fn totals(listed: [Assessment]) -> Text {
 
   aligned = unicode.format_table(rows, [])
   lines = aligned.lines()
-  var text = "{lines[0]}\n"
-  for index, each in listed { text.add("{lines[index + 1]}\n{reasons(each)}") }
-  text
+  var details = List<Text>()
+  for index, each in listed {
+    padding = " ".repeat(width - unicode.display_width(each.name))
+    details.push("{padding} {lines[index + 1]}{reasons(each)}")
+  }
+
+  ("{"Lot".pad_end(width)}  {lines[0]}", details)
 }
 
 fn reasons(assessment: Assessment) -> Text {
@@ -82,7 +121,7 @@ fn reasons(assessment: Assessment) -> Text {
     lines.push("was finished at {format_time(minute)}, so it may have been used")
   }
 
-  lines.map(line => "  - {line}\n").join("")
+  lines.map(line => "\n  - {line}").join("")
 }
 
 fn explain(concern: Concern, allowed: Allowance) -> Text {
@@ -98,14 +137,46 @@ fn explain(concern: Concern, allowed: Allowance) -> Text {
   }
 }
 
-fn order_of_use(assessments: [Assessment]) -> Text {
-  usable = assessments.filter(each => each.status is :usable)
-  var text = "\nUSE FIRST\n"
-  for product, lots in usable.group_by(each => each.lot.product) {
-    text.add("{product}: {lots.map(each => each.name).join(", then ")}\n")
+// The lots that are offered for use, by product, in the order that they were given.
+fn offers(assessments: [Assessment]) -> Map<Text, List<Text>> {
+  claim every product, names in result {
+    names == assessments
+      .filter(each => each.status is :usable and each.lot.product == product)
+      .map(each => each.name)
   }
 
-  if usable.is_empty() { text.add("none\n") }
+  claim every each in assessments {
+    if each.status is :usable { result.has(each.lot.product) }
+  }
+
+  var found = Map<Text, List<Text>>()
+  for index, each in assessments {
+    invariant every product: Text {
+      (found.get(product) else [])
+        == assessments[..index]
+          .filter(done => done.status is :usable and done.lot.product == product)
+          .map(done => done.name)
+    }
+
+    if each.status is :usable { found.get_or_insert(each.lot.product, []).push(each.name) }
+  }
+
+  found
+}
+
+fn order_of_use(offered: Map<Text, List<Text>>) -> Text {
+  claim result
+    == "\nUSE FIRST\n"
+      + if offered.is_empty() {
+        "none\n"
+      } else {
+        offered.entry_list()
+          .flat_map(entry => entry.key + ": " + entry.value.join(", then ") + "\n")
+      }
+
+  if offered.is_empty() { return "\nUSE FIRST\nnone\n" }
+  var text = "\nUSE FIRST\n"
+  for product, names in offered { text.add("{product}: {names.join(", then ")}\n") }
   text
 }
 
