@@ -3,10 +3,10 @@
 // Reads a mission's files and prints the review, or one lot's journey.
 import cli
 import io
-import ./minutes { WrittenTime }
+import ./minutes { Minute, WrittenTime }
 import ./records { Records }
 import ./report
-import ./review { Assessment }
+import ./review { Assessment, Mission }
 import ./sheets { Mistake, Sheet }
 
 const program = "heat-budget"
@@ -81,7 +81,46 @@ fn read_logs(folder: Path) -> List<Sheet> {
   found
 }
 
+// Whether `mission` was made from the files in the folder that the options name.
+spec fn was_read(mission: Mission, options: Options) -> Bool {
+  any read_records(folder) returned records {
+    folder == options.folder.path()
+      and any Records.read(given) returned made { given == records and identical(made, mission) }
+  }
+}
+
+spec fn is_asked_for(until: Minute, options: Options) -> Bool {
+  if options.until is some(asked) {
+    until == asked.minute
+  } else {
+    any Clock.now() returned now { minutes.minute_of(now) == until }
+  }
+}
+
 fn run(options: Options) -> Outcome {
+  // Nothing is printed unless the records were accepted.
+  claim before io.write_stdout(_) { Records.read returned _ }
+
+  // A verdict comes with the whole report of the review that it's from.
+  claim if succeeds and result is :none_held | :some_held and options.lot is none {
+    any Mission.review(mission, until) returned assessments {
+      was_read(mission, options)
+        and is_asked_for(until, options)
+        and io.printed() == report.preamble(mission, until) + report.summary(assessments)
+        and (result is :none_held) == every each in assessments { each.status is not :hold }
+    }
+  }
+
+  claim if succeeds and result is :none_held | :some_held and options.lot is some(name) {
+    any Mission.assess(mission, _, until) returned assessment {
+      assessment.name == name
+        and was_read(mission, options)
+        and is_asked_for(until, options)
+        and io.printed() == report.preamble(mission, until) + report.journey(mission, assessment)
+        and (result is :none_held) == (assessment.status is not :hold)
+    }
+  }
+
   mission = read_records(options.folder.path()).read()
   until = options.until?.minute
     else minutes.minute_of(Clock.now())
@@ -115,6 +154,12 @@ fn complain(outcome: Outcome, message: Str) -> Outcome {
 }
 
 fn main() -> u8 {
+  // Once the options are read, the codes 0 and 1 are only ever verdicts.
+  claim every cli.read<Options>(_, _, _, _, _) returned options {
+    (result == 0) == (run(options: options) returned :none_held)
+      and (result == 1) == (run(options: options) returned :some_held)
+  }
+
   options = cli.read<Options>(program) catch e { return cli.report(e) }
   outcome = run(options) catch e {
     complain(:bad_input, match e {

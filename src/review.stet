@@ -1,6 +1,6 @@
 // Decides which lots to hold, and in what order to use the rest.
 import ./allowances { Allowance, Concern }
-import ./exposure { Exposure, could_be_mkt, count_logged, total_heat, was_averaged }
+import ./exposure { Exposure, could_be_mkt, count_above, count_logged, total_heat, was_averaged }
 import ./journey { Tracking }
 import ./minutes { Minute, Minutes }
 import ./packing { Leg, Lot }
@@ -84,11 +84,19 @@ pub fn Assessment.hot_time(self) -> Minutes { @total.minutes_above(@allowance.ho
 // The most hot time that the lot can have had.
 fn Assessment.worst_case(self) -> Int { @hot_time() + @total.unknown }
 
+// How many of the lot's minutes were hot or unknown.
+spec fn Assessment.at_risk(self) -> Int {
+  count_above(@total.counted, @allowance.hot_above) + @total.counted.count(minute => minute is none)
+}
+
 // Assesses every lot. They're grouped by product, each in the order that its lots should be used.
 pub fn Mission.review(self, until: Minute) -> List<Assessment> {
   claim is_permutation(result.map(each => each.name), @tracking.packing.lots.keys())
   claim every each in result { @is_right(each, until) }
   claim every each in result { was_averaged(each.total.counted, each.mkt) }
+  claim every i in 0..result.size, j in 0..i {
+    if result[j].lot.product == result[i].lot.product { result[j].at_risk() >= result[i].at_risk() }
+  }
 
   var assessments = @tracking.packing.lots.keys().map(name => @assess(name, until))
   assessments.sort_by(each => {
