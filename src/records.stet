@@ -3,6 +3,7 @@
 part readings
 
 import csv
+import unicode
 import ./allowances { Allowance }
 import ./history { Entry }
 import ./journey { Logs, Tracking }
@@ -190,10 +191,9 @@ spec fn is_as_packed(packing: Packing) -> Bool {
 fn read_packing(sheet: Sheet, products: Map<Text, Allowance>, places: Intervals) -> Packing {
   claim if succeeds { is_as_packed(result) }
 
-  packing = history.replay(
-    places.keys(),
-    read_entries(sheet, products),
-  ) catch history.Contradiction(found) {
+  entries = read_entries(sheet, products)
+  check_names_differ(sheet, entries)
+  packing = history.replay(places.keys(), entries) catch history.Contradiction(found) {
     fail sheet.mistake(found.line, found.conflict.message())
   }
 
@@ -221,4 +221,27 @@ fn read_entries(sheet: Sheet, products: Map<Text, Allowance>) -> List<Entry> {
   }
 
   entries
+}
+
+// If two lots' names printed alike, the report could seem to offer the one that it holds.
+fn check_names_differ(sheet: Sheet, entries: [Entry]) {
+  var names = Map<Text, Text>()
+  for entry in entries {
+    Event { item, action, .. } = entry.event
+    if action is :move(_) | :finish { continue }
+    if names.get_or_insert(appearance(item), item) != item {
+      fail sheet.mistake(entry.line, "{item} is written in two ways that look the same")
+    }
+  }
+}
+
+// A name without what a reader can't see: invisible characters, kinds of spaces and how accents
+// were typed.
+fn appearance(name: Str) -> Text {
+  var visible = ""
+  for char in name.chars {
+    if not unicode.is_default_ignorable(char) { visible.push_char(char) }
+  }
+
+  unicode.nfc(unicode.words(visible).join(" "))
 }

@@ -84,6 +84,22 @@ test "a contradiction is reported at its own line, wherever that is in the file"
     == "packing 4: A is put somewhere twice in the same minute"
 }
 
+fn with_lots(first: Str, second: Str) -> Records {
+  with_rows(
+    event: [first, second].map(name => "1970-01-01T00:20Z,receive,{name},bag,p,\n").join("")
+  )
+}
+
+test "two lots can't have names that differ only in what isn't seen" {
+  twin = each("é 1\u{a0}", "é\u{a0}1", "é  1", "é \u{200b}1", "e\u{301} 1")
+  expect with_lots("é 1", twin).complaint()
+    == "packing 4: {twin} is written in two ways that look the same"
+}
+
+test "names that can be told apart are different lots" {
+  expect with_lots("é 1", each("É 1", "e 1", "é1", "é-1")).complaint() == "none"
+}
+
 test "mistakes in a log" {
   place = each("Fridge", "bag")
   expect with_rows(reading: "1970-01-01T00:20Z,{place},4").complaint()
