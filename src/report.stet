@@ -72,6 +72,8 @@ fn section(status: Status, listed: [Assessment]) -> Text {
   if titles is some(line) { text.add("{line}\n") }
   for index, each in listed {
     invariant text.ends_with("\n") and text.starts_with("\n{heading(status)}\n")
+
+    // Each name begins a line, and stays there as more is added.
     invariant every done in listed[..index] { is_listed(text, done) }
 
     text.add("{each.name} {details[index]}\n")
