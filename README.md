@@ -77,14 +77,37 @@ Start from a copy of [example/](example), whose allowances are made up. The file
 
 ## What's proved
 
-These hold for every mission, once its files have been read:
+The proofs hold for every mission. They start from the rows as the CSV library decodes them, and end at the printed text and the exit code.
 
-- Every minute of a lot's journey is counted exactly once, at its nearest logger's temperature or as unknown.
+**Records**
+- Every file in logs/ that isn't hidden is read to its end, and so are the other three sheets. Only blank rows are skipped.
+- Each product has the limits that its row gives, and each place has its row's interval.
+- Every reading counts in its own place's log, for each minute that it covers, whichever file it's in. A minute has exactly the hottest and coldest of the readings that cover it, and is unknown if none does.
+- Every packing row takes effect: a lot is received, split off or finished at the row's minute, and an item stays where it's put until it's next moved. A row changes nothing but its own item, and no lot appears or is finished without one.
 - No split or move changes a lot's earlier minutes, and a split lot has all of its parent's minutes from before the split.
-- A minute in a place's merged log has exactly the hottest and coldest of the readings that cover it, and is unknown if none does.
+- Replaying the packing history refuses a row exactly when it reuses a name, names a lot or place that doesn't exist by then, uses a finished lot, puts an item somewhere twice in a minute, or puts a box inside itself. No report is printed from records that were refused.
+
+**Verdicts**
+- Every minute of a lot's journey is counted exactly once, at its nearest logger's temperature or as unknown.
+- A lot has an MKT exactly when it has a logged minute, and that's calculated from just its own minutes, each counted once.
 - A lot that exists by the time of the review is held exactly when it broke an absolute limit, has too much unknown or hot time, or its calculated MKT is over the limit. No answer from C can release a lot that's held for one of the other reasons.
 - Every lot gets exactly one verdict.
 
-**Only tested:** reading the files and refusing contradictory ones, that each packing row takes effect as written, the value of the MKT, the order of use, the printed report and the exit codes. The tests compare random missions with a separate minute-by-minute model, and run one of 2,000 lots and 1.2 million readings, which takes about 4 seconds and 130 MB.
+**The report**
+- Every lot's name begins a line in the section for its verdict, and each section is written from those lots alone.
+- USE FIRST names exactly the lots that are within their allowances and not finished, so never a held one. For each product, those with more hot and unknown time come first.
+- Once the options are read, the exit code is 0 or 1 only if the whole report was written, and it's then 1 exactly when a lot is held. With `--lot`, that's about the one lot.
 
-**Checked at run time:** each MKT lies between the coldest and hottest temperatures that it averages, and arithmetic doesn't overflow. If either check failed, the program would stop with no report.
+## What's checked at run time
+
+Nothing is proved about C, so each MKT is checked: it can't be above the hottest minute, or below the plain average rounded down to a hundredth. So a lot whose plain average is a hundredth or more over `max_mkt` is never released. It's also checked that arithmetic doesn't overflow, that a lot's product has allowances, and that following boxes outward comes to an end. If a check failed, the program would stop with no report.
+
+## What's only tested
+
+- Turning text into rows: CSV, times, lengths of time, and rounding a reading outward. Also which file is read as which sheet, and the order of packing rows within a minute.
+- The other refusals, such as a limit that's out of range or two lots whose names look the same, and that valid files are accepted.
+- The MKT's value, within the bounds above.
+- Ties in the order of use.
+- The report's headings, its figures and reasons for a hold, and the exit codes 2 and 3. The legs that `--lot` prints are compared only on the example.
+
+A separate minute-by-minute model makes random missions with three products, nested boxes, readings at and around the limits, and logs that are shuffled over several files. The tests compare their reviews at every minute, and the whole printed report and exit code at a few. One more mission has 2,000 lots and 1.2 million readings, and takes about 4 seconds and 110 MB.
