@@ -81,8 +81,8 @@ pub spec fn follows(packing: Packing, entries: [Entry]) -> Bool {
 pub fn replay(place_names: [Text], take entries: List<Entry>) -> Packing {
   claim if succeeds { follows(result, old entries) }
 
-  // A history is refused only for an event that contradicts those before it.
-  claim if fails { Packing.apply failed _ }
+  // A history is refused exactly when an event contradicts those before it.
+  claim if fails { Packing.apply failed _ } else { Packing.apply never failed }
 
   // The sort is stable, so entries for the same minute stay in the file's order.
   entries.sort_by_int(entry => entry.event.minute)
