@@ -140,16 +140,14 @@ test "a random mission's report and exit code agree with the model" (seed: Int) 
   })
 }
 
-test "with --lot, each lot has the model's verdict and exit code" (seed: Int) with scenarios {
+test "with --lot, each lot has the model's journey and exit code" (seed: Int) with scenarios {
   world = World.new(seed)
   until = seed.floor_mod(model.length + 1)
   scenarios.run(main, autostart: false, () => {
     write_mission(world, seed)
     for lot in world.lots_at(until) {
       result = run_command("m --until {stamp(until)} --lot {lot.name}")
-      (verdict, journey) = result.stdout.cut_text("\nJOURNEY\n")
-      expect verdict == model_report.verdict(world, until, lot)
-      expect (journey is not none) == lot.exists
+      expect result.stdout == model_report.journey(world, until, lot)
       expect result.exit_code == if lot.status() == "hold" { 1 } else { 0 }
     }
   })

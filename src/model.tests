@@ -23,6 +23,15 @@ pub table Product | lowest: Int | highest: Int | hot: Int | max_hot: Int | max_m
   r | 2250 | 50_000 | 27_500 | 3  | 30_000 | 60
 }
 
+pub data ModelMinute {
+  around: List<Text>,
+  logger: Text?,
+  is_moved: Bool,       // whether the lot, or anything around it, was put somewhere in this minute
+  readings: List<Int>,  // those that cover it
+}
+
+pub data ModelSplit { child: Text, parent: Text, minute: Int }
+
 pub data ModelLot {
   name: Text,
   product: Product,
@@ -30,7 +39,8 @@ pub data ModelLot {
   created: Int,
   finished: Int? = none,
   exists: Bool = true,
-  minutes: List<List<Int>> = [],  // for each minute, the readings that cover it
+  splits: List<ModelSplit> = [],  // latest first
+  minutes: List<ModelMinute> = [],
 }
 
 data ModelReading { minute: Int, place: Text, thousandths: Int }
@@ -150,7 +160,8 @@ fn World.receive(edit self, product: Product, into: Str) {
 
 fn World.split(edit self, parent: ModelLot, into: Str) {
   name = "L{@lots.size}"
-  @lots.push(ModelLot { ..parent, name, created: @now })
+  splits = [ModelSplit { child: name, parent: parent.name, minute: @now }] + parent.splits
+  @lots.push(ModelLot { ..parent, name, created: @now, splits })
   @put("split", name, into, ",{parent.name}")
 }
 
@@ -166,17 +177,18 @@ fn World.around(self, item: Str) -> List<Text> {
   [place] + @around(place)
 }
 
-fn World.readings_for(self, item: Str) -> List<Int> {
+fn World.this_minute(self, item: Str) -> ModelMinute {
   around = @around(item)
-  logger = around.first_where(place => intervals.has(place)) else return []
+  logger: Text? = around.first_where(place => intervals.has(place))
+  is_moved = @moved_this_minute.has(item) or around.any(place => @moved_this_minute.has(place))
   current =
-    @readings.filter(each => each.place == logger and @now - each.minute < intervals[logger])
-  current.map(each => each.thousandths)
+    @readings.filter(each => each.place == logger and @now - each.minute < intervals[each.place])
+  ModelMinute { around, logger, is_moved, readings: current.map(each => each.thousandths) }
 }
 
 fn World.tick(edit self) {
   for index in 0..@lots.size {
-    current = @readings_for(@lots[index].name)
+    current = @this_minute(@lots[index].name)
     if @lots[index].finished is none { @lots[index].minutes.push(current) }
   }
 
@@ -184,8 +196,9 @@ fn World.tick(edit self) {
   @now += 1
 }
 
-pub fn ModelLot.peaks(self) -> List<Int> { @minutes.filter_map(readings => readings.max()) }
-pub fn ModelLot.unknown(self) -> Int { @minutes.count(readings => readings.is_empty()) }
+pub fn ModelLot.readings(self) -> List<Int> { @minutes.flat_map(each => each.readings) }
+pub fn ModelLot.peaks(self) -> List<Int> { @minutes.filter_map(each => each.readings.max()) }
+pub fn ModelLot.unknown(self) -> Int { @minutes.count(each => each.readings.is_empty()) }
 pub fn ModelLot.hot(self) -> Int { @peaks().count(peak => peak > @product.hot) }
 
 pub fn ModelLot.mkt_in_hundredths(self) -> Int? {
@@ -198,8 +211,7 @@ pub fn ModelLot.mkt_in_hundredths(self) -> Int? {
 pub fn ModelLot.status(self) -> Str {
   if not @exists { return "upcoming" }
 
-  is_held = @minutes.join([])
-      .any(reading => reading < @product.lowest or reading > @product.highest)
+  is_held = @readings().any(reading => reading < @product.lowest or reading > @product.highest)
     or @unknown() > @product.max_unknown
     or @hot() > @product.max_hot
     or (@mkt_in_hundredths() is some(mkt) and mkt * 10 > @product.max_mkt)

@@ -22,9 +22,49 @@ pub fn summary(world: World, until: Int) -> Text {
   "{text}\nUSE FIRST\n{if offers == "" { "none\n" } else { offers }}"
 }
 
-// What --lot prints above the lot's journey.
-pub fn verdict(world: World, until: Int, lot: ModelLot) -> Text {
-  preamble(world, until) + section(lot.status(), [lot])
+// What --lot prints.
+pub fn journey(world: World, until: Int, lot: ModelLot) -> Text {
+  var text = preamble(world, until) + section(lot.status(), [lot])
+  if not lot.exists { return text }
+
+  text += "\nJOURNEY\n"
+  for each in lot.splits {
+    text += "{each.child} was split from {each.parent} at {stamp(each.minute)}.\n"
+  }
+
+  var rows: List<List<Text>> = [["From", "Where", "Logger", "Logged", "Unknown", "Hot", "Range"]]
+  for index, minute in lot.minutes {
+    if not minute.is_moved { continue }
+    later = lot.minutes[index + 1..]
+    stay = 1 + (later.find_where(each => each.is_moved) else later.size)
+    minutes = copy lot.minutes[index..index + stay]
+    rows.push(leg_cells(ModelLot { ..lot, start: lot.start + index, minutes }))
+  }
+
+  text + rows.map(row => table_line(row, rows)).join("")
+}
+
+// `leg` is a lot that has just the minutes of one leg.
+fn leg_cells(leg: ModelLot) -> List<Text> {
+  [
+    stamp(leg.start),
+    leg.minutes[0].around.join(" in "),
+    leg.minutes[0].logger else "-",
+    length(leg.peaks().size),
+    length(leg.unknown()),
+    length(leg.hot()),
+    range(leg),
+  ]
+}
+
+fn table_line(row: [Text], rows: [List<Text>]) -> Text {
+  var text = ""
+  for column in 0..6 {
+    width = rows.map(each => each[column].size).max() else 0
+    text += row[column].pad_end(width + 2)
+  }
+
+  "{text}{row[6]}\n"
 }
 
 fn preamble(world: World, until: Int) -> Text {
@@ -54,12 +94,7 @@ fn section(status: Str, lots: [ModelLot]) -> Text {
   titles: List<Text> = ["Lot", "Product", "Logged", "Unknown", "Hot", "MKT", "Range"]
   rows = [titles] + lots.map(lot => cells(lot))
   for index, row in rows {
-    for column in 0..6 {
-      width = rows.map(each => each[column].size).max() else 0
-      text += row[column].pad_end(width + 2)
-    }
-
-    text += "{row[6]}\n"
+    text += table_line(row, rows)
     if index > 0 { text += reasons(lots[index - 1]) }
   }
 
@@ -67,13 +102,6 @@ fn section(status: Str, lots: [ModelLot]) -> Text {
 }
 
 fn cells(lot: ModelLot) -> List<Text> {
-  readings = lot.minutes.join([])
-  range = if readings.min() is some(low) and readings.max() is some(high) {
-    "{degrees(low.floor_div(10))} to {degrees(high.ceil_div(10))}"
-  } else {
-    "-"
-  }
-
   [
     lot.name,
     lot.product.name,
@@ -81,13 +109,19 @@ fn cells(lot: ModelLot) -> List<Text> {
     "{length(lot.unknown())} of {length(lot.product.max_unknown)}",
     "{length(lot.hot())} of {length(lot.product.max_hot)}",
     lot.mkt_in_hundredths().map(mkt => degrees(mkt)) else "-",
-    range,
+    range(lot),
   ]
+}
+
+fn range(lot: ModelLot) -> Text {
+  readings = lot.readings()
+  (some(low), some(high)) = (readings.min(), readings.max()) else return "-"
+  "{degrees(low.floor_div(10))} to {degrees(high.ceil_div(10))}"
 }
 
 fn reasons(lot: ModelLot) -> Text {
   limits = lot.product
-  readings = lot.minutes.join([])
+  readings = lot.readings()
   var text = ""
   if readings.max() is some(high) and high > limits.highest {
     text += "  - reached {degrees(high.ceil_div(10))}, "
