@@ -31,6 +31,36 @@ test "rows may come in any order of time" {
   expect total.minutes_at == Map.of_pairs([(4, 10), (9.5, 10)]) and total.unknown == 5
 }
 
+// A is in the fridge from minute 10, and is still there when the fridge reads `celsius` in
+// minute 20.
+fn with_last_reading(celsius: Str, event: Str) -> Mission {
+  with_rows(
+    place: "van,",
+    event: "1970-01-01T00:10Z,move,bag,fridge,,\n{event}",
+    reading: "1970-01-01T00:10Z,fridge,4\n1970-01-01T00:20:10Z,fridge,{celsius}",
+  ).read()
+}
+
+test "a limit that's broken just before a lot leaves a place holds it" {
+  (lot, action) = each(
+    ("A", "move,A,van,,"),
+    ("A", "move,bag,van,,"),
+    ("B", "split,B,van,,A"),
+    ("A", "finish,A,,,"),
+  )
+
+  mission = with_last_reading(each("60", "-9"), "1970-01-01T00:20:50Z,{action}")
+  found = mission.assess(lot, 30)
+  expect found.status is :hold
+  expect found.total.minutes_at == Map.of_pairs([(4, 10)])
+}
+
+test "a limit that's broken in the minute of the review holds a lot" {
+  mission = with_last_reading(each("60", "-9"), "")
+  expect mission.assess("A", 19).status is :usable
+  expect mission.assess("A", 20).status is :hold
+}
+
 test "a spreadsheet's marks, spaces, empty rows and extra columns are accepted" {
   var records = with_rows()
   records.places.text =
