@@ -21,6 +21,16 @@ pub spec fn Tracking.every_minute(self, lot: Lot, end: Int) -> [Extremes?] {
   range_list(lot.start, end).map(minute => @temperature(@packing.whereabouts(lot, minute), minute))
 }
 
+// Whether the logger that speaks for one of a lot's minutes up to `end` showed `reading`, in that
+// minute or the next. Even if the lot leaves in the next, it may be there when the reading is
+// taken.
+pub spec fn Tracking.may_have_felt(self, lot: Lot, end: Int, reading: Extremes) -> Bool {
+  any minute in lot.start..end {
+    @temperature(@packing.whereabouts(lot, minute), minute) == reading
+      or @temperature(@packing.whereabouts(lot, minute), minute + 1) == reading
+  }
+}
+
 // After any split or repacking, a lot's minutes begin with all those from before.
 pub proof fn exposure_is_kept(
   before: Tracking,

@@ -26,8 +26,9 @@ pub table Product | lowest: Int | highest: Int | hot: Int | max_hot: Int | max_m
 pub data ModelMinute {
   around: List<Text>,
   logger: Text?,
-  is_moved: Bool,       // whether the lot, or anything around it, was put somewhere in this minute
+  is_moved: Bool,  // whether the lot, or anything around it, was put somewhere in this minute
   readings: List<Int>,  // those that cover it
+  next_readings: List<Int> = [],  // those that its logger takes in the next minute
 }
 
 pub data ModelSplit { child: Text, parent: Text, minute: Int }
@@ -133,6 +134,13 @@ fn World.take_reading(edit self, edit rng: Rng) {
 
   place = if rng.below(3) == 0 { "room" } else { "cooler" }
   @readings.push(ModelReading { minute: @now, place, thousandths })
+
+  // It bears on each lot that was there as this minute began, even one that has since left.
+  for edit lot in @lots {
+    if edit lot.minutes.get(@now - 1 - lot.start) is some(last) and last.logger == place {
+      last.next_readings.push(thousandths)
+    }
+  }
 }
 
 fn World.repack(edit self, edit rng: Rng) {
@@ -196,7 +204,10 @@ fn World.tick(edit self) {
   @now += 1
 }
 
-pub fn ModelLot.readings(self) -> List<Int> { @minutes.flat_map(each => each.readings) }
+pub fn ModelLot.readings(self) -> List<Int> {
+  @minutes.flat_map(each => each.readings + each.next_readings)
+}
+
 pub fn ModelLot.peaks(self) -> List<Int> { @minutes.filter_map(each => each.readings.max()) }
 pub fn ModelLot.unknown(self) -> Int { @minutes.count(each => each.readings.is_empty()) }
 pub fn ModelLot.hot(self) -> Int { @peaks().count(peak => peak > @product.hot) }

@@ -4,7 +4,7 @@ import ./exposure { Exposure, could_be_mkt, count_above, count_logged, total_hea
 import ./journey { Tracking }
 import ./minutes { Minute, Minutes }
 import ./packing { Leg, Lot }
-import ./temperatures { Celsius }
+import ./temperatures { Celsius, Extremes }
 
 pub data Mission { allowances: Map<Text, Allowance>, tracking: Tracking }
 
@@ -51,6 +51,16 @@ pub fn Mission.assess(self, name: Str, until: Minute) -> Assessment {
       if minute is some(logged) {
         @allowances[result.lot.product].absolute_min <= logged.coldest
           and logged.hottest <= @allowances[result.lot.product].absolute_max
+      }
+    }
+  }
+
+  // That holds up to the moment that it leaves each place, and for a finished lot too.
+  claim if result.status is :usable | :finished {
+    every reading: Extremes {
+      if @tracking.may_have_felt(result.lot, min(until, result.lot.finished else until), reading) {
+        @allowances[result.lot.product].absolute_min <= reading.coldest
+          and reading.hottest <= @allowances[result.lot.product].absolute_max
       }
     }
   }
