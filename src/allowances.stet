@@ -20,22 +20,22 @@ pub type Concern =
   | hot_too_long(Minutes)
   | mkt_too_high(Celsius)
 
-// Whether a journey's minutes call for a hold, whatever their average.
-pub spec fn Allowance.rules_out(self, counted: [Extremes?]) -> Bool {
-  counted.count(minute => minute is none) > @max_unknown_time or any minute in counted {
-    minute is some(logged) and (logged.coldest < @absolute_min or logged.hottest > @absolute_max)
+// Whether a journey calls for a hold, whatever their average.
+pub spec fn Allowance.rules_out(self, counted: [Extremes?], felt: [Extremes]) -> Bool {
+  counted.count(minute => minute is none) > @max_unknown_time or any reading in felt {
+    reading.coldest < @absolute_min or reading.hottest > @absolute_max
   }
 }
 
-pub spec fn Allowance.is_met(self, counted: [Extremes?], mkt: Celsius?) -> Bool {
-  not @rules_out(counted)
+pub spec fn Allowance.is_met(self, counted: [Extremes?], felt: [Extremes], mkt: Celsius?) -> Bool {
+  not @rules_out(counted, felt)
     and count_above(counted, @hot_above) <= @max_hot_time
     and not (mkt is some(mean) and mean > @max_mkt)
 }
 
 // Reaching a limit is allowed, and passing it isn't.
 pub fn Allowance.concerns(self, total: Exposure, mkt: Celsius?) -> List<Concern> {
-  claim result.is_empty() == @is_met(total.counted, mkt)
+  claim result.is_empty() == @is_met(total.counted, total.felt, mkt)
 
   var found = List<Concern>()
   if total.extremes is some(extremes) {

@@ -8,6 +8,8 @@ pub type Exposure {
   pub readonly counted: ProofOnly<List<Extremes?>> = proof_only([]),
   pub readonly unknown: Minutes = 0,
   pub readonly minutes_at: MinutesByTemperature = Map(),  // by each minute's hottest reading
+  // The temperatures that the absolute limits apply to, and their extremes.
+  pub readonly felt: ProofOnly<List<Extremes>> = proof_only([]),
   pub readonly extremes: Extremes? = none,
 }
   claim @unknown == @counted.count(minute => minute is none)
@@ -24,9 +26,10 @@ pub type Exposure {
   claim every minute in @counted {
     if minute is some(logged) { @extremes is some(all) and all.includes(logged) }
   }
+  claim every reading in @felt { @extremes is some(all) and all.includes(reading) }
   claim if @extremes is some(all) {
-    (any minute in @counted { minute is some(logged) and logged.hottest == all.hottest })
-      and (any minute in @counted { minute is some(logged) and logged.coldest == all.coldest })
+    (any reading in @felt { reading.hottest == all.hottest })
+      and (any reading in @felt { reading.coldest == all.coldest })
   }
 
 pub spec fn count_logged(counted: [Extremes?]) -> Int {
@@ -60,6 +63,9 @@ pub fn Exposure.new() -> Exposure {
 pub fn Exposure.add(edit self, temperature: Extremes?, length: Minutes) {
   require length > 0
   claim @counted == old @counted + steady(temperature, length)
+  claim every reading: Extremes {
+    @felt.has(reading) == ((old @felt).has(reading) or temperature == reading)
+  }
 
   @counted = proof_only(@counted + steady(temperature, length))
   if temperature is some(logged) {
@@ -79,10 +85,19 @@ pub fn Exposure.add(edit self, temperature: Extremes?, length: Minutes) {
           + if logged.hottest > limit { length } else { 0 }
     }
 
+    @felt = proof_only(@felt + [logged])
     @extremes = logged.widened(@extremes)
   } else {
     @unknown += length
   }
+}
+
+// Takes in a temperature for the absolute limits alone. It adds no time.
+pub fn Exposure.feel(edit self, reading: Extremes) {
+  claim @felt == old @felt + [reading] and @counted == old @counted
+
+  @felt = proof_only(@felt + [reading])
+  @extremes = reading.widened(@extremes)
 }
 
 pub fn Exposure.logged(self) -> Minutes {

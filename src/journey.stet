@@ -25,10 +25,16 @@ pub spec fn Tracking.every_minute(self, lot: Lot, end: Int) -> [Extremes?] {
 // minute or the next. Even if the lot leaves in the next, it may be there when the reading is
 // taken.
 pub spec fn Tracking.may_have_felt(self, lot: Lot, end: Int, reading: Extremes) -> Bool {
-  any minute in lot.start..end {
-    @temperature(@packing.whereabouts(lot, minute), minute) == reading
-      or @temperature(@packing.whereabouts(lot, minute), minute + 1) == reading
-  }
+  any minute in lot.start..end { @shows(@packing.whereabouts(lot, minute), minute, reading) }
+}
+
+spec fn Tracking.shows(self, places: [Text], minute: Int, reading: Extremes) -> Bool {
+  @temperature(places, minute) == reading or @temperature(places, minute + 1) == reading
+}
+
+// Whether `felt` has every reading that a lot may have felt up to `end`, and no other.
+pub spec fn Tracking.is_all_felt(self, felt: [Extremes], lot: Lot, end: Int) -> Bool {
+  every reading: Extremes { felt.has(reading) == @may_have_felt(lot, end, reading) }
 }
 
 // After any split or repacking, a lot's minutes begin with all those from before.
@@ -80,12 +86,20 @@ pub fn Tracking.measure(self, legs: [Leg]) -> Exposure {
     if @is_journey(legs, lot) { result.counted == @every_minute(lot, reached(legs, lot)) }
   }
 
+  claim every lot: Lot {
+    if @is_journey(legs, lot) { @is_all_felt(result.felt, lot, reached(legs, lot)) }
+  }
+
   var total = Exposure.new()
   for index, leg in legs {
     invariant every lot: Lot {
       if @is_journey(legs, lot) {
         total.counted == @every_minute(lot, reached(legs[..index], lot))
       }
+    }
+
+    invariant every lot: Lot {
+      if @is_journey(legs, lot) { @is_all_felt(total.felt, lot, reached(legs[..index], lot)) }
     }
 
     @count_leg(leg, edit total)
@@ -95,9 +109,16 @@ pub fn Tracking.measure(self, legs: [Leg]) -> Exposure {
 }
 
 fn Tracking.count_leg(self, leg: Leg, edit total: Exposure) {
+  require leg.from < leg.until
   claim total.counted
     == old total.counted
       + range_list(leg.from, leg.until).map(each => @temperature(leg.places, each))
+
+  claim every reading: Extremes {
+    total.felt.has(reading)
+      == ((old total.felt).has(reading)
+        or any each in leg.from..leg.until { @shows(leg.places, each, reading) })
+  }
 
   logger = @logger(leg) else {
     total.add(none, leg.until - leg.from)
@@ -111,8 +132,17 @@ fn Tracking.count_leg(self, leg: Leg, edit total: Exposure) {
       == old total.counted
         + range_list(leg.from, minute).map(each => @temperature(leg.places, each))
 
+    invariant every reading: Extremes {
+      total.felt.has(reading)
+        == ((old total.felt).has(reading)
+          or any each in leg.from..minute { log.at(each) == reading })
+    }
+
     (temperature, until) = log.stretch(minute, leg.until)
     total.add(temperature, until - minute)
     minute = until
   }
+
+  // A reading in the minute that ends the leg may have been taken before the lot left.
+  if log.value_at(leg.until) is some(parting) { total.feel(parting) }
 }

@@ -27,14 +27,16 @@ pub data Assessment {
 spec fn Mission.is_right(self, found: Assessment, until: Minute) -> Bool {
   lot = @tracking.packing.lots.get(found.name) else return false
   allowance = @allowances.get(lot.product) else return false
-  minutes = @tracking.every_minute(lot, min(until, lot.finished else until))
+  end = min(until, lot.finished else until)
+  minutes = @tracking.every_minute(lot, end)
   exists = lot.created <= until
   is_finished = lot.finished is some(minute) and minute <= until
-  is_met = allowance.is_met(minutes, found.mkt)
+  is_met = allowance.is_met(minutes, found.total.felt, found.mkt)
 
   identical(found.lot, lot)
     and found.allowance == allowance
     and found.total.counted == minutes
+    and @tracking.is_all_felt(found.total.felt, lot, end)
     and could_be_mkt(found.mkt, minutes)
     and (found.status is :hold) == (exists and not is_met)
     and (found.status is :usable) == (exists and is_met and not is_finished)

@@ -34,14 +34,15 @@ test "the lot that may have had most hot time is first, then the warmer, then by
 test "a split saves a lot only from heat that comes after it" {
   expect review_at_30([
     (0, "A", :receive("p", "tarmac")),
-    (10, "early", :split("A", "fridge")),
+    (9, "early", :split("A", "fridge")),
+    (10, "tied", :split("A", "fridge")),
     (11, "late", :split("A", "fridge")),
-  ]) == "A hold, late hold, early usable"
+  ]) == "A hold, late hold, tied hold, early usable"
 }
 
 test "finishing a lot ends its journey, and doesn't hide what happened before" {
-  expect review_at_30([(0, "A", :receive("p", "tarmac")), (10, "A", :finish)]) == "A finished"
-  expect review_at_30([(0, "A", :receive("p", "tarmac")), (11, "A", :finish)]) == "A hold"
+  expect review_at_30([(0, "A", :receive("p", "tarmac")), (9, "A", :finish)]) == "A finished"
+  expect review_at_30([(0, "A", :receive("p", "tarmac")), (each(10, 11), "A", :finish)]) == "A hold"
 }
 
 test "what's dated after the review hasn't happened yet" {
