@@ -126,6 +126,23 @@ test "two lots can't have names that differ only in what isn't seen" {
     == "packing 4: {twin} is written in two ways that look the same"
 }
 
+test "a second bag or product can't hide behind a no-break space" {
+  expect with_rows(place: "bag\u{a0},").complaint()
+    == "places 4: bag\u{a0} is written in two ways that look the same"
+  expect with_rows(allowance: "p\u{a0},0,60,8,2d,55,1h").complaint()
+    == "allowances 3: p\u{a0} is written in two ways that look the same"
+}
+
+test "a lot can't start afresh behind a no-break hyphen" {
+  expect with_lots("PRO-1", "PRO\u{2011}1").complaint()
+    == "packing 4: PRO\u{2011}1 is written in two ways that look the same"
+}
+
+test "a name has to show" {
+  expect with_lots("B", each("\u{a0}", "\u{200b}", "\u{2800} \u{feff}")).complaint()
+    == "packing 4: item must be a name on one line"
+}
+
 test "names that can be told apart are different lots" {
   expect with_lots("é 1", each("É 1", "e 1", "é1", "é-1")).complaint() == "none"
 }
