@@ -1,4 +1,4 @@
-import random
+import random { Rng }
 import ./model { ModelLot, World }
 import ./review { Assessment }
 
@@ -141,6 +141,48 @@ test "a lot can't start afresh behind a no-break hyphen" {
 test "a name has to show" {
   expect with_lots("B", each("\u{a0}", "\u{200b}", "\u{2800} \u{feff}")).complaint()
     == "packing 4: item must be a name on one line"
+}
+
+type Named = product | place | lot
+
+fn with_names(names: [(Named, Text)]) -> Records {
+  var allowance = "", place = "", event = ""
+  for (kind, name) in names {
+    match kind {
+      :product => allowance.add("{name},0,40,8,2d,25,1h\n")
+      :place => place.add("{name},\n")
+      :lot => event.add("1970-01-01T00:20Z,receive,{name},bag,p,\n")
+    }
+  }
+
+  with_rows(allowance, place, event)
+}
+
+// One of the many ways to type what reads as "é 1-x".
+fn disguised(edit rng: Rng) -> Text {
+  ways: List<List<Text>> = [
+    ["", "\u{a0}", "\u{feff}"],
+    ["é", "e\u{301}"],
+    [" ", "  ", "\u{a0}", "\u{202f}", "\u{2800}"],
+    ["1", "1\u{ad}", "\u{200b}1"],
+    ["-", "\u{2010}", "\u{2011}", "\u{2013}", "\u{2212}"],
+    ["x", "x\u{a0}", "x\u{2060}"],
+  ]
+
+  var name = ""
+  for choices in ways { name.add(choices[rng.below(choices.size)]) }
+  name
+}
+
+test "a name that reads one way stands for one thing, however it's typed" (seed: Int) {
+  var rng = random.new(seed)
+  (name, twin) = (disguised(edit rng), disguised(edit rng))
+  (first, second) = (each(Named.all), each(Named.all))
+
+  // Lots and places are named in the same column, and products have their own.
+  can_share = (first is :product) != (second is :product)
+  expect (with_names([(first, name), (second, twin)]).complaint() == "none") == can_share
+  expect with_names([(first, name), (second, "{twin}2")]).complaint() == "none"
 }
 
 test "names that can be told apart are different lots" {
