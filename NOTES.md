@@ -25,7 +25,7 @@
 - `hot_above` and `max_mkt` have to lie within the absolute limits.
 - A lot with no logged minutes has no MKT, and is judged by its unknown time alone. In a tie for first use, it counts as the warmest.
 - Names are case-sensitive. Lots and places can't share a name, and a finished lot's name can't be used again, so lots can't be merged.
-- Two lots' names can't differ only in invisible characters, in the kind or number of spaces between words or at either end, or in how an accent was typed. Letters that look alike, such as O and 0, aren't noticed.
+- A name has to have a visible character. Two products' names, or two among the lots and places, can't differ only in invisible characters, in the kind or number of spaces between words or at either end, in the kind of dash, or in how an accent was typed.
 - Rows dated after `--until` are checked but not counted. The report says so if the packing history has any, and lists the lots that don't exist yet.
 - A packing history with no lots is refused.
 - Hidden files in logs/ are skipped. Anything else there that isn't a log, such as a folder, is refused.

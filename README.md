@@ -105,7 +105,7 @@ Nothing is proved about C, so each MKT is checked: it can't be above the hottest
 ## What's only tested
 
 - Turning text into rows: CSV, times, lengths of time, and rounding a reading outward. Also which file is read as which sheet, and the order of packing rows within a minute.
-- The other refusals, such as a limit that's out of range or two lots whose names look the same, and that valid files are accepted.
+- The other refusals, such as a limit that's out of range or two names that look the same, and that valid files are accepted.
 - The MKT's value, within the bounds above.
 - Ties in the order of use.
 - The report's headings, its figures and reasons for a hold, and the exit codes 2 and 3. The legs that `--lot` prints are compared only on the example.

@@ -3,12 +3,12 @@
 part readings
 
 import csv
-import unicode
 import ./allowances { Allowance }
 import ./history { Entry }
 import ./journey { Logs, Tracking }
 import ./logs { Interval, Reading }
 import ./minutes { Minute, WrittenLength, WrittenTime }
+import ./names { Name, Spellings }
 import ./packing { Action, Event, Packing }
 import ./review { Mission }
 import ./sheets { Rows, Sheet }
@@ -34,10 +34,6 @@ pub fn Records.read(self) -> Mission {
   packing = read_packing(@packing, products, places)
   Mission { allowances: products, tracking: Tracking { packing, logs: read_logs(@logs, places) } }
 }
-
-type Name = Text
-  where not it.is_empty() and not it.chars.any(char => char.is_unsafe_to_print()),
-    "must be a name on one line"
 
 data AllowanceRow {
   product: Name,
@@ -67,12 +63,13 @@ fn read_allowances(sheet: Sheet) -> Map<Text, Allowance> {
     has_each_allowance(result) and last Rows<AllowanceRow>.next(_) returned none
   }
 
-  var products = Map<Text, Allowance>()
+  var products = Map<Text, Allowance>(), spellings = Spellings.new()
   var rows = sheet.rows<AllowanceRow>()
   while rows.next() is some((row, line)) {
     invariant has_each_allowance(products)
 
     if products.has(row.product) { fail sheet.mistake(line, "{row.product} is listed twice") }
+    spellings.add(row.product, sheet, line)
     if not [row.hot_above, row.max_mkt].all(
       limit => row.absolute_min <= limit <= row.absolute_max
     ) {
@@ -110,12 +107,13 @@ fn read_places(sheet: Sheet) -> Intervals {
     has_each_place(result) and last Rows<PlaceRow>.next(_) returned none
   }
 
-  var places: Intervals = Map()
+  var places: Intervals = Map(), spellings = Spellings.new()
   var rows = sheet.rows<PlaceRow>()
   while rows.next() is some((row, line)) {
     invariant has_each_place(places)
 
     if places.has(row.place) { fail sheet.mistake(line, "{row.place} is listed twice") }
+    spellings.add(row.place, sheet, line)
     places[row.place] = if row.logs_every is some(length) {
       Interval.of(length.minutes) else fail sheet.mistake(line, "logs_every must be at least 1m")
     } else {
@@ -192,7 +190,7 @@ fn read_packing(sheet: Sheet, products: Map<Text, Allowance>, places: Intervals)
   claim if succeeds { is_as_packed(result) }
 
   entries = read_entries(sheet, products)
-  check_names_differ(sheet, entries)
+  check_names_differ(sheet, entries, places.keys())
   packing = history.replay(places.keys(), entries) catch history.Contradiction(found) {
     fail sheet.mistake(found.line, found.conflict.message())
   }
@@ -223,25 +221,11 @@ fn read_entries(sheet: Sheet, products: Map<Text, Allowance>) -> List<Entry> {
   entries
 }
 
-// If two lots' names printed alike, the report could seem to offer the one that it holds.
-fn check_names_differ(sheet: Sheet, entries: [Entry]) {
-  var names = Map<Text, Text>()
+// Lots and places are named in the same column, so a lot can't look like either.
+fn check_names_differ(sheet: Sheet, entries: [Entry], place_names: [Text]) {
+  var spellings = Spellings.new(place_names)
   for entry in entries {
-    Event { item, action, .. } = entry.event
-    if action is :move(_) | :finish { continue }
-    if names.get_or_insert(appearance(item), item) != item {
-      fail sheet.mistake(entry.line, "{item} is written in two ways that look the same")
-    }
+    if entry.event.action is :move(_) | :finish { continue }
+    spellings.add(entry.event.item, sheet, entry.line)
   }
-}
-
-// A name without what a reader can't see: invisible characters, kinds of spaces and how accents
-// were typed.
-fn appearance(name: Str) -> Text {
-  var visible = ""
-  for char in name.chars {
-    if not unicode.is_default_ignorable(char) { visible.push_char(char) }
-  }
-
-  unicode.nfc(unicode.words(visible).join(" "))
 }
