@@ -199,6 +199,18 @@ test "mistakes in a log" {
   expect with_rows(reading: "1970-01-01T00:20Z,fridge,4,5").complaint().starts_with("log 2: ")
 }
 
+test "ditto marks in a column of notes don't hide a reading" {
+  var records = with_rows()
+  records.logs[0].text = [
+    `time,place,celsius,note`,
+    `1970-01-01T00:10Z,fridge,4,read by Ann`,
+    `1970-01-01T00:20Z,fridge,4,"`,
+    `1970-01-01T00:30Z,fridge,60,"`,
+  ].join("\n")
+
+  expect records.complaint() == "log 3: a quote runs on over what may be another row"
+}
+
 test "a file with no header, or a history with no lots, isn't taken as good news" {
   var records = with_rows()
   records.logs[0].text = each("", "1970-01-01T00:20Z,fridge,50")
