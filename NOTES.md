@@ -27,5 +27,6 @@
 - Names are case-sensitive. Lots and places can't share a name, and a finished lot's name can't be used again, so lots can't be merged.
 - A name has to have a visible character. Two products' names, or two among the lots and places, can't differ only in invisible characters, in the kind or number of spaces between words or at either end, in the kind of dash, or in how an accent was typed.
 - Rows dated after `--until` are checked but not counted. The report says so if the packing history has any, and lists the lots that don't exist yet.
+- A quoted cell may have line breaks, unless its row also has enough quoted commas to hide another row. That's refused, since two stray quotes look the same.
 - A packing history with no lots is refused.
 - Hidden files in logs/ are skipped. Anything else there that isn't a log, such as a folder, is refused.

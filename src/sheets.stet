@@ -17,6 +17,7 @@ pub fn Sheet.rows<Row: csv.Csv + Owned>(self) -> Rows<Row> {
   claim after csv.named_reader(_, _, _) returned _ { csv.Reader.next never called }
 
   var reader = csv.named_reader(@text, ',') catch e { fail @unparsed(e) }
+  @check_is_one_row(reader.names, reader.line)
   reader.rename_columns(name => name.trim().lower_ascii()) catch e { fail @unparsed(e) }
   for column in csv.column_names<Row>() {
     if not reader.names.has(column) { fail @mistake(1, "the column {column} is missing") }
@@ -43,11 +44,20 @@ pub fn Rows.next<Row: csv.Csv + Owned>(edit self) -> (Row, Int)? {
 
     // A spreadsheet saves an empty row as a line of commas.
     if @reader.row.all(cell => cell.is_blank()) { continue }
+    @sheet.check_is_one_row(@reader.row, @reader.line)
     row = @reader.decode<Row>(csv.RecordOptions { trim_cells: true }) catch e {
       fail @sheet.mistake(e.line, "{e.column} {e.message}")
     }
 
     return (row, @reader.line)
+  }
+}
+
+// To CSV, all the rows between two stray quotes, such as ditto marks, are part of one cell. That
+// leaves a line break and a whole row's commas in quotes, which a real note seldom has.
+fn Sheet.check_is_one_row(self, cells: [Text], line: Int) {
+  if cells.any(cell => cell.has('\n')) and cells.sum(cell => cell.count(",")) >= cells.size - 1 {
+    fail @mistake(line, "a quote runs on over what may be another row")
   }
 }
 

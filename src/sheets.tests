@@ -14,7 +14,7 @@ fn counts_in(text: Str) -> List<Int>? {
   }
 }
 
-test "wherever two stray quotes fall, a sheet is refused or has all of its rows" {
+test "wherever two stray quotes fall, a sheet is refused, and so loses no row" {
   var notes: List<Text> = ["by", "note", "Ann", "ok", "Bo", "ok", "Cy", "ok"]
   notes[each(0..8)] = each(`"`, `"about`)
   notes[each(0..8)] = each(`"`, `box of 12"`)
@@ -25,7 +25,7 @@ test "wherever two stray quotes fall, a sheet is refused or has all of its rows"
     text.add("{notes[2 * row]},{row},{notes[2 * row + 1]}{ending}")
   }
 
-  if counts_in(text) is some(found) { expect found == [1, 2, 3] }
+  expect counts_in(text) is none
 }
 
 test "a note may have commas or several lines, if no row could hide in it" {
