@@ -32,3 +32,14 @@ test "a note may have commas or several lines, if no row could hide in it" {
   note = each("a, b, c", "dented\nbut dry", "dented,\r\nbut dry")
   expect counts_in("by,count,\"{note}\"\nAnn,1,\"{note}\"\nBo,2,") == [1, 2]
 }
+
+test "a missing column is reported at the header's own line" {
+  blank_lines = each(0..3)
+  sheet = Sheet { name: "counts", text: "\n".repeat(blank_lines) + "by,note\nAnn,ok" }
+  _ = sheet.rows<Count>() catch e {
+    expect e == sheet.mistake(blank_lines + 1, "the column count is missing")
+    return
+  }
+
+  panic("the sheet was accepted")
+}
