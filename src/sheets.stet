@@ -20,7 +20,7 @@ pub fn Sheet.rows<Row: csv.Csv + Owned>(self) -> Rows<Row> {
   @check_is_one_row(reader.names, reader.line)
   reader.rename_columns(name => name.trim().lower_ascii()) catch e { fail @unparsed(e) }
   for column in csv.column_names<Row>() {
-    if not reader.names.has(column) { fail @mistake(1, "the column {column} is missing") }
+    if not reader.names.has(column) { fail @mistake(reader.line, "the column {column} is missing") }
   }
 
   Rows { sheet: self, reader }
