@@ -1,3 +1,4 @@
+import tasks
 import ./journey { Logs }
 import ./packing { Action, Event, Packing }
 import ./samples { chilled, every_ten_minutes }
@@ -52,4 +53,27 @@ test "what's dated after the review hasn't happened yet" {
     (31, "A", :finish),
     (99, "C", :receive("q", "ward")),
   ]) == "A usable, B upcoming, C upcoming"
+}
+
+// Returns how many lots were reviewed. Fails if that takes more than 4 KB for each packing row.
+fn review_in_small_memory(events: [(Minute, Text, Action)]) -> Int {
+  var history = Packing.new(["bag", "van", "fridge", "ward"])
+  for (minute, item, action) in events { history.apply(Event { minute, item, action }) }
+
+  tracking = Tracking { packing: history, logs: Map() }
+  mission = Mission { allowances: Map.of_pairs([("p", chilled)]), tracking }
+  tasks.isolated(
+    limits: tasks.Limits { memory: 4096 * events.size },
+    () => mission.review(9999).size,
+  )
+}
+
+test "many lots in a bag that's often moved don't fill memory" {
+  var events = List<(Minute, Text, Action)>()
+  for lot in 0..300 { events.push((0, "L{lot}", :receive("p", "bag"))) }
+  for minute in 0..300 {
+    events.push((minute, "bag", :move(["fridge", "ward"][minute % 2])))
+  }
+
+  expect review_in_small_memory(events) == 300
 }
