@@ -1,3 +1,4 @@
+import random
 import tasks
 import ./journey { Logs }
 import ./packing { Action, Event, Packing }
@@ -76,4 +77,20 @@ test "many lots in a bag that's often moved don't fill memory" {
   }
 
   expect review_in_small_memory(events) == 300
+}
+
+test "however boxes are nested and moved, a review's memory follows its rows" {
+  var rng = random.new(each(0..5))
+  var events: List<(Minute, Text, Action)> = [(0, "L0", :receive("p", "bag"))]
+  for minute in 1..800 {
+    box = ["bag", "van"][rng.below(2)]
+    events.push(match rng.below(4) {
+      0 => (minute, "L{minute}", :receive("p", box))
+      1 => (minute, "L{minute}", :split("L0", box))
+      2 => (minute, "bag", :move(["van", "fridge", "ward"][rng.below(3)]))
+      else => (minute, "van", :move(["fridge", "ward"][rng.below(2)]))
+    })
+  }
+
+  expect review_in_small_memory(events) == events.count(event => event.2 is not :move(_))
 }
