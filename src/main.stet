@@ -116,7 +116,8 @@ fn run(options: Options) -> Outcome {
       assessment.name == name
         and was_read(mission, options)
         and is_asked_for(until, options)
-        and io.printed() == report.preamble(mission, until) + report.journey(mission, assessment)
+        and io.printed()
+          == report.preamble(mission, until) + report.journey(mission, assessment, until)
         and (result is :none_held) == (assessment.status is not :hold)
     }
   }
@@ -133,7 +134,7 @@ fn run(options: Options) -> Outcome {
     }
 
     assessment = mission.assess(name, until)
-    return publish(preamble + report.journey(mission, assessment), [assessment])
+    return publish(preamble + report.journey(mission, assessment, until), [assessment])
   }
 
   assessments = mission.review(until)

@@ -43,13 +43,13 @@ fn having(status: Status, assessments: [Assessment]) -> List<Assessment> {
 }
 
 // One lot's verdict, where it came from, and each leg of its journey.
-pub fn journey(mission: Mission, assessment: Assessment) -> Text {
+pub fn journey(mission: Mission, assessment: Assessment, until: Minute) -> Text {
   claim result.starts_with(section(assessment.status, [assessment]))
 
   verdict = section(assessment.status, [assessment])
   if assessment.status is :upcoming { return verdict }
 
-  "{verdict}\nJOURNEY\n{ancestry(mission, assessment.name)}{legs(mission, assessment)}"
+  "{verdict}\nJOURNEY\n{ancestry(mission, assessment.name)}{legs(mission, assessment, until)}"
 }
 
 table heading(status: Status) -> Str {
@@ -193,9 +193,9 @@ fn ancestry(mission: Mission, name: Str) -> Text {
   text
 }
 
-fn legs(mission: Mission, assessment: Assessment) -> Text {
+fn legs(mission: Mission, assessment: Assessment, until: Minute) -> Text {
   var rows: List<List<Text>> = [["From", "Where", "Logger", "Logged", "Unknown", "Hot", "Range"]]
-  for leg in assessment.legs {
+  for leg in mission.tracking.legs(assessment.lot, assessment.finished else until) {
     total = mission.tracking.measure([leg])
     rows.push([
       format_time(leg.from),

@@ -3,7 +3,7 @@ import ./allowances { Allowance, Concern }
 import ./exposure { Exposure, could_be_mkt, count_above, count_logged, total_heat, was_averaged }
 import ./journey { Tracking }
 import ./minutes { Minute, Minutes }
-import ./packing { Leg, Lot }
+import ./packing { Lot }
 import ./temperatures { Celsius, Extremes }
 
 pub data Mission { allowances: Map<Text, Allowance>, tracking: Tracking }
@@ -15,7 +15,6 @@ pub data Assessment {
   lot: Lot,
   allowance: Allowance,
   finished: Minute?,  // when it was finished, unless that's after the review
-  legs: List<Leg>,
   total: Exposure,
   mkt: Celsius?,
   concerns: List<Concern>,
@@ -76,12 +75,11 @@ pub fn Mission.assess(self, name: Str, until: Minute) -> Assessment {
   lot = @tracking.packing.lots[name]
   allowance = @allowances[lot.product]
   finished = lot.finished_by(until)
-  legs = @tracking.legs(lot, finished else until)
-  total = @tracking.measure(legs)
+  total = @tracking.measure(@tracking.legs(lot, finished else until))
   mkt = total.mkt()
   concerns = allowance.concerns(total, mkt)
   status = status_of(lot, concerns, until)
-  Assessment { name, lot, allowance, finished, legs, total, mkt, concerns, status }
+  Assessment { name, lot, allowance, finished, total, mkt, concerns, status }
 }
 
 // A finished lot can be held too, since it may have reached patients.
