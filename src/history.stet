@@ -78,8 +78,14 @@ pub spec fn follows(packing: Packing, entries: [Entry]) -> Bool {
     and adds_nothing(packing, entries)
 }
 
+spec fn has_places(packing: Packing, names: [Text]) -> Bool {
+  every name: Text { packing.places.has(name) == names.has(name) }
+}
+
 pub fn replay(place_names: [Text], take entries: List<Entry>) -> Packing {
-  claim if succeeds { follows(result, old entries) }
+  claim if succeeds {
+    follows(result, old entries) and has_places(result, place_names)
+  }
 
   // A history is refused exactly when an event contradicts those before it.
   claim if fails { Packing.apply failed _ } else { Packing.apply never failed }
@@ -104,10 +110,11 @@ spec fn is_settled(packing: Packing, entries: [Entry]) -> Bool {
 }
 
 fn replay_sorted(place_names: [Text], entries: [Entry]) -> Packing {
-  claim if succeeds { follows(result, entries) }
+  claim if succeeds { follows(result, entries) and has_places(result, place_names) }
 
   var packing = Packing.new(place_names)
   for index, entry in entries {
+    invariant has_places(packing, place_names)
     invariant is_settled(packing, entries[..index])
     invariant follows(packing, entries[..index])
 

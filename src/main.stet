@@ -41,8 +41,17 @@ fn read_sheet(folder: Path, name: Str) -> Sheet {
   Sheet { name, text: io.read_text(path_in(folder, name)) }
 }
 
+spec fn is_file(sheet: Sheet, folder: Path, name: Text) -> Bool {
+  any read_sheet(from, file) returned read { from == folder and file == name and read == sheet }
+}
+
 fn read_records(folder: Path) -> Records {
   claim if succeeds { has_each_log(result.logs, path_in(folder, "logs")) }
+  claim if succeeds {
+    is_file(result.allowances, folder, "allowances.csv")
+      and is_file(result.places, folder, "places.csv")
+      and is_file(result.packing, folder, "packing.csv")
+  }
 
   Records {
     allowances: read_sheet(folder, "allowances.csv"),

@@ -24,8 +24,17 @@ pub fn Records.read(self) -> Mission {
   }
 
   claim if succeeds {
+    (any Sheet.rows<AllowanceRow>(sheet) returned _ { sheet == @allowances })
+      and (any Sheet.rows<PlaceRow>(sheet) returned _ { sheet == @places })
+      and (any Sheet.rows<PackingRow>(sheet) returned _ { sheet == @packing })
+  }
+
+  claim if succeeds {
     any read_places(sheet) returned places {
-      sheet == @places and has_each_place(places) and is_as_logged(result.tracking.logs, places)
+      sheet == @places
+        and has_each_place(places)
+        and is_as_logged(result.tracking.logs, places)
+        and has_just(result.tracking.packing, places)
     }
   }
 
@@ -96,10 +105,14 @@ PlaceRow is csv.Csv
 // Every place, with its logger's interval if it has a logger.
 type Intervals = Map<Text, Interval?>
 
+// Each place has its row's interval, and there's no place without a row.
 spec fn has_each_place(places: Intervals) -> Bool {
-  every csv.Reader.decode<PlaceRow>(_, _) returned row {
+  (every csv.Reader.decode<PlaceRow>(_, _) returned row {
     places.get(row.place) is some(interval) and interval == row.logs_every?.minutes
-  }
+  })
+    and every name, _ in places {
+      any csv.Reader.decode<PlaceRow>(_, _) returned row { row.place == name }
+    }
 }
 
 fn read_places(sheet: Sheet) -> Intervals {
@@ -186,8 +199,12 @@ spec fn is_as_packed(packing: Packing) -> Bool {
   }
 }
 
+spec fn has_just(packing: Packing, places: Intervals) -> Bool {
+  every name: Text { packing.places.has(name) == places.has(name) }
+}
+
 fn read_packing(sheet: Sheet, products: Map<Text, Allowance>, places: Intervals) -> Packing {
-  claim if succeeds { is_as_packed(result) }
+  claim if succeeds { is_as_packed(result) and has_just(result, places) }
 
   entries = read_entries(sheet, products)
   check_names_differ(sheet, entries, places.keys())
