@@ -26,6 +26,7 @@ pub spec fn is_plausible(answer: Celsius, minutes_at: MinutesByTemperature) -> B
 pub fn mean(minutes_at: MinutesByTemperature) -> Celsius? {
   require every _, minutes in minutes_at { minutes > 0 }
   claim (result is none) == minutes_at.is_empty()
+  claim if result is not none { Glibc.exp_each called and Glibc.log called }
 
   // C isn't proved, so this holds because its answer is checked.
   claim if result is some(answer) { is_plausible(answer, minutes_at) }
