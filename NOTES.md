@@ -2,8 +2,11 @@
 
 ## Open questions
 - **Should unknown time also use up the allowance for hot time?** Here each has its own allowance, so a lot can pass both although the two together exceed the hot one. Unknown time does count as hot in choosing which lot to use first.
-- **May a room's log speak for a box inside it?** Here it does only if the box has no logger of its own. A gap in a box's own log is unknown time, whatever the room's log says.
+- **May a room's log speak for a box inside it?** Here it does only if the box has no logger of its own. A gap in a box's own log is unknown time, whatever the room's log says. So a lot in a silent box in a room at 60 °C is offered for use until its unknown time runs out. The alternative is to check the room's readings against the absolute limits during such a gap.
 - **What was the temperature between two readings?** Here a reading stands for the interval that follows it, and nothing is interpolated. So a lot that leaves a place a minute or more before a hot reading isn't charged with it.
+- **Should a hold for MKT last?** Here MKT is over the whole journey so far, so cool storage can release a lot that an earlier review held. The alternative is to hold a lot whose MKT was ever over the limit.
+- **Should names be limited to plain letters, digits and dashes?** Here any printable name is accepted, and letters that look alike, such as O and 0 or a Latin and a Cyrillic A, make different names. So USE FIRST can seem to name a held lot A, as it can if another is named "B, then A".
+- **Should seconds decide the order of packing rows?** Here the rows of one minute apply in the file's order, whatever their seconds. So a history that's listed newest first can be refused, and a split that's dated seconds after its parent's finish can be accepted.
 - **Should expiry dates affect which lot is used first?** The spec's inputs have none, so the order goes by exposure alone, and nothing checks expiry.
 - **Is there an allowance for time spent too cold?** The spec speaks of heat, so cold counts only when it breaks the absolute minimum.
 
@@ -18,8 +21,7 @@
 
 ## Other rules
 - Seconds are dropped. A journey includes the minute in which it starts, and not the one in which it's finished or the one that `--until` names. The minute of a move belongs to the new place, so a stay that begins and ends within one minute isn't counted.
-- A reading in the very minute that a lot leaves a place, is finished or is reviewed adds no time, but counts for its absolute limits and its range.
-- Packing rows for the same minute apply in the file's order. An item can be put somewhere only once in a minute.
+- An item can be put somewhere only once in a minute.
 - A reading with more than two decimals is rounded outward, so 40.001 breaks a maximum of 40. MKT is rounded to the nearest hundredth before it's compared with its limit.
 - A temperature has to be above -273.15 °C and at most 1000 °C. Anything else in a log, even an empty cell, is refused.
 - `hot_above` and `max_mkt` have to lie within the absolute limits.

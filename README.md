@@ -39,7 +39,7 @@ sutures: SUT-1
 
 Add `--lot OXY-1B` to see that lot's journey, leg by leg. Without `--until`, journeys run until now, so the time since the logs ended is unknown.
 
-The exit code is 0 if no lot shown is held, 1 if one is, 2 if the input is refused, and 3 if the report couldn't be written.
+The exit code is 0 if no lot shown is held, 1 if one is, 2 if the input is refused or the program can't start, and 3 if the report couldn't be written. Any other code means that it stopped without a verdict.
 
 ## A mission's folder
 
@@ -70,6 +70,7 @@ Start from a copy of [example/](example), whose allowances are made up. The file
 ## How it decides
 
 - Each minute, a lot has the temperature of the innermost place around it that has a logger. The minute is unknown if there's no such place, or no reading there covers it. Where readings overlap, the minute counts once, at the hottest, and the coldest is still checked against the minimum.
+- A reading in the very minute that a lot leaves a place, is finished or is reviewed adds no time, but counts for its absolute limits and its range.
 - Mean kinetic temperature (MKT) is `10000 / -log(mean of exp(-10000 / T))` over the logged minutes, in kelvins, which is the customary activation energy of 83.144 kJ/mol. `exp` and `log` are the GNU C library's, called in a sandbox from [src/glibc.c](src/glibc.c).
 - Of a product's lots that are within their allowances, the first to use is the one with the most hot and unknown time together. Ties go to the higher MKT, and then by name.
 
@@ -80,8 +81,8 @@ Start from a copy of [example/](example), whose allowances are made up. The file
 The proofs hold for every mission. They start from the rows as the CSV library decodes them, and end at the printed text and the exit code.
 
 **Records**
-- Every file in logs/ that isn't hidden is read to its end, and so are the other three sheets. Only blank rows are skipped.
-- Each product has the limits that its row gives, and each place has its row's interval.
+- Every file in logs/ that isn't hidden is read to its end, and so are the other three files, each as its own sheet. Only blank rows are skipped.
+- Each product has the limits that its row gives, and each place has its row's interval. There's no place without a row.
 - Every reading counts in its own place's log, for each minute that it covers, whichever file it's in. A minute has exactly the hottest and coldest of the readings that cover it, and is unknown if none does.
 - Every packing row takes effect: a lot is received, split off or finished at the row's minute, and an item stays where it's put until it's next moved. A row changes nothing but its own item, and no lot appears or is finished without one.
 - No split or move changes a lot's earlier minutes, and a split lot has all of its parent's minutes from before the split.
@@ -89,7 +90,8 @@ The proofs hold for every mission. They start from the rows as the CSV library d
 
 **Verdicts**
 - Every minute of a lot's journey is counted exactly once, at its nearest logger's temperature or as unknown.
-- A lot has an MKT exactly when it has a logged minute, and that's calculated from just its own minutes, each counted once.
+- A lot has an MKT exactly when it has a logged minute, and the calculation is given just its own minutes, each once, and calls C's `exp` and `log`.
+- The absolute limits are checked against exactly the temperatures of those minutes, and what each minute's logger shows in the next, even if the lot leaves then.
 - A lot that exists by the time of the review is held exactly when it broke an absolute limit, has too much unknown or hot time, or its calculated MKT is over the limit. No answer from C can release a lot that's held for one of the other reasons.
 - Every lot gets exactly one verdict.
 
@@ -100,14 +102,16 @@ The proofs hold for every mission. They start from the rows as the CSV library d
 
 ## What's checked at run time
 
-Nothing is proved about C, so each MKT is checked: it can't be above the hottest minute, or below the plain average rounded down to a hundredth. So a lot whose plain average is a hundredth or more over `max_mkt` is never released. It's also checked that arithmetic doesn't overflow, that a lot's product has allowances, and that following boxes outward comes to an end. If a check failed, the program would stop with no report.
+Nothing is proved about C, so each MKT is checked: it can't be above the hottest minute, or below the plain average rounded down to a hundredth. So a lot whose plain average is a hundredth or more over `max_mkt` is never released. It's also checked that arithmetic doesn't overflow, that packing rows are replayed in order of time, that a lot's product has allowances, and that following boxes outward comes to an end. If a check failed, the program would stop with no report.
 
 ## What's only tested
 
-- Turning text into rows: CSV, times, lengths of time, and rounding a reading outward. Also which file is read as which sheet, and the order of packing rows within a minute.
+- Turning text into rows: CSV, stray quotes, times, lengths of time, and rounding a reading outward. Also the order of packing rows within a minute.
 - The other refusals, such as a limit that's out of range or two names that look the same, and that valid files are accepted.
-- The MKT's value, within the bounds above.
+- The MKT's formula and the weight that it gives each minute, within the bounds above.
 - Ties in the order of use.
-- The report's headings, its figures and reasons for a hold, and the exit codes 2 and 3. The legs that `--lot` prints are compared only on the example.
+- The report's headings, its figures and reasons for a hold, the journey that `--lot` prints, and the exit codes 2 and 3.
 
-A separate minute-by-minute model makes random missions with three products, nested boxes, readings at and around the limits, and logs that are shuffled over several files. The tests compare their reviews at every minute, and the whole printed report and exit code at a few. One more mission has 2,000 lots and 1.2 million readings, and takes about 4 seconds and 110 MB.
+A separate minute-by-minute model makes random missions with three products, nested boxes, readings at and around the limits, and logs that are shuffled over several files. The tests compare their reviews at every minute, and the whole printed report, each lot's journey and the exit code at a few. One more mission has 2,000 lots and 1.2 million readings, and takes about 4 seconds and 110 MB.
+
+Two unlikely inputs cost far more than their size. Readings that overlap by months are slow: one a minute for 83 days, with a `logs_every` of `90d`, takes 23 seconds. And each split copies its parent's moves, so a chain of 2,000 splits takes 235 MB.
