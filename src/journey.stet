@@ -37,6 +37,20 @@ pub spec fn Tracking.is_all_felt(self, felt: [Extremes], lot: Lot, end: Int) -> 
   every reading: Extremes { felt.has(reading) == @may_have_felt(lot, end, reading) }
 }
 
+spec fn Tracking.reading(self, place: Text, minute: Int) -> Extremes? {
+  log = try @logs.get(place)
+  log.at(minute)
+}
+
+// Whether a place around a lot has `reading` for a minute, and no place further in has one.
+pub spec fn Tracking.is_nearest(self, reading: Extremes, lot: Lot, minute: Int) -> Bool {
+  places = @packing.whereabouts(lot, minute)
+  any depth, place in places {
+    @reading(place, minute) == reading
+      and every inner in 0..depth { @reading(places[inner], minute) is none }
+  }
+}
+
 // After any split or repacking, a lot's minutes begin with all those from before.
 pub proof fn exposure_is_kept(
   before: Tracking,

@@ -10,10 +10,10 @@ pub const allowances_csv = """
   r,2.25,50,27.5,3m,30,1h
   """
 
-pub const places_csv = "place,logs_every\nbag,\ncarton,\ncooler,3m\nroom,7m"
+pub const places_csv = "place,logs_every\nbag,\ncarton,\ncooler,3m\nvan,4m\nroom,7m"
 
-const places: List<Text> = ["bag", "carton", "cooler", "room"]
-const intervals: Map<Text, Int> = Map.of_pairs([("cooler", 3), ("room", 7)])
+const places: List<Text> = ["bag", "carton", "cooler", "van", "room"]
+const intervals: Map<Text, Int> = Map.of_pairs([("cooler", 3), ("van", 4), ("room", 7)])
 
 // The same allowances. The model's temperatures are in thousandths of a degree.
 pub table Product | lowest: Int | highest: Int | hot: Int | max_hot: Int | max_mkt: Int
@@ -29,6 +29,7 @@ pub data ModelMinute {
   is_moved: Bool,  // whether the lot, or anything around it, was put somewhere in this minute
   readings: List<Int>,  // those that cover it
   next_readings: List<Int> = [],  // those that its logger takes in the next minute
+  outer_readings: List<ModelReading> = [],  // if it's unknown, those further out that count for it
 }
 
 pub data ModelSplit { child: Text, parent: Text, minute: Int }
@@ -44,7 +45,7 @@ pub data ModelLot {
   minutes: List<ModelMinute> = [],
 }
 
-data ModelReading { minute: Int, place: Text, thousandths: Int }
+pub data ModelReading { minute: Int, place: Text, thousandths: Int }
 
 pub type World {
   lots: List<ModelLot> = [],
@@ -58,12 +59,15 @@ pub type World {
 pub fn World.new(seed: Int) -> World {
   var world = World {}, rng = random.new(seed)
   world.receive(:p, "cooler")
+  if rng.below(2) == 0 { world.put("move", "cooler", "van", ",") }
+  if rng.below(2) == 0 { world.put("move", "van", "room", ",") }
   for _ in 0..length {
     while rng.below(5) < 2 { world.repack(edit rng) }
-    while rng.below(5) < 2 { world.take_reading(edit rng) }
+    while rng.below(2) == 0 { world.take_reading(edit rng) }
     world.tick()
   }
 
+  world.look_past_silent_loggers()
   world
 }
 
@@ -132,7 +136,7 @@ fn World.take_reading(edit self, edit rng: Rng) {
     else => 3000 + rng.below(7000)
   }
 
-  place = if rng.below(3) == 0 { "room" } else { "cooler" }
+  place = ["room", "van", "cooler", "cooler"][rng.below(4)]
   @readings.push(ModelReading { minute: @now, place, thousandths })
 
   // It bears on each lot that was there as this minute began, even one that has since left.
@@ -144,8 +148,8 @@ fn World.take_reading(edit self, edit rng: Rng) {
 }
 
 fn World.repack(edit self, edit rng: Rng) {
-  into = places[rng.below(4)]
-  box = places[rng.below(4)]
+  into = places[rng.below(places.size)]
+  box = places[rng.below(places.size)]
   index = rng.below(@lots.size)
   lot = @lots[index]
   match rng.below(8) {
@@ -204,6 +208,36 @@ fn World.tick(edit self) {
   @now += 1
 }
 
+// The readings that cover a minute, in the innermost of the places that has any.
+fn nearest(readings: [ModelReading], around: [Text], minute: Int) -> List<ModelReading> {
+  covering = readings.filter(each => 0 <= minute - each.minute < intervals[each.place])
+  for place in around {
+    found = covering.filter(each => each.place == place)
+    if found.size > 0 { return found }
+  }
+
+  []
+}
+
+fn World.look_past_silent_loggers(edit self) {
+  for edit lot in @lots {
+    for index in 0..lot.minutes.size {
+      edit minute = lot.minutes[index]
+      if minute.readings.size > 0 { continue }
+
+      minute.outer_readings = nearest(@readings, minute.around, lot.start + index)
+      following = nearest(@readings, minute.around, lot.start + index + 1)
+      has_resumed = following.any(each => each.place == minute.logger)
+      if not has_resumed { minute.outer_readings += following }
+    }
+  }
+}
+
+// In the order of their places' names.
+pub fn ModelLot.outer_readings(self) -> List<ModelReading> {
+  @minutes.flat_map(each => each.outer_readings).sorted_by(each => each.place)
+}
+
 pub fn ModelLot.readings(self) -> List<Int> {
   @minutes.flat_map(each => each.readings + each.next_readings)
 }
@@ -222,7 +256,8 @@ pub fn ModelLot.mkt_in_hundredths(self) -> Int? {
 pub fn ModelLot.status(self) -> Str {
   if not @exists { return "upcoming" }
 
-  is_held = @readings().any(reading => reading < @product.lowest or reading > @product.highest)
+  checked = @readings() + @outer_readings().map(each => each.thousandths)
+  is_held = checked.any(reading => reading < @product.lowest or reading > @product.highest)
     or @unknown() > @product.max_unknown
     or @hot() > @product.max_hot
     or (@mkt_in_hundredths() is some(mkt) and mkt * 10 > @product.max_mkt)

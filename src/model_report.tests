@@ -133,6 +133,19 @@ fn reasons(lot: ModelLot) -> Text {
     text += "below the absolute minimum of {degrees(limits.lowest / 10)}\n"
   }
 
+  outer = lot.outer_readings()
+  if outer.sorted_by(each => -each.thousandths.ceil_div(10)).first() is some(high)
+      and high.thousandths > limits.highest {
+    text += "  - was unlogged while {high.place} reached {degrees(high.thousandths.ceil_div(10))}, "
+    text += "above the absolute maximum of {degrees(limits.highest / 10)}\n"
+  }
+
+  if outer.sorted_by(each => each.thousandths.floor_div(10)).first() is some(low)
+      and low.thousandths < limits.lowest {
+    text += "  - was unlogged while {low.place} fell to {degrees(low.thousandths.floor_div(10))}, "
+    text += "below the absolute minimum of {degrees(limits.lowest / 10)}\n"
+  }
+
   if lot.unknown() > limits.max_unknown {
     text += "  - unknown for {length(lot.unknown())}, over the {length(limits.max_unknown)} allowed\n"
   }

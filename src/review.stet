@@ -66,7 +66,19 @@ pub fn Mission.assess(self, name: Str, until: Minute) -> Assessment {
     }
   }
 
-  // Nor one whose plain average, rounded down, is over the limit for its MKT.
+  // Whichever loggers failed, the nearest reading around such a lot was always within its limits.
+  claim if result.status is :usable | :finished {
+    every minute in result.lot.start..min(until, result.lot.finished else until) {
+      every reading: Extremes {
+        if @tracking.is_nearest(reading, result.lot, minute) {
+          @allowances[result.lot.product].absolute_min <= reading.coldest
+            and reading.hottest <= @allowances[result.lot.product].absolute_max
+        }
+      }
+    }
+  }
+
+  // Nobody is told to use a lot whose plain average, rounded down, is over the limit for its MKT.
   claim if result.status is :usable and count_logged(result.total.counted) > 0 {
     total_heat(result.total.counted)
       < (result.allowance.max_mkt.units + 1) * count_logged(result.total.counted)
