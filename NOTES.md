@@ -2,7 +2,6 @@
 
 ## Open questions
 - **Should unknown time also use up the allowance for hot time?** Here each has its own allowance, so a lot can pass both although the two together exceed the hot one. Unknown time does count as hot in choosing which lot to use first.
-- **May a room's log speak for a box inside it?** Here it does only if the box has no logger of its own. A gap in a box's own log is unknown time, whatever the room's log says. So a lot in a silent box in a room at 60 °C is offered for use until its unknown time runs out. The alternative is to check the room's readings against the absolute limits during such a gap.
 - **What was the temperature between two readings?** Here a reading stands for the interval that follows it, and nothing is interpolated. So a lot that leaves a place a minute or more before a hot reading isn't charged with it.
 - **Should a hold for MKT last?** Here MKT is over the whole journey so far, so cool storage can release a lot that an earlier review held. The alternative is to hold a lot whose MKT was ever over the limit.
 - **Should names be limited to plain letters, digits and dashes?** Here any printable name is accepted, and letters that look alike, such as O and 0 or a Latin and a Cyrillic A, make different names. So USE FIRST can seem to name a held lot A, as it can if another is named "B, then A".
@@ -11,21 +10,23 @@
 - **Is there an allowance for time spent too cold?** The spec speaks of heat, so cold counts only when it breaks the absolute minimum.
 
 ## Rules that must always hold
-1. Every minute of a lot's journey is counted exactly once, as logged or unknown.
+1. Every minute of a lot's journey is counted exactly once, as logged or unknown. A reading from further out never turns an unknown minute into a logged one.
 2. Splitting or repacking a lot never resets its exposure.
 3. A lot with too much unknown time or a broken absolute limit is held, whatever its average.
 4. A lot is listed as within its allowances exactly when it meets all of them, and a held lot is never offered for use.
 5. A cooler reading never hides a hotter one.
 6. Mean kinetic temperature gives heat extra weight: it's never below the plain average, or above the hottest minute.
 7. No lot is left out of the report, and no report is made from records that contradict each other.
+8. A lot is held if, while its logger was silent, the nearest reading around it passed one of its absolute limits.
 
 ## Other rules
 - Seconds are dropped. A journey includes the minute in which it starts, and not the one in which it's finished or the one that `--until` names. The minute of a move belongs to the new place, so a stay that begins and ends within one minute isn't counted.
 - An item can be put somewhere only once in a minute.
 - A reading with more than two decimals is rounded outward, so 40.001 breaks a maximum of 40. MKT is rounded to the nearest hundredth before it's compared with its limit.
+- Readings from further out are rounded before they're compared with each other, so places that read 40.001 and 40.009 tie.
 - A temperature has to be above -273.15 °C and at most 1000 °C. Anything else in a log, even an empty cell, is refused.
 - `hot_above` and `max_mkt` have to lie within the absolute limits.
-- A lot with no logged minutes has no MKT, and is judged by its unknown time alone. In a tie for first use, it counts as the warmest.
+- A lot with no logged minutes has no MKT, and is judged by its unknown time and its absolute limits. In a tie for first use, it counts as the warmest.
 - Names are case-sensitive. Lots and places can't share a name, and a finished lot's name can't be used again, so lots can't be merged.
 - A name has to have a visible character. Two products' names, or two among the lots and places, can't differ only in invisible characters, in the kind or number of spaces between words or at either end, in the kind of dash, or in how an accent was typed.
 - Rows dated after `--until` are checked but not counted. The report says so if the packing history has any, and lists the lots that don't exist yet.

@@ -71,6 +71,7 @@ Start from a copy of [example/](example), whose allowances are made up. The file
 
 - Each minute, a lot has the temperature of the innermost place around it that has a logger. The minute is unknown if there's no such place, or no reading there covers it. Where readings overlap, the minute counts once, at the hottest, and the coldest is still checked against the minimum.
 - A reading in the very minute that a lot leaves a place, is finished or is reviewed adds no time, but counts for its absolute limits and its range.
+- In an unknown minute, the innermost place around the lot that does have a reading is checked against its absolute limits. So is the following minute, with the same places, unless the silent logger has resumed by then. The minute stays unknown, and these readings change no figure. The reason, such as `was unlogged while room reached 60.00, above the absolute maximum of 40.00`, gives the most extreme one, and the first place by name if they tie. While the lot's own logger covers a minute, places further out count for nothing.
 - Mean kinetic temperature (MKT) is `10000 / -log(mean of exp(-10000 / T))` over the logged minutes, in kelvins, which is the customary activation energy of 83.144 kJ/mol. `exp` and `log` are the GNU C library's, called in a sandbox from [src/glibc.c](src/glibc.c).
 - Of a product's lots that are within their allowances, the first to use is the one with the most hot and unknown time together. Ties go to the higher MKT, and then by name.
 
@@ -91,8 +92,9 @@ The proofs hold for every mission. They start from the rows as the CSV library d
 **Verdicts**
 - Every minute of a lot's journey is counted exactly once, at its nearest logger's temperature or as unknown.
 - A lot has an MKT exactly when it has a logged minute, and the calculation is given just its own minutes, each once, and calls C's `exp` and `log`.
-- The absolute limits are checked against exactly the temperatures of those minutes, and what each minute's logger shows in the next, even if the lot leaves then.
-- A lot that exists by the time of the review is held exactly when it broke an absolute limit, has too much unknown or hot time, or its calculated MKT is over the limit. No answer from C can release a lot that's held for one of the other reasons.
+- The absolute limits are checked against exactly these: the temperatures of those minutes; what each minute's logger shows in the next, even if the lot leaves then; and for an unknown minute, the nearest reading around the lot in it, and in the next unless its logger has resumed.
+- So whichever loggers fail, a lot isn't listed as within its allowances if, in any minute of its journey, the nearest reading around it passed an absolute limit.
+- A lot that exists by the time of the review is held exactly when one of those readings broke an absolute limit, it has too much unknown or hot time, or its calculated MKT is over the limit. No answer from C can release a lot that's held for one of the other reasons.
 - Every lot gets exactly one verdict.
 
 **The report**

@@ -1,6 +1,7 @@
 // What a manufacturer allows, and whether an exposure is within that.
 import ./exposure { Exposure, count_above }
 import ./minutes { Minutes }
+import ./surroundings { OuterReading }
 import ./temperatures { Celsius, Extremes }
 
 pub data Allowance {
@@ -16,6 +17,8 @@ pub data Allowance {
 pub type Concern =
   | too_hot(Celsius)
   | too_cold(Celsius)
+  | too_hot_outside(place: Text, Celsius)
+  | too_cold_outside(place: Text, Celsius)
   | unknown_too_long(Minutes)
   | hot_too_long(Minutes)
   | mkt_too_high(Celsius)
@@ -27,20 +30,37 @@ pub spec fn Allowance.rules_out(self, counted: [Extremes?], felt: [Extremes]) ->
   }
 }
 
-pub spec fn Allowance.is_met(self, counted: [Extremes?], felt: [Extremes], mkt: Celsius?) -> Bool {
+pub spec fn Allowance.is_met(
+  self,
+  counted: [Extremes?],
+  felt: [Extremes],
+  outside: [OuterReading],
+  mkt: Celsius?,
+) -> Bool {
   not @rules_out(counted, felt)
+    and (every each in outside {
+      @absolute_min <= each.temperature.coldest and each.temperature.hottest <= @absolute_max
+    })
     and count_above(counted, @hot_above) <= @max_hot_time
     and not (mkt is some(mean) and mean > @max_mkt)
 }
 
 // Reaching a limit is allowed, and passing it isn't.
 pub fn Allowance.concerns(self, total: Exposure, mkt: Celsius?) -> List<Concern> {
-  claim result.is_empty() == @is_met(total.counted, total.felt, mkt)
+  claim result.is_empty() == @is_met(total.counted, total.felt, total.outside.readings, mkt)
 
   var found = List<Concern>()
   if total.extremes is some(extremes) {
     if extremes.hottest > @absolute_max { found.push(:too_hot(extremes.hottest)) }
     if extremes.coldest < @absolute_min { found.push(:too_cold(extremes.coldest)) }
+  }
+
+  if total.outside.hottest is some(outer) and outer.temperature.hottest > @absolute_max {
+    found.push(:too_hot_outside(outer.place, outer.temperature.hottest))
+  }
+
+  if total.outside.coldest is some(outer) and outer.temperature.coldest < @absolute_min {
+    found.push(:too_cold_outside(outer.place, outer.temperature.coldest))
   }
 
   hot_time = total.minutes_above(@hot_above)

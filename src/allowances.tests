@@ -39,6 +39,32 @@ test "every reason is given" {
   ]
 }
 
+test "the reasons from further out follow a lot's own limits, and ties go by name" {
+  var total = Exposure.new()
+  total.feel(Extremes { coldest: -1, hottest: 41 })
+  total.add(none, 21)
+  var outside: List<(Text, Celsius)> = [
+    ("yard", 50),
+    ("van", 50),
+    ("apron", 45),
+    ("shed", -9),
+    ("hold", -9),
+    ("bay", -2),
+  ]
+  if each(true, false) { outside.reverse() }
+  for (place, value) in outside {
+    total.add_outside(OuterReading { place, temperature: Extremes.exactly(value) })
+  }
+
+  expect chilled.concerns(total, none) == [
+    :too_hot(41),
+    :too_cold(-1),
+    :too_hot_outside("van", 50),
+    :too_cold_outside("hold", -9),
+    :unknown_too_long(21),
+  ]
+}
+
 test "a lot with nothing logged is judged by its unknown time" {
   expect concerns_after([(none, 20)]) == []
   expect concerns_after([(none, 21)]) == [:unknown_too_long(21)]

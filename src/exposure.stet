@@ -1,6 +1,7 @@
 // The totals for a run of minutes.
 import ./kinetic { MinutesByTemperature }
 import ./minutes { Minutes }
+import ./surroundings { OuterReading, Surroundings }
 import ./temperatures { Celsius, Extremes }
 
 pub type Exposure {
@@ -11,6 +12,8 @@ pub type Exposure {
   // The temperatures that the absolute limits apply to, and their extremes.
   pub readonly felt: ProofOnly<List<Extremes>> = proof_only([]),
   pub readonly extremes: Extremes? = none,
+  // The absolute limits apply to these too, but they're in none of the figures above.
+  pub readonly outside: Surroundings = Surroundings.new(),
 }
   claim @unknown == @counted.count(minute => minute is none)
   claim @unknown + @minutes_at.values().sum() == @counted.size
@@ -98,6 +101,13 @@ pub fn Exposure.feel(edit self, reading: Extremes) {
 
   @felt = proof_only(@felt + [reading])
   @extremes = reading.widened(@extremes)
+}
+
+pub fn Exposure.add_outside(edit self, reading: OuterReading) {
+  claim @outside.readings == old @outside.readings + [reading]
+  claim identical(self, Exposure { ..old self, outside: @outside })
+
+  @outside.add(reading)
 }
 
 pub fn Exposure.logged(self) -> Minutes {

@@ -3,6 +3,7 @@ import ./exposure { Exposure }
 import ./logs { TemperatureLog }
 import ./minutes { Minute }
 import ./packing { Leg, Lot, Packing }
+import ./surroundings { OuterReading }
 import ./temperatures { Extremes }
 
 // The log of each place that has a logger, even if none of its readings were supplied.
@@ -51,6 +52,63 @@ pub spec fn Tracking.is_nearest(self, reading: Extremes, lot: Lot, minute: Int) 
   }
 }
 
+// The innermost of `places` that has a reading for a minute, and that reading.
+spec fn Tracking.nearest(self, places: [Text], minute: Int) -> OuterReading? {
+  depth = try places.find_where(place => @reading(place, minute) is not none)
+  OuterReading { place: places[depth], temperature: try @reading(places[depth], minute) }
+}
+
+// Whether a minute is unknown, and `outer` is the nearest reading in it, or in the next minute
+// unless the logger has resumed by then.
+spec fn Tracking.shows_outside(self, places: [Text], minute: Int, outer: OuterReading) -> Bool {
+  @temperature(places, minute) is none
+    and (@nearest(places, minute) == outer
+      or (@temperature(places, minute + 1) is none and @nearest(places, minute + 1) == outer))
+}
+
+// Whether `outside` has every reading from further out that counts for a lot up to `end`, and no
+// other.
+pub spec fn Tracking.is_all_outside(self, outside: [OuterReading], lot: Lot, end: Int) -> Bool {
+  every outer: OuterReading {
+    outside.has(outer) == any minute in lot.start..end {
+      @shows_outside(@packing.whereabouts(lot, minute), minute, outer)
+    }
+  }
+}
+
+// Whether a minute's nearest reading is among those that the absolute limits apply to.
+pub spec fn Tracking.is_nearest_checked(self, total: Exposure, lot: Lot, minute: Int) -> Bool {
+  every reading: Extremes {
+    if @is_nearest(reading, lot, minute) {
+      total.felt.has(reading)
+        or any outer in total.outside.readings { outer.temperature == reading }
+    }
+  }
+}
+
+// It always is, since it's either the lot's own logger's, or an outer reading of an unknown minute.
+pub proof fn nearest_is_checked(
+  tracking: Tracking,
+  total: Exposure,
+  lot: Lot,
+  end: Int,
+  minute: Int,
+) {
+  require tracking.is_all_felt(total.felt, lot, end), lot.start <= minute < end
+  require tracking.is_all_outside(total.outside.readings, lot, end)
+  claim tracking.is_nearest_checked(total, lot, minute)
+
+  places = tracking.packing.whereabouts(lot, minute)
+  prove every reading: Extremes {
+    if tracking.is_nearest(reading, lot, minute) {
+      tracking.shows(places, minute, reading)
+        or (tracking.nearest(places, minute) is some(outer)
+          and outer.temperature == reading
+          and tracking.shows_outside(places, minute, outer))
+    }
+  }
+}
+
 // After any split or repacking, a lot's minutes begin with all those from before.
 pub proof fn exposure_is_kept(
   before: Tracking,
@@ -89,8 +147,8 @@ pub fn Tracking.legs(self, lot: Lot, end: Minute) -> List<Leg> {
   legs
 }
 
-// Only the nearest logger speaks for a lot. If it falls silent, one further out can't stand in,
-// since a box that was left in the sun stays hot in a cool room.
+// Only the nearest logger speaks for a lot. If it falls silent, one further out can hold the lot
+// but can't vouch for it, since a box that was left in the sun stays hot in a cool room.
 pub fn Tracking.logger(self, leg: Leg) -> Text? {
   leg.places.first_where(place => @logs.has(place))
 }
@@ -102,6 +160,12 @@ pub fn Tracking.measure(self, legs: [Leg]) -> Exposure {
 
   claim every lot: Lot {
     if @is_journey(legs, lot) { @is_all_felt(result.felt, lot, reached(legs, lot)) }
+  }
+
+  claim every lot: Lot {
+    if @is_journey(legs, lot) {
+      @is_all_outside(result.outside.readings, lot, reached(legs, lot))
+    }
   }
 
   var total = Exposure.new()
@@ -116,10 +180,32 @@ pub fn Tracking.measure(self, legs: [Leg]) -> Exposure {
       if @is_journey(legs, lot) { @is_all_felt(total.felt, lot, reached(legs[..index], lot)) }
     }
 
+    invariant every lot: Lot {
+      if @is_journey(legs, lot) {
+        @is_all_outside(total.outside.readings, lot, reached(legs[..index], lot))
+      }
+    }
+
     @count_leg(leg, edit total)
   }
 
   total
+}
+
+// Whether `after` has the outer readings of `before`, and just those of these minutes as well.
+spec fn Tracking.adds_outside(
+  self,
+  before: Exposure,
+  after: Exposure,
+  places: [Text],
+  from: Int,
+  until: Int,
+) -> Bool {
+  every outer: OuterReading {
+    after.outside.readings.has(outer)
+      == (before.outside.readings.has(outer)
+        or any each in from..until { @shows_outside(places, each, outer) })
+  }
 }
 
 fn Tracking.count_leg(self, leg: Leg, edit total: Exposure) {
@@ -133,6 +219,8 @@ fn Tracking.count_leg(self, leg: Leg, edit total: Exposure) {
       == ((old total.felt).has(reading)
         or any each in leg.from..leg.until { @shows(leg.places, each, reading) })
   }
+
+  claim @adds_outside(old total, total, leg.places, leg.from, leg.until)
 
   logger = @logger(leg) else {
     total.add(none, leg.until - leg.from)
@@ -152,11 +240,76 @@ fn Tracking.count_leg(self, leg: Leg, edit total: Exposure) {
           or any each in leg.from..minute { log.at(each) == reading })
     }
 
+    invariant @adds_outside(old total, total, leg.places, leg.from, minute)
+
     (temperature, until) = log.stretch(minute, leg.until)
     total.add(temperature, until - minute)
+    if temperature is none {
+      // The following minute counts too, unless the logger has resumed by then.
+      last = if log.value_at(until) is none { until } else { until - 1 }
+      @look_outside(leg.places, minute, last, edit total)
+    }
+
     minute = until
   }
 
   // A reading in the minute that ends the leg may have been taken before the lot left.
   if log.value_at(leg.until) is some(parting) { total.feel(parting) }
+}
+
+// Takes in the nearest reading for each minute from `first` to `last`, including both.
+fn Tracking.look_outside(self, places: [Text], first: Minute, last: Minute, edit total: Exposure) {
+  require first <= last
+  claim total.counted == old total.counted and total.felt == old total.felt
+  claim every outer: OuterReading {
+    total.outside.readings.has(outer)
+      == ((old total.outside.readings).has(outer)
+        or any each in first..=last { @nearest(places, each) == outer })
+  }
+
+  var minute = first
+  loop {
+    invariant first <= minute <= last
+    invariant total.counted == old total.counted and total.felt == old total.felt
+    invariant every outer: OuterReading {
+      total.outside.readings.has(outer)
+        == ((old total.outside.readings).has(outer)
+          or any each in first..minute { @nearest(places, each) == outer })
+    }
+
+    (nearest, until) = @nearest_stretch(places, minute, last)
+    if nearest is some(outer) { total.add_outside(outer) }
+    if minute == last { return }
+    minute = until
+  }
+}
+
+// Returns the nearest reading at `from`, and the minute at which it may next change, or `limit` if
+// that's sooner.
+fn Tracking.nearest_stretch(
+  self,
+  places: [Text],
+  from: Minute,
+  limit: Minute,
+) -> (OuterReading?, Minute) {
+  require from <= limit
+  claim min(from + 1, limit) <= result.1 <= limit
+  claim @nearest(places, from) == result.0
+  claim every minute in from..result.1 { @nearest(places, minute) == result.0 }
+
+  var until = limit
+  for depth, place in places {
+    invariant min(from + 1, limit) <= until <= limit
+    invariant every inner in 0..depth { @reading(places[inner], from) is none }
+    invariant every inner in 0..depth, minute in from..until {
+      @reading(places[inner], minute) is none
+    }
+
+    log = @logs.get(place) else continue
+    (found, changed) = log.stretch(from, until)
+    if found is some(temperature) { return (OuterReading { place, temperature }, changed) }
+    until = changed
+  }
+
+  (none, until)
 }

@@ -61,6 +61,16 @@ test "a limit that's broken in the minute of the review holds a lot" {
   expect mission.assess("A", 20).status is :hold
 }
 
+test "a silent logger is looked past, up to the calendar's last minute" {
+  mission = with_rows(
+    place: "room,10m",
+    event: "9999-12-31T23:58Z,move,fridge,room,,\n9999-12-31T23:58Z,receive,B,fridge,p,",
+    reading: "9999-12-31T23:59Z,room,60",
+  ).read()
+
+  expect mission.assess("B", 4_223_371_679).concerns == [:too_hot_outside("room", 60)]
+}
+
 test "a spreadsheet's marks, spaces, empty rows and extra columns are accepted" {
   var records = with_rows()
   records.places.text =
@@ -248,17 +258,25 @@ test "a review at any minute agrees with the model" (seed: Int) {
   for until in -1..=model.length { expect_same(mission.review(until), world.lots_at(until)) }
 }
 
+fn is_held_from_outside_alone(found: Assessment) -> Bool {
+  found.status is :hold
+    and found.concerns.all(concern => concern is :too_hot_outside(_, _) | :too_cold_outside(_, _))
+}
+
 test "the model's missions often reach each status" {
-  var statuses = Map<Text, Int>()
+  var statuses = Map<Text, Int>(), held_from_outside = 0
   for seed in 0..200 {
     world = World.new(seed)
     mission = records_of(world, seed).read()
     for until in [seed % model.length, model.length] {
       expected = world.lots_at(until)
-      expect_same(mission.review(until), expected)
+      actual = mission.review(until)
+      expect_same(actual, expected)
+      held_from_outside += actual.count(is_held_from_outside_alone)
       for lot in expected { statuses.increment(lot.status()) }
     }
   }
 
   expect ["hold", "usable", "finished", "upcoming"].all(status => statuses[status] > 100)
+  expect held_from_outside > 50
 }

@@ -130,6 +130,8 @@ fn explain(concern: Concern, allowed: Allowance) -> Text {
   match concern {
     :too_hot(peak) => "reached {peak}, above the absolute maximum of {allowed.absolute_max}"
     :too_cold(low) => "fell to {low}, below the absolute minimum of {allowed.absolute_min}"
+    :too_hot_outside(place, peak) => "was unlogged while {place} {explain(:too_hot(peak), allowed)}"
+    :too_cold_outside(place, low) => "was unlogged while {place} {explain(:too_cold(low), allowed)}"
     :unknown_too_long(length) => "unknown for {format_length(length)}, over the {format_length(allowed.max_unknown_time)} allowed"
     :hot_too_long(length) => {
       limit = format_length(allowed.max_hot_time)

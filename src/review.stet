@@ -30,12 +30,13 @@ spec fn Mission.is_right(self, found: Assessment, until: Minute) -> Bool {
   minutes = @tracking.every_minute(lot, end)
   exists = lot.created <= until
   is_finished = lot.finished is some(minute) and minute <= until
-  is_met = allowance.is_met(minutes, found.total.felt, found.mkt)
+  is_met = allowance.is_met(minutes, found.total.felt, found.total.outside.readings, found.mkt)
 
   identical(found.lot, lot)
     and found.allowance == allowance
     and found.total.counted == minutes
     and @tracking.is_all_felt(found.total.felt, lot, end)
+    and @tracking.is_all_outside(found.total.outside.readings, lot, end)
     and could_be_mkt(found.mkt, minutes)
     and (found.status is :hold) == (exists and not is_met)
     and (found.status is :usable) == (exists and is_met and not is_finished)
@@ -88,6 +89,12 @@ pub fn Mission.assess(self, name: Str, until: Minute) -> Assessment {
   allowance = @allowances[lot.product]
   finished = lot.finished_by(until)
   total = @tracking.measure(@tracking.legs(lot, finished else until))
+  prove every minute in lot.start..(finished else until) {
+    @tracking.is_nearest_checked(total, lot, minute)
+  } by {
+    journey.nearest_is_checked(@tracking, total, lot, finished else until, minute)
+  }
+
   mkt = total.mkt()
   concerns = allowance.concerns(total, mkt)
   status = status_of(lot, concerns, until)

@@ -32,8 +32,9 @@ pub fn Timeline.set(edit self, from: Minute, take value: T?) {
 
 // Returns the value at `from`, and the minute at which it's next set, or `limit` if that's sooner.
 pub fn Timeline.stretch<T: Copy>(self, from: Minute, limit: Minute) -> (T?, Minute) {
-  require from < limit
-  claim from < result.1 <= limit
+  require from <= limit
+  claim min(from + 1, limit) <= result.1 <= limit
+  claim identical(@at(from), result.0)
   claim every minute in from..result.1 { identical(@at(minute), result.0) }
 
   next = @changes.partition_point(change => change.from <= from)
