@@ -92,21 +92,43 @@ pub fn World.lots_at(self, until: Int) -> List<ModelLot> {
 
 pub fn World.last_packed(self) -> Int { @packing_rows[@packing_rows.size - 1].0 }
 
-// Writes a minute in one of the ways that people and loggers do.
-fn written(minute: Int, edit rng: Rng) -> Text {
+// Some moments within a minute, earliest first, each with its ways of being written.
+pub const moments: List<List<Text>> = [
+  ["", ":00", ":00.000"],
+  [":00.000000000000000000001"],
+  [":00.000000000000000000002", ":00.0000000000000000000020"],
+  [":00.0000001"],
+  [":09.999"],
+  [":10", ":10.0"],
+  [":10.05"],
+  [":10.25"],
+  [":10.5", ":10.50"],
+  [":10.51"],
+  [":40"],
+  [":59.9999999999"],
+]
+
+// Writes a time in one of the ways that people, scanners and loggers do.
+pub fn written(minute: Int, moment: Int, edit rng: Rng) -> Text {
+  seconds = moments[moment][rng.below(moments[moment].size)]
   match rng.below(3) {
-    0 => "1970-01-01T00:{minute.zero_pad(2)}Z"
-    1 => "1970-01-01T03:{minute.zero_pad(2)}:{rng.below(60).zero_pad(2)}+03:00"
-    else => "1969-12-31T19:{minute.zero_pad(2)}-05:00"
+    0 => "1970-01-01T00:{minute.zero_pad(2)}{seconds}Z"
+    1 => "1970-01-01T03:{minute.zero_pad(2)}{seconds}+03:00"
+    else => "1969-12-31T19:{minute.zero_pad(2)}{seconds}-05:00"
   }
 }
 
-// The minutes come in any order, and the rows of one minute stay in theirs.
+// The rows come in any order, except that those with the very same time stay in theirs.
 pub fn World.packing_csv(self, edit rng: Rng) -> Text {
-  var groups = @packing_rows.group_by(row => row.0).values()
+  times = @packing_rows.map(row => (row.0, rng.below(moments.size))).sorted()
+  rows = List.filled_by(times.size, index => (times[index], @packing_rows[index].1))
+  var groups = rows.group_by(row => row.0).values()
   rng.shuffle(edit groups)
   var text = "time,action,item,into,product,from\n"
-  for (minute, cells) in groups.join([]) { text.add("{written(minute, edit rng)},{cells}\n") }
+  for ((minute, moment), cells) in groups.join([]) {
+    text.add("{written(minute, moment, edit rng)},{cells}\n")
+  }
+
   text
 }
 
@@ -118,7 +140,8 @@ pub fn World.log_csvs(self, edit rng: Rng) -> List<Text> {
   var files = List.filled(1 + rng.below(4), copy "time,place,celsius\n")
   for each in dealt {
     celsius = (F64(each.thousandths) / 1000.0).to_fixed(3)
-    row = "{written(each.minute, edit rng)},{each.place},{celsius}\n"
+    moment = rng.below(moments.size)
+    row = "{written(each.minute, moment, edit rng)},{each.place},{celsius}\n"
     files[rng.below(files.size)].add(row)
   }
 

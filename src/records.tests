@@ -1,5 +1,6 @@
 import random { Rng }
 import ./model { ModelLot, World }
+import ./report
 import ./review { Assessment }
 
 // A small valid mission, with extra rows at the end of any of its files.
@@ -122,6 +123,37 @@ test "a contradiction is reported at its own line, wherever that is in the file"
     == "packing 3: A is already finished by then"
   expect with_rows(event: "{at_20},move,A,fridge,,\n{at_20},move,A,bag,,").complaint()
     == "packing 4: A is put somewhere twice in the same minute"
+}
+
+// The report for a mission with these packing rows, or why it's refused.
+fn outcome_of(rows: [Text]) -> Text {
+  mission = with_rows(event: rows.join("\n")).read() catch e { return e.message }
+  report.summary(mission.review(30))
+}
+
+test "a minute's rows, possible or not, are taken in the order of their times" (seed: Int) {
+  actions: List<Text> = [
+    "receive,B,bag,p,",
+    "split,B,bag,,A",
+    "split,C,fridge,,B",
+    "move,A,fridge,,",
+    "move,B,fridge,,",
+    "move,bag,fridge,,",
+    "move,fridge,bag,,",
+    "finish,A,,,",
+    "finish,B,,,",
+  ]
+
+  var rng = random.new(seed)
+  happened = List.filled_by(2 + rng.below(3), _ => actions[rng.below(actions.size)])
+  moments = rng.sample(List.filled_by(model.moments.size, index => index), happened.size).sorted()
+  var shuffled = List<Text>()
+  for index, cells in happened {
+    shuffled.push("{model.written(20, moments[index], edit rng)},{cells}")
+  }
+
+  rng.shuffle(edit shuffled)
+  expect outcome_of(shuffled) == outcome_of(happened.map(cells => "1970-01-01T00:20Z,{cells}"))
 }
 
 fn with_lots(first: Str, second: Str) -> Records {
