@@ -5,7 +5,6 @@
 - **What was the temperature between two readings?** Here a reading stands for the interval that follows it, and nothing is interpolated. So a lot that leaves a place a minute or more before a hot reading isn't charged with it.
 - **Should a hold for MKT last?** Here MKT is over the whole journey so far, so cool storage can release a lot that an earlier review held. The alternative is to hold a lot whose MKT was ever over the limit.
 - **Should names be limited to plain letters, digits and dashes?** Here any printable name is accepted, and letters that look alike, such as O and 0 or a Latin and a Cyrillic A, make different names. So USE FIRST can seem to name a held lot A, as it can if another is named "B, then A".
-- **Should seconds decide the order of packing rows?** Here the rows of one minute apply in the file's order, whatever their seconds. So a history that's listed newest first can be refused, and a split that's dated seconds after its parent's finish can be accepted.
 - **Should expiry dates affect which lot is used first?** The spec's inputs have none, so the order goes by exposure alone, and nothing checks expiry.
 - **Is there an allowance for time spent too cold?** The spec speaks of heat, so cold counts only when it breaks the absolute minimum.
 
@@ -18,10 +17,11 @@
 6. Mean kinetic temperature gives heat extra weight: it's never below the plain average, or above the hottest minute.
 7. No lot is left out of the report, and no report is made from records that contradict each other.
 8. A lot is held if, while its logger was silent, the nearest reading around it passed one of its absolute limits.
+9. Except between rows with the very same time, the packing rows' order never changes the report, or whether it's refused.
 
 ## Other rules
-- Seconds are dropped. A journey includes the minute in which it starts, and not the one in which it's finished or the one that `--until` names. The minute of a move belongs to the new place, so a stay that begins and ends within one minute isn't counted.
-- An item can be put somewhere only once in a minute.
+- Seconds only order the packing rows, and are otherwise dropped, even from `--until`. A journey includes the minute in which it starts, and not the one in which it's finished or the one that `--until` names. The minute of a move belongs to the new place, so a stay that begins and ends within one minute isn't counted.
+- A leap second belongs to the next minute, and comes before that minute's :00.
 - A reading with more than two decimals is rounded outward, so 40.001 breaks a maximum of 40. MKT is rounded to the nearest hundredth before it's compared with its limit.
 - Readings from further out are rounded before they're compared with each other, so places that read 40.001 and 40.009 tie.
 - A temperature has to be above -273.15 °C and at most 1000 °C. Anything else in a log, even an empty cell, is refused.

@@ -65,6 +65,8 @@ Start from a copy of [example/](example), whose allowances are made up. The file
 | `split` | The new lot `item` is taken `from` a lot and put `into` a place. It keeps all of that lot's exposure so far, and that lot carries on too. |
 | `finish` | The lot `item` is used up, discarded or wholly split, and its journey ends. If it had passed a limit, it's still listed for review. |
 
+The rows apply in the order of their whole times, with seconds and any fraction. A time without seconds means `:00`. Only rows with the very same time go by the file's order. Exposure is counted in whole minutes, and an item can be put somewhere only once in a minute.
+
 **logs/** holds any number of files with `time`, `place` and `celsius`.
 
 ## How it decides
@@ -85,6 +87,7 @@ The proofs hold for every mission. They start from the rows as the CSV library d
 - Every file in logs/ that isn't hidden is read to its end, and so are the other three files, each as its own sheet. Only blank rows are skipped.
 - Each product has the limits that its row gives, and each place has its row's interval. There's no place without a row.
 - Every reading counts in its own place's log, for each minute that it covers, whichever file it's in. A minute has exactly the hottest and coldest of the readings that cover it, and is unknown if none does.
+- Packing rows are replayed in the order of their whole times, and those with the very same time keep the order in which they were given to the replay.
 - Every packing row takes effect: a lot is received, split off or finished at the row's minute, and an item stays where it's put until it's next moved. A row changes nothing but its own item, and no lot appears or is finished without one.
 - No split or move changes a lot's earlier minutes, and a split lot has all of its parent's minutes from before the split.
 - Replaying the packing history refuses a row exactly when it reuses a name, names a lot or place that doesn't exist by then, uses a finished lot, puts an item somewhere twice in a minute, or puts a box inside itself. No report is printed from records that were refused.
@@ -108,7 +111,8 @@ Nothing is proved about C, so each MKT is checked: it can't be above the hottest
 
 ## What's only tested
 
-- Turning text into rows: CSV, stray quotes, times, lengths of time, and rounding a reading outward. Also the order of packing rows within a minute.
+- Turning text into rows: CSV, stray quotes, times with their seconds and fractions, lengths of time, and rounding a reading outward.
+- That packing rows with the very same time reach the replay in the file's order, and that shuffling the others changes neither the report nor whether it's refused.
 - The other refusals, such as a limit that's out of range or two names that look the same, and that valid files are accepted.
 - The MKT's formula and the weight that it gives each minute, within the bounds above.
 - Ties in the order of use.

@@ -1,8 +1,11 @@
 // Replays a whole packing history. The claims say what its entries mean, whatever their order.
+import ./minutes { Minute, Seconds }
 import ./packing { Conflict, Event, Packing }
 
-pub data Entry { event: Event, line: Int }
+pub data Entry { event: Event, seconds: Seconds, line: Int }
 pub data Contradiction { conflict: Conflict, line: Int }
+
+fn Entry.time(self) -> (Minute, Seconds) { (@event.minute, @seconds) }
 
 // Whether an event puts `item` somewhere.
 spec fn puts(event: Event, item: Text) -> Bool {
@@ -90,9 +93,21 @@ pub fn replay(place_names: [Text], take entries: List<Entry>) -> Packing {
   // A history is refused exactly when an event contradicts those before it.
   claim if fails { Packing.apply failed _ } else { Packing.apply never failed }
 
-  // The sort is stable, so entries for the same minute stay in the file's order.
-  entries.sort_by_int(entry => entry.event.minute)
-  replay_sorted(place_names, entries)
+  // Entries are replayed in the order of their whole times, and only ties keep the file's order.
+  claim before replay_sorted(_, ordered) {
+    ordered.sorted((a, b) => a.time() < b.time())
+      and keeps_ties(ordered, old entries, (a, b) => a.time() < b.time())
+  }
+
+  entries.sort_by(entry => entry.time())
+  packing = replay_sorted(place_names, entries)
+  proof follows_in_any_order(packing, entries, old entries)
+  packing
+}
+
+proof fn follows_in_any_order(packing: Packing, ordered: [Entry], entries: [Entry]) {
+  require follows(packing, ordered), is_permutation(ordered, entries)
+  claim follows(packing, entries)
 }
 
 // What lets a history be carried on: nothing in it is later than its latest minute.

@@ -15,15 +15,36 @@ table Unit | suffix: Str | minutes: Int {
 
 pub fn minute_of(moment: Moment) -> Minute? { Minute.of(moment.seconds().floor_div(60)) }
 
+const seconds_at = "2027-01-04T08:00".size
+const number_chars = ascii_set("0123456789.")
+
 // Reads a time such as 2027-01-04T08:00+03:00. Journeys cross time zones, so the offset is
 // required.
 fn parse_time(text: Str) -> Minute? {
   // RFC 3339 needs seconds, which people leave out.
-  seconds_at = "2027-01-04T08:00".size
   before = try text.slice(0, seconds_at)
   after = try text.slice(seconds_at, text.size)
   seconds = if after.starts_with(":") { "" } else { ":00" }
   minute_of(try time.parse("{before}{seconds}{after}"))
+}
+
+// How far into its minute a time is. The fraction is kept as its digits, with no zeros at the end,
+// so that it sorts exactly however long it is.
+pub data Seconds { whole: Int, fraction: Text }
+
+pub Seconds is Ordered
+
+// `parse_time` puts 23:59:60 in the next minute, so it has to come before that minute's :00.
+const leap_second = -1
+
+// Reads the seconds of a time that `parse_time` has accepted.
+fn parse_seconds(text: Str) -> Seconds? {
+  rest = text[seconds_at..].strip_prefix(":") else return Seconds { whole: 0, fraction: "" }
+  (digits, decimals) = rest[..rest.skip(0, number_chars)].cut('.')
+  whole = try digits.to_int()
+  var fraction = decimals else ""
+  while fraction.strip_suffix("0") is some(shorter) { fraction = shorter }
+  Seconds { whole: if whole == 60 { leap_second } else { whole }, fraction }
 }
 
 pub fn format_time(minute: Minute) -> Text {
@@ -57,13 +78,34 @@ pub fn format_length(length: Minutes) -> Text {
   if parts.is_empty() { "0m" } else { parts.join(" ") }
 }
 
+const time_misfit = "must be a time with its zone, such as 2027-01-04T08:00+03:00"
+
 // A time as it's written in a file or an option.
 pub data WrittenTime { minute: Minute }
 
 pub WrittenTime is Shown, FromText {
-  misfit = "must be a time with its zone, such as 2027-01-04T08:00+03:00"
+  misfit = time_misfit
   fn text(self) -> Text { format_time(@minute) }
   fn read(text: Str) -> WrittenTime? { WrittenTime { minute: try parse_time(text) } }
+}
+
+// A written time that keeps its seconds, to tell which of two came first.
+pub data ExactTime { minute: Minute, seconds: Seconds }
+
+pub ExactTime is Shown, FromText {
+  misfit = time_misfit
+
+  fn text(self) -> Text {
+    Seconds { whole, fraction } = @seconds
+    (minute, second) = if whole == leap_second { (@minute - 1, 60) } else { (@minute, whole) }
+    start = format_time(minute)
+    point = if fraction.is_empty() { "" } else { "." }
+    "{start[..seconds_at]}:{second.zero_pad(2)}{point}{fraction}Z"
+  }
+
+  fn read(text: Str) -> ExactTime? {
+    ExactTime { minute: try parse_time(text), seconds: try parse_seconds(text) }
+  }
 }
 
 // A length of time as it's written in a file.

@@ -7,7 +7,7 @@ import ./allowances { Allowance }
 import ./history { Entry }
 import ./journey { Logs, Tracking }
 import ./logs { Interval, Reading }
-import ./minutes { Minute, WrittenLength, WrittenTime }
+import ./minutes { ExactTime, Minute, WrittenLength, WrittenTime }
 import ./names { Name, Spellings }
 import ./packing { Action, Event, Packing }
 import ./review { Mission }
@@ -151,7 +151,7 @@ Verb is Shown, FromText {
 }
 
 data PackingRow {
-  time: WrittenTime,
+  time: ExactTime,
   action: Verb,
   item: Name,
   into: Name?,
@@ -171,8 +171,10 @@ fn PackingRow.to_action(self) -> Action? {
   }
 }
 
-spec fn PackingRow.is_read_as(self, event: Event) -> Bool {
+spec fn PackingRow.is_read_as(self, entry: Entry) -> Bool {
+  event = entry.event
   event.minute == @time.minute
+    and entry.seconds == @time.seconds
     and event.item == @item
     and event.action.destination() == @into
     and match event.action {
@@ -186,10 +188,10 @@ spec fn PackingRow.is_read_as(self, event: Event) -> Bool {
 // There's an entry for each packing row, and for nothing else.
 spec fn are_the_rows(entries: [Entry]) -> Bool {
   (every csv.Reader.decode<PackingRow>(_, _) returned row {
-    any entry in entries { row.is_read_as(entry.event) }
+    any entry in entries { row.is_read_as(entry) }
   })
     and every entry in entries {
-      any csv.Reader.decode<PackingRow>(_, _) returned row { row.is_read_as(entry.event) }
+      any csv.Reader.decode<PackingRow>(_, _) returned row { row.is_read_as(entry) }
     }
 }
 
@@ -232,7 +234,8 @@ fn read_entries(sheet: Sheet, products: Map<Text, Allowance>) -> List<Entry> {
       fail sheet.mistake(line, "there are no allowances for {product}")
     }
 
-    entries.push(Entry { event: Event { minute: row.time.minute, item: row.item, action }, line })
+    event = Event { minute: row.time.minute, item: row.item, action }
+    entries.push(Entry { event, seconds: row.time.seconds, line })
   }
 
   entries
