@@ -1,12 +1,7 @@
 # Notes
 
 ## Open questions
-- **Should unknown time also use up the allowance for hot time?** Here each has its own allowance, so a lot can pass both although the two together exceed the hot one. Unknown time does count as hot in choosing which lot to use first.
-- **What was the temperature between two readings?** Here a reading stands for the interval that follows it, and nothing is interpolated. So a lot that leaves a place a minute or more before a hot reading isn't charged with it.
-- **Should a hold for MKT last?** Here MKT is over the whole journey so far, so cool storage can release a lot that an earlier review held. The alternative is to hold a lot whose MKT was ever over the limit.
-- **Should names be limited to plain letters, digits and dashes?** Here any printable name is accepted, and letters that look alike, such as O and 0 or a Latin and a Cyrillic A, make different names. So USE FIRST can seem to name a held lot A, as it can if another is named "B, then A".
-- **Should expiry dates affect which lot is used first?** The spec's inputs have none, so the order goes by exposure alone, and nothing checks expiry.
-- **Is there an allowance for time spent too cold?** The spec speaks of heat, so cold counts only when it breaks the absolute minimum.
+None.
 
 ## Rules that must always hold
 1. Every minute of a lot's journey is counted exactly once, as logged or unknown. A reading from further out never turns an unknown minute into a logged one.
@@ -20,9 +15,9 @@
 9. Except between rows with the very same time, the packing rows' order never changes the report, or whether it's refused.
 
 ## Other rules
-- Seconds only order the packing rows, and are otherwise dropped, even from `--until`. A journey includes the minute in which it starts, and not the one in which it's finished or the one that `--until` names. The minute of a move belongs to the new place, so a stay that begins and ends within one minute isn't counted.
+- Seconds only order the packing rows, and are otherwise dropped, even from `--until`. A journey includes the minute in which it starts, and not the one in which it's finished or the one that `--until` names. The minute of a move belongs to the new place.
 - A leap second belongs to the next minute, and comes before that minute's :00.
-- A reading with more than two decimals is rounded outward, so 40.001 breaks a maximum of 40. MKT is rounded to the nearest hundredth before it's compared with its limit.
+- A reading with more than two decimals is rounded outward, so 40.001 breaks a maximum of 40.
 - Readings from further out are rounded before they're compared with each other, so places that read 40.001 and 40.009 tie.
 - A temperature has to be above -273.15 °C and at most 1000 °C. Anything else in a log, even an empty cell, is refused.
 - `hot_above` and `max_mkt` have to lie within the absolute limits.
@@ -32,4 +27,4 @@
 - Rows dated after `--until` are checked but not counted. The report says so if the packing history has any, and lists the lots that don't exist yet.
 - A quoted cell may have line breaks, unless its row also has enough quoted commas to hide another row. That's refused, since two stray quotes look the same.
 - A packing history with no lots is refused.
-- Hidden files in logs/ are skipped. Anything else there that isn't a log, such as a folder, is refused.
+- Anything in logs/ that's neither hidden nor a log, such as a folder, is refused.

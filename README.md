@@ -77,7 +77,19 @@ The rows apply in the order of their whole times, with seconds and any fraction.
 - Mean kinetic temperature (MKT) is `10000 / -log(mean of exp(-10000 / T))` over the logged minutes, in kelvins, which is the customary activation energy of 83.144 kJ/mol. `exp` and `log` are the GNU C library's, called in a sandbox from [src/glibc.c](src/glibc.c).
 - Of a product's lots that are within their allowances, the first to use is the one with the most hot and unknown time together. Ties go to the higher MKT, and then by name.
 
-[NOTES.md](NOTES.md) has the finer rules and the open questions.
+[NOTES.md](NOTES.md) has the finer rules.
+
+## Limits
+
+- Unknown time and hot time have separate allowances. A lot with 2h of each passes a 2h allowance for hot time, if it's allowed 2h unknown.
+- A reading stands for the interval after it. A lot that left in an earlier minute isn't charged with it, since an emptied box often sits open in the sun.
+- MKT is over the whole journey so far, so cool storage can end a hold that was for MKT alone. Holding whenever it was once over would hold any lot that began warm.
+- MKT is rounded to the nearest hundredth before it's compared, so 25.003 passes a limit of 25.
+- Any printable name is allowed, and look-alike letters aren't noticed. A Latin A and a Cyrillic А are different lots.
+- Expiry isn't checked, and has no part in which lot is used first.
+- Cold counts only against the absolute minimum. There's no allowance for time spent cold.
+- Hidden files in logs/, whose names begin with a dot, are skipped without a warning.
+- A stay that begins and ends within one minute isn't counted.
 
 ## What's proved
 
@@ -116,8 +128,8 @@ Nothing is proved about C, so each MKT is checked: it can't be above the hottest
 - The other refusals, such as a limit that's out of range or two names that look the same, and that valid files are accepted.
 - The MKT's formula and the weight that it gives each minute, within the bounds above.
 - Ties in the order of use.
-- The report's headings, its figures and reasons for a hold, the journey that `--lot` prints, and the exit codes 2 and 3.
+- The report's headings, its figures, its reasons for a hold and the places that they name, the journey that `--lot` prints, and the exit codes 2 and 3.
 
-A separate minute-by-minute model makes random missions with three products, nested boxes, readings at and around the limits, and logs that are shuffled over several files. The tests compare their reviews at every minute, and the whole printed report, each lot's journey and the exit code at a few. One more mission has 2,000 lots and 1.2 million readings, and takes about 4 seconds and 110 MB.
+A separate minute-by-minute model makes random missions with three products, nested boxes whose loggers fall silent, readings at and around the limits, shuffled packing rows that are seconds or less apart, and logs that are shuffled over several files. The tests compare their reviews at every minute, and the whole printed report, each lot's journey and the exit code at a few. One more mission has 2,000 lots and 1.2 million readings, and takes about 4 seconds and 110 MB.
 
 Two unlikely inputs cost far more than their size. Readings that overlap by months are slow: one a minute for 83 days, with a `logs_every` of `90d`, takes 23 seconds. And each split copies its parent's moves, so a chain of 2,000 splits takes 235 MB.
