@@ -270,7 +270,6 @@ fn Tracking.look_outside(self, places: [Text], first: Minute, last: Minute, edit
   var minute = first
   loop {
     invariant first <= minute <= last
-    invariant total.counted == old total.counted and total.felt == old total.felt
     invariant every outer: OuterReading {
       total.outside.readings.has(outer)
         == ((old total.outside.readings).has(outer)
