@@ -43,3 +43,17 @@ BEGIN {
 
 # Every box has the same daily cycle, so every lot has the same totals, however it was repacked.
 test "$(grep -cE '^[AB][0-9]+ +drug +84d +0m of 0m +42d 21h of 84d +26.07 +18.00 to 32.35$' ../out)" = 2000
+
+# Again, but with every lot in a bag whose logger is silent, and a maximum that the boxes pass.
+sed -i 's/,box/,bag/' packing.csv
+sed -i 's/^drug,.*/drug,0,32,25,84d,30,84d/' allowances.csv
+for box in $(seq 0 49); do
+  echo "bag$box,5m" >> places.csv
+  echo "2027-01-01T00:00Z,move,bag$box,box$box,," >> packing.csv
+done
+
+code=0
+"$PROGRAM" . --until 2027-03-26T00:00Z > ../out || code=$?
+test "$code" = 1
+test "$(grep -cE '^[AB][0-9]+ +drug +0m +84d of 84d +0m of 84d +- +-$' ../out)" = 2000
+test "$(grep -cE '^  - was unlogged while box[0-9]+ reached 32.35, above ' ../out)" = 2000
