@@ -13,6 +13,15 @@ pub data Allowance {
   max_unknown_time: Minutes,
 }
 
+// Whether none of these limits is stricter than the other's.
+pub fn Allowance.is_as_lenient_as(self, other: Allowance) -> Bool {
+  @absolute_min <= other.absolute_min
+    and @absolute_max >= other.absolute_max
+    and @max_hot_time >= other.max_hot_time
+    and @max_mkt >= other.max_mkt
+    and @max_unknown_time >= other.max_unknown_time
+}
+
 // A reason to hold a lot, with what was measured.
 pub type Concern =
   | too_hot(Celsius)

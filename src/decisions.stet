@@ -1,4 +1,5 @@
 // A pharmacist's releases and rejections, and which of them stands for each lot over time.
+import ./allowances { Allowance }
 import ./minutes { Minute, Minutes }
 import ./packing { Lot }
 import ./temperatures { Celsius }
@@ -11,6 +12,17 @@ pub data Accepted {
   max_hot_time: Minutes? = none,
   max_mkt: Celsius? = none,
   max_unknown_time: Minutes? = none,
+}
+
+pub fn Accepted.applied_to(self, product: Allowance) -> Allowance {
+  Allowance {
+    absolute_min: @absolute_min else product.absolute_min,
+    absolute_max: @absolute_max else product.absolute_max,
+    hot_above: product.hot_above,
+    max_hot_time: @max_hot_time else product.max_hot_time,
+    max_mkt: @max_mkt else product.max_mkt,
+    max_unknown_time: @max_unknown_time else product.max_unknown_time,
+  }
 }
 
 pub type Ruling = release(Accepted) | reject

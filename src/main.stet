@@ -20,7 +20,7 @@ table Outcome | exit_code: u8 {
 
 // Totals each lot's heat exposure, and lists which lots to hold and which to use first.
 data Options {
-  folder: cli.File,     // has allowances.csv, places.csv, packing.csv and logs/
+  folder: cli.File,     // has allowances.csv, places.csv, packing.csv, logs/ and any decisions.csv
   until: WrittenTime?,  // count up to this time, such as 2027-01-06T15:00+03:00, instead of now
   lot: Text?,           // show this lot's journey, leg by leg
 }
@@ -58,7 +58,13 @@ fn read_records(folder: Path) -> Records {
     places: read_sheet(folder, "places.csv"),
     packing: read_sheet(folder, "packing.csv"),
     logs: read_logs(path_in(folder, "logs")),
+    decisions: read_sheet_if_any(folder, "decisions.csv"),
   }
+}
+
+// A broken link counts as a file, and so is refused. Passing over it could undo a rejection.
+fn read_sheet_if_any(folder: Path, name: Str) -> Sheet? {
+  if io.exists(path_in(folder, name)) { read_sheet(folder, name) } else { none }
 }
 
 // Whether a file is hidden, or else was read and has its text among the sheets that were found.

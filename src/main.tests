@@ -54,6 +54,21 @@ test "an earlier review holds nothing, and says what it leaves out" with scenari
   })
 }
 
+test "later decisions are noted after later packing entries" with scenarios {
+  with_example(() => {
+    write_file("m/decisions.csv", "{model.decision_columns}\n")
+    expect run_command(on_arrival) == CommandResult { exit_code: 1, stdout: expected_summary }
+
+    add_row("m/decisions.csv", "2027-01-07T03:00:59+03:00,PRO-1,reject,Ann,,,,,")
+    add_row("m/decisions.csv", "2027-01-06T00:00Z,PRO-2,reject,Ann,,,,,")
+    expect run_command("m --until 2027-01-04T12:00Z").stdout.contains("""
+      Note: later packing entries, up to 2027-01-06T09:30Z, aren't counted.
+      Note: later decisions, up to 2027-01-07T00:00Z, aren't counted.
+      """)
+    expect not run_command("m --until 2027-01-07T00:00Z").stdout.contains("Note:")
+  })
+}
+
 test "without --until, the time since the last reading is unknown" with scenarios {
   with_example(() => {
     now = minutes.minute_of(Clock.now()) else panic("the clock is in range")
@@ -154,17 +169,33 @@ test "with --lot, each lot has the model's journey and exit code" (seed: Int) wi
 }
 
 // A mission that carries propofol on 2027-01-04. Its rows leave out the date.
-data Day { places: List<Text>, packing: List<Text>, readings: List<Text> }
+data Day {
+  places: List<Text>,
+  packing: List<Text>,
+  readings: List<Text>,
+  limits: Text = "2,40,25,2h,25,4h",
+  decisions: List<Text> = [],
+}
+
+// A place's readings on the hour, from the hour `first` on.
+fn hourly(place: Str, first: Int, celsius: Str) -> List<Text> {
+  values = celsius.words().list()
+  List.filled_by(values.size, index => "{(first + index).zero_pad(2)}:00Z,{place},{values[index]}")
+}
 
 fn dated(rows: [Text]) -> Text { rows.map(row => "2027-01-04T{row}\n").join("") }
 
 fn Day.play(self, scene: fn()) {
-  limits = "product,absolute_min,absolute_max,hot_above,max_hot_time,max_mkt,max_unknown_time"
+  columns = "product,absolute_min,absolute_max,hot_above,max_hot_time,max_mkt,max_unknown_time"
   scenarios.run(main, autostart: false, () => {
-    write_file("m/allowances.csv", "{limits}\npropofol,2,40,25,2h,25,4h\n")
+    write_file("m/allowances.csv", "{columns}\npropofol,{@limits}\n")
     write_file("m/places.csv", "place,logs_every\n{@places.join("\n")}\n")
     write_file("m/packing.csv", "time,action,item,into,product,from\n{dated(@packing)}")
     write_file("m/logs/all.csv", "time,place,celsius\n{dated(@readings)}")
+    if @decisions.size > 0 {
+      write_file("m/decisions.csv", "{model.decision_columns}\n{dated(@decisions)}")
+    }
+
     scene()
   })
 }
@@ -441,5 +472,35 @@ test "a split that's seconds after its parent's finish is refused" with scenario
   day.play(() => {
     expect run_command("m --until 2027-01-04T02:00Z")
       == refusal("packing.csv, line 2: A is already finished by then")
+  })
+}
+
+test "a lot that inherited a rejection can't be released, even after the review" with scenarios {
+  day = Day {
+    limits: "2,40,25,2h,35,1h",
+    places: ["store,1h"],
+    packing: ["00:00Z,receive,A,store,propofol,", "02:00Z,split,B,store,,A"],
+    readings: hourly("store", 0, "20 20 20 20"),
+    decisions: ["04:00Z,B,release,Pharmacy,,45.00,,,", "01:00Z,A,reject,Pharmacy,,,,,"],
+  }
+
+  day.play(() => {
+    expect run_command("m --until 2027-01-04T03:00Z")
+      == refusal("decisions.csv, line 2: B is already rejected by then")
+  })
+}
+
+test "a release can't be stricter than the product's limits" with scenarios {
+  day = Day {
+    limits: "2,40,25,2h,35,1h",
+    places: ["store,1h"],
+    packing: ["00:00Z,receive,A,store,propofol,"],
+    readings: hourly("store", 0, "20 20 20 20"),
+    decisions: ["01:00Z,A,release,Pharmacy,,45.00,,,", "02:00Z,A,release,Pharmacy,,45.00,,,59m"],
+  }
+
+  day.play(() => {
+    expect run_command("m --until 2027-01-04T03:00Z")
+      == refusal("decisions.csv, line 3: a limit is stricter than the one for propofol")
   })
 }

@@ -10,6 +10,9 @@ pub const allowances_csv = """
   r,2.25,50,27.5,3m,30,1h
   """
 
+pub const decision_columns =
+  "time,lot,decision,by,absolute_min,absolute_max,max_hot_time,max_mkt,max_unknown_time"
+
 pub const places_csv = "place,logs_every\nbag,\ncarton,\ncooler,3m\nvan,4m\nroom,7m"
 
 const places: List<Text> = ["bag", "carton", "cooler", "van", "room"]

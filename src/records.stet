@@ -1,9 +1,10 @@
 // Builds a Mission from the logistics lead's files, and refuses files that don't agree. A row that
 // names something unknown is never skipped, since it may be the one that shows the heat.
-part readings
+part decision_rows, readings
 
 import csv
 import ./allowances { Allowance }
+import ./decisions { Accepted, Decision, Decisions, Ruling }
 import ./history { Entry }
 import ./journey { Logs, Tracking }
 import ./logs { Interval, Reading }
@@ -14,7 +15,13 @@ import ./review { Mission }
 import ./sheets { Rows, Sheet }
 import ./temperatures { Celsius, Extremes }
 
-pub data Records { allowances: Sheet, places: Sheet, packing: Sheet, logs: List<Sheet> }
+pub data Records {
+  allowances: Sheet,
+  places: Sheet,
+  packing: Sheet,
+  logs: List<Sheet>,
+  decisions: Sheet? = none,
+}
 
 pub fn Records.read(self) -> Mission {
   claim if succeeds { has_each_allowance(result.allowances) }
@@ -41,7 +48,14 @@ pub fn Records.read(self) -> Mission {
   products = read_allowances(@allowances)
   places = read_places(@places)
   packing = read_packing(@packing, products, places)
-  Mission { allowances: products, tracking: Tracking { packing, logs: read_logs(@logs, places) } }
+  decided = if @decisions is some(sheet) {
+    read_decisions(sheet, products, packing)
+  } else {
+    decisions.empty()
+  }
+
+  tracking = Tracking { packing, logs: read_logs(@logs, places) }
+  Mission { allowances: products, tracking, decisions: decided }
 }
 
 data AllowanceRow {

@@ -241,6 +241,49 @@ test "mistakes in a log" {
   expect with_rows(reading: "1970-01-01T00:20Z,fridge,4,5").complaint().starts_with("log 2: ")
 }
 
+// Why these decisions are refused. Their rows leave out the date and the hour.
+fn decisions_complaint(rows: [Text]) -> Text {
+  text = rows.map(row => "\n1970-01-01T00:{row}").join("")
+  sheet = Sheet { name: "decisions", text: model.decision_columns + text }
+  Records {
+    ..with_rows(event: "1970-01-01T00:20:50Z,split,B,bag,,A"),
+    decisions: sheet,
+  }.complaint()
+}
+
+test "mistakes in a decision" {
+  expect decisions_complaint(["20Z,A,hold,Ann,,,,,"])
+    == "decisions 2: decision must be release or reject"
+  expect decisions_complaint(["20Z,A,release,Ann,,,, ,"])
+    == "decisions 2: release takes at least one limit"
+  expect decisions_complaint(["20Z,A,reject,{each("", " ", "\u{a0}")},,,,,"])
+    == "decisions 2: by must be a name on one line"
+  expect decisions_complaint(["20Z,A,release,Ann,,1000.01,,,"])
+    .starts_with("decisions 2: absolute_max ")
+}
+
+test "a release may have any one of the product's limits, and a rejection has none" {
+  limit = each("0,,,,", ",40,,,", ",,2d,,", ",,,25,", ",,,,1h")
+  expect decisions_complaint(["20Z,A,release,Ann,{limit}"]) == "none"
+  expect decisions_complaint(["20Z,A,reject,Ann,{limit}"]) == "decisions 2: reject takes no limits"
+}
+
+test "one stricter limit refuses a release, however lenient the others are" {
+  limits = each("0.01,50,,,", "-5,39.99,,,", ",50,1d 23h 59m,,", ",50,,24.99,", ",50,,,59m")
+  expect decisions_complaint(["20Z,B,release,Ann,{limits}"])
+    == "decisions 2: a limit is stricter than the one for p"
+}
+
+test "a decision's seconds are dropped" {
+  expect decisions_complaint(["20:10Z,B,reject,Ann,,,,,"]) == "none"
+  expect decisions_complaint(["19:59Z,B,reject,Ann,,,,,"])
+    == "decisions 2: B isn't a lot that has been received or split off by then"
+  expect decisions_complaint(["30:40Z,A,reject,Ann,,,,,", "30:10Z,A,release,Bo,,50,,,"])
+    == "decisions 3: A is decided twice in the same minute"
+  expect decisions_complaint(["20:55Z,B,release,Bo,,50,,,", "20:59Z,A,reject,Ann,,,,,"])
+    == "decisions 2: B is already rejected by then"
+}
+
 test "ditto marks in a column of notes don't hide a reading" {
   var records = with_rows()
   records.logs[0].text = [

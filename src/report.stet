@@ -13,6 +13,10 @@ pub fn preamble(mission: Mission, until: Minute) -> Text {
     text.add("Note: later packing entries, up to {format_time(latest)}, aren't counted.\n")
   }
 
+  if mission.decisions.latest is some(latest) and latest > until {
+    text.add("Note: later decisions, up to {format_time(latest)}, aren't counted.\n")
+  }
+
   text
 }
 

@@ -1,12 +1,17 @@
 // Decides which lots to hold, and in what order to use the rest.
 import ./allowances { Allowance, Concern }
+import ./decisions { Decisions }
 import ./exposure { Exposure, could_be_mkt, count_above, count_logged, total_heat, was_averaged }
 import ./journey { Tracking }
 import ./minutes { Minute, Minutes }
 import ./packing { Lot }
 import ./temperatures { Celsius, Extremes }
 
-pub data Mission { allowances: Map<Text, Allowance>, tracking: Tracking }
+pub data Mission {
+  allowances: Map<Text, Allowance>,
+  tracking: Tracking,
+  decisions: Decisions = decisions.empty(),
+}
 
 pub type Status = hold | usable | finished | upcoming
 
