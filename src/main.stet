@@ -11,11 +11,11 @@ import ./sheets { Mistake, Sheet }
 
 const program = "heat-budget"
 
-table Outcome | exit_code: u8 {
-  none_held   | 0
-  some_held   | 1
-  bad_input   | 2
-  output_lost | 3
+table Outcome  | exit_code: u8 {
+  all_clear    | 0
+  needs_action | 1
+  bad_input    | 2
+  output_lost  | 3
 }
 
 // Totals each lot's heat exposure, and lists which lots to hold and which to use first.
@@ -117,23 +117,23 @@ fn run(options: Options) -> Outcome {
   claim before io.write_stdout(_) { Records.read returned _ }
 
   // A verdict comes with the whole report of the review that it's from.
-  claim if succeeds and result is :none_held | :some_held and options.lot is none {
+  claim if succeeds and result is :all_clear | :needs_action and options.lot is none {
     any Mission.review(mission, until) returned assessments {
       was_read(mission, options)
         and is_asked_for(until, options)
         and io.printed() == report.preamble(mission, until) + report.summary(assessments)
-        and (result is :none_held) == every each in assessments { each.status is not :hold }
+        and (result is :all_clear) == every each in assessments { not each.needs_action() }
     }
   }
 
-  claim if succeeds and result is :none_held | :some_held and options.lot is some(name) {
+  claim if succeeds and result is :all_clear | :needs_action and options.lot is some(name) {
     any Mission.assess(mission, _, until) returned assessment {
       assessment.name == name
         and was_read(mission, options)
         and is_asked_for(until, options)
         and io.printed()
           == report.preamble(mission, until) + report.journey(mission, assessment, until)
-        and (result is :none_held) == (assessment.status is not :hold)
+        and (result is :all_clear) == (not assessment.needs_action())
     }
   }
 
@@ -161,7 +161,7 @@ fn publish(text: Str, assessments: [Assessment]) -> Outcome {
     return complain(:output_lost, "the report is incomplete: {e}")
   }
 
-  if assessments.any(each => each.status is :hold) { :some_held } else { :none_held }
+  if assessments.any(each => each.needs_action()) { :needs_action } else { :all_clear }
 }
 
 fn complain(outcome: Outcome, message: Str) -> Outcome {
@@ -172,8 +172,8 @@ fn complain(outcome: Outcome, message: Str) -> Outcome {
 fn main() -> u8 {
   // Once the options are read, the codes 0 and 1 are only ever verdicts.
   claim every cli.read<Options>(_, _, _, _, _) returned options {
-    (result == 0) == (run(options: options) returned :none_held)
-      and (result == 1) == (run(options: options) returned :some_held)
+    (result == 0) == (run(options: options) returned :all_clear)
+      and (result == 1) == (run(options: options) returned :needs_action)
   }
 
   options = cli.read<Options>(program) catch e { return cli.report(e) }

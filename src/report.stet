@@ -1,6 +1,7 @@
 // Writes a review out for people to read.
 import unicode
 import ./allowances { Allowance, Concern }
+import ./decisions { Decision }
 import ./exposure { Exposure }
 import ./minutes { Minute, format_length, format_time }
 import ./review { Assessment, Mission, Status }
@@ -24,6 +25,7 @@ pub fn summary(assessments: [Assessment]) -> Text {
   // Each section is written from the lots that have its status, and sees no others.
   claim result
     == section(:hold, having(:hold, assessments))
+      + section(:rejected, having(:rejected, assessments))
       + section(:usable, having(:usable, assessments))
       + section(:finished, having(:finished, assessments))
       + section(:upcoming, having(:upcoming, assessments))
@@ -58,6 +60,7 @@ pub fn journey(mission: Mission, assessment: Assessment, until: Minute) -> Text 
 
 table heading(status: Status) -> Str {
   :hold     => "HOLD FOR A PHARMACIST'S REVIEW"
+  :rejected => "REJECTED BY A PHARMACIST"
   :usable   => "WITHIN ALLOWANCES"
   :finished => "FINISHED WITHIN ALLOWANCES"
   :upcoming => "NOT YET RECEIVED OR SPLIT OFF"
@@ -68,7 +71,7 @@ fn section(status: Status, listed: [Assessment]) -> Text {
   claim every each in listed { is_listed(result, each) }
 
   if listed.is_empty() {
-    return if status is :finished | :upcoming { "" } else { "\n{heading(status)}\nnone\n" }
+    return if status is :hold | :usable { "\n{heading(status)}\nnone\n" } else { "" }
   }
 
   (titles, details) = if status is :upcoming { dates(listed) } else { totals(listed) }
@@ -122,12 +125,31 @@ fn totals(listed: [Assessment]) -> Body {
 }
 
 fn reasons(assessment: Assessment) -> Text {
+  if assessment.status is :usable | :finished { return "" }
+
   var lines = assessment.concerns.map(concern => explain(concern, assessment.allowance))
-  if assessment.status is :hold and assessment.finished is some(minute) {
-    lines.push("was finished at {format_time(minute)}, so it may have been used")
+  if assessment.status is :rejected and assessment.decision is some(decision) {
+    lines.push(describe(decision))
+  }
+
+  if assessment.finished is some(minute) {
+    warning = if needs_warning(assessment, minute) { ", so it may have been used" } else { "" }
+    lines.push("was finished at {format_time(minute)}{warning}")
   }
 
   lines.map(line => "\n  - {line}").join("")
+}
+
+// A lot that's finished once it has been rejected is taken to be discarded.
+fn needs_warning(assessment: Assessment, finished: Minute) -> Bool {
+  assessment.status is :hold
+    or (assessment.decision is some(decision)
+      and decision.ruling is :reject
+      and finished < decision.minute)
+}
+
+fn describe(decision: Decision) -> Text {
+  "{decision.pharmacist} rejected {decision.lot} at {format_time(decision.minute)}"
 }
 
 fn explain(concern: Concern, allowed: Allowance) -> Text {

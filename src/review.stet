@@ -1,6 +1,6 @@
 // Decides which lots to hold, and in what order to use the rest.
 import ./allowances { Allowance, Concern }
-import ./decisions { Decisions }
+import ./decisions { Decision, Decisions }
 import ./exposure { Exposure, could_be_mkt, count_above, count_logged, total_heat, was_averaged }
 import ./journey { Tracking }
 import ./minutes { Minute, Minutes }
@@ -13,7 +13,7 @@ pub data Mission {
   decisions: Decisions = decisions.empty(),
 }
 
-pub type Status = hold | usable | finished | upcoming
+pub type Status = hold | rejected | usable | finished | upcoming
 
 pub data Assessment {
   name: Text,
@@ -23,6 +23,7 @@ pub data Assessment {
   total: Exposure,
   mkt: Celsius?,
   concerns: List<Concern>,
+  decision: Decision?,  // the one that stands at the review
   status: Status,
 }
 
@@ -36,6 +37,7 @@ spec fn Mission.is_right(self, found: Assessment, until: Minute) -> Bool {
   exists = lot.created <= until
   is_finished = lot.finished is some(minute) and minute <= until
   is_met = allowance.is_met(minutes, found.total.felt, found.total.outside.readings, found.mkt)
+  is_rejected = found.decision?.ruling == :reject
 
   identical(found.lot, lot)
     and found.allowance == allowance
@@ -43,9 +45,12 @@ spec fn Mission.is_right(self, found: Assessment, until: Minute) -> Bool {
     and @tracking.is_all_felt(found.total.felt, lot, end)
     and @tracking.is_all_outside(found.total.outside.readings, lot, end)
     and could_be_mkt(found.mkt, minutes)
-    and (found.status is :hold) == (exists and not is_met)
-    and (found.status is :usable) == (exists and is_met and not is_finished)
-    and (found.status is :finished) == (exists and is_met and is_finished)
+    and found.finished == (if is_finished { lot.finished } else { none })
+    and found.decision == @decisions.at(found.name, until)
+    and (found.status is :rejected) == (exists and is_rejected)
+    and (found.status is :hold) == (exists and not is_rejected and not is_met)
+    and (found.status is :usable) == (exists and not is_rejected and is_met and not is_finished)
+    and (found.status is :finished) == (exists and not is_rejected and is_met and is_finished)
 }
 
 pub fn Mission.assess(self, name: Str, until: Minute) -> Assessment {
@@ -102,15 +107,28 @@ pub fn Mission.assess(self, name: Str, until: Minute) -> Assessment {
 
   mkt = total.mkt()
   concerns = allowance.concerns(total, mkt)
-  status = status_of(lot, concerns, until)
-  Assessment { name, lot, allowance, finished, total, mkt, concerns, status }
+  decision = @decisions.at(name, until)
+  status = status_of(lot, concerns, decision, until)
+  Assessment { name, lot, allowance, finished, total, mkt, concerns, decision, status }
 }
 
 // A finished lot can be held too, since it may have reached patients.
-fn status_of(lot: Lot, concerns: [Concern], until: Minute) -> Status {
+fn status_of(lot: Lot, concerns: [Concern], decision: Decision?, until: Minute) -> Status {
   if lot.created > until { return :upcoming }
+  if decision?.ruling == :reject { return :rejected }
   if not concerns.is_empty() { return :hold }
   if lot.finished_by(until) is none { :usable } else { :finished }
+}
+
+// Whether the lot is held, or is rejected and still in stock.
+pub fn Assessment.needs_action(self) -> Bool {
+  claim result == (@status is :hold or (@status is :rejected and @finished is none))
+
+  match @status {
+    :hold => true
+    :rejected => @finished is none
+    :usable | :finished | :upcoming => false
+  }
 }
 
 pub fn Assessment.hot_time(self) -> Minutes { @total.minutes_above(@allowance.hot_above) }
