@@ -58,6 +58,38 @@ pub spec fn Allowance.is_met(
 pub fn Allowance.concerns(self, total: Exposure, mkt: Celsius?) -> List<Concern> {
   claim result.is_empty() == @is_met(total.counted, total.felt, total.outside.readings, mkt)
 
+  @broken_limits(total) + @overruns(total, mkt)
+}
+
+// The concerns that a release leaves, if it accepts the limits `accepted`. `earlier` is the journey
+// before the release's minute, `later` is the rest, and `total` is the whole.
+pub fn Allowance.uncovered(
+  self,
+  accepted: Allowance,
+  earlier: Exposure,
+  take later: Exposure,
+  total: Exposure,
+  mkt: Celsius?,
+) -> List<Concern> {
+  require accepted.is_as_lenient_as(self)
+
+  // An earlier reading that's beyond what was accepted is judged along with the later ones, so that
+  // each reason is given once, with its most extreme reading.
+  for concern in accepted.broken_limits(earlier) {
+    match concern {
+      :too_hot(value) | :too_cold(value) => later.feel(Extremes.exactly(value))
+      :too_hot_outside(place, value) | :too_cold_outside(place, value) =>
+        later.add_outside(OuterReading { place, temperature: Extremes.exactly(value) })
+      :unknown_too_long(_) | :hot_too_long(_) | :mkt_too_high(_) =>
+        panic("only readings break an absolute limit")
+    }
+  }
+
+  @broken_limits(later) + accepted.overruns(total, mkt)
+}
+
+// The concerns about single readings.
+fn Allowance.broken_limits(self, total: Exposure) -> List<Concern> {
   var found = List<Concern>()
   if total.extremes is some(extremes) {
     if extremes.hottest > @absolute_max { found.push(:too_hot(extremes.hottest)) }
@@ -72,6 +104,12 @@ pub fn Allowance.concerns(self, total: Exposure, mkt: Celsius?) -> List<Concern>
     found.push(:too_cold_outside(outer.place, outer.temperature.coldest))
   }
 
+  found
+}
+
+// The concerns about a whole journey's totals.
+fn Allowance.overruns(self, total: Exposure, mkt: Celsius?) -> List<Concern> {
+  var found = List<Concern>()
   hot_time = total.minutes_above(@hot_above)
   if total.unknown > @max_unknown_time { found.push(:unknown_too_long(total.unknown)) }
   if hot_time > @max_hot_time { found.push(:hot_too_long(hot_time)) }

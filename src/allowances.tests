@@ -1,12 +1,17 @@
 import ./samples { chilled }
 import ./temperatures { Extremes }
 
-fn concerns_after(stays: [(Celsius?, Minutes)]) -> List<Concern> {
+fn exposure_of(stays: [(Celsius?, Minutes)]) -> Exposure {
   var total = Exposure.new()
   for (temperature, length) in stays {
     total.add(temperature.map(value => Extremes.exactly(value)), length)
   }
 
+  total
+}
+
+fn concerns_after(stays: [(Celsius?, Minutes)]) -> List<Concern> {
+  total = exposure_of(stays)
   chilled.concerns(total, total.mkt())
 }
 
@@ -68,4 +73,53 @@ test "the reasons from further out follow a lot's own limits, and ties go by nam
 test "a lot with nothing logged is judged by its unknown time" {
   expect concerns_after([(none, 20)]) == []
   expect concerns_after([(none, 21)]) == [:unknown_too_long(21)]
+}
+
+const lenient = Allowance { ..chilled, absolute_min: -5, absolute_max: 45, max_unknown_time: 60 }
+
+fn uncovered_after(earlier: [(Celsius?, Minutes)], later: [(Celsius?, Minutes)]) -> List<Concern> {
+  chilled.uncovered(
+    lenient,
+    exposure_of(earlier),
+    exposure_of(later),
+    exposure_of(earlier + later),
+    none,
+  )
+}
+
+test "accepted absolute limits cover earlier readings alone" {
+  expect uncovered_after([(45, 1), (-5, 1)], [(40, 1), (0, 1)]) == []
+  expect uncovered_after([(45, 1), (-5, 1)], [(40.01, 1), (-0.01, 1)])
+    == [:too_hot(40.01), :too_cold(-0.01)]
+}
+
+test "each reason has its most extreme uncovered reading, whether it's earlier or later" {
+  expect uncovered_after([(45.01, 1), (-6, 1)], [(41, 1), (-7, 1)])
+    == [:too_hot(45.01), :too_cold(-7)]
+  expect uncovered_after([(46, 1), (-5.01, 1)], [(47, 1), (-1, 1)])
+    == [:too_hot(47), :too_cold(-5.01)]
+  expect uncovered_after([(46, 1), (-5, 1)], []) == [:too_hot(46)]
+}
+
+test "uncovered readings from further out tie by name, across the release" {
+  (first, second) = each(("van", "yard"), ("yard", "van"))
+  var earlier = Exposure.new(), later = Exposure.new()
+  earlier.add_outside(OuterReading {
+    place: first,
+    temperature: Extremes { coldest: -9, hottest: 50 },
+  })
+
+  later.add_outside(OuterReading {
+    place: second,
+    temperature: Extremes { coldest: -9, hottest: 50 },
+  })
+
+  expect chilled.uncovered(lenient, earlier, later, Exposure.new(), none)
+    == [:too_hot_outside("van", 50), :too_cold_outside("van", -9)]
+}
+
+test "an accepted time is for the whole journey, and isn't a fresh allowance" {
+  expect uncovered_after([(none, 30)], [(none, 30)]) == []
+  expect uncovered_after([(none, 30)], [(none, 31)]) == [:unknown_too_long(61)]
+  expect uncovered_after([(45, 16)], [(20, 15)]) == [:hot_too_long(31)]
 }
