@@ -192,6 +192,13 @@ pub fn Tracking.measure(self, legs: [Leg]) -> Exposure {
   total
 }
 
+// Measures a part of a lot's journey, as if the journey began at `from`.
+pub fn Tracking.measure_between(self, lot: Lot, from: Minute, until: Minute) -> Exposure {
+  require lot.start <= from <= until
+
+  @measure(@legs(Lot { ..lot, start: from }, until))
+}
+
 // Whether `after` has the outer readings of `before`, and just those of these minutes as well.
 spec fn Tracking.adds_outside(
   self,

@@ -1,7 +1,7 @@
 // Writes a review out for people to read.
 import unicode
 import ./allowances { Allowance, Concern }
-import ./decisions { Decision }
+import ./decisions { Accepted, Decision }
 import ./exposure { Exposure }
 import ./minutes { Minute, format_length, format_time }
 import ./review { Assessment, Mission, Status }
@@ -26,6 +26,7 @@ pub fn summary(assessments: [Assessment]) -> Text {
   claim result
     == section(:hold, having(:hold, assessments))
       + section(:rejected, having(:rejected, assessments))
+      + section(:released, having(:released, assessments))
       + section(:usable, having(:usable, assessments))
       + section(:finished, having(:finished, assessments))
       + section(:upcoming, having(:upcoming, assessments))
@@ -61,6 +62,7 @@ pub fn journey(mission: Mission, assessment: Assessment, until: Minute) -> Text 
 table heading(status: Status) -> Str {
   :hold     => "HOLD FOR A PHARMACIST'S REVIEW"
   :rejected => "REJECTED BY A PHARMACIST"
+  :released => "RELEASED BY A PHARMACIST"
   :usable   => "WITHIN ALLOWANCES"
   :finished => "FINISHED WITHIN ALLOWANCES"
   :upcoming => "NOT YET RECEIVED OR SPLIT OFF"
@@ -127,11 +129,9 @@ fn totals(listed: [Assessment]) -> Body {
 fn reasons(assessment: Assessment) -> Text {
   if assessment.status is :usable | :finished { return "" }
 
-  var lines = assessment.concerns.map(concern => explain(concern, assessment.allowance))
-  if assessment.status is :rejected and assessment.decision is some(decision) {
-    lines.push(describe(decision))
-  }
-
+  listed = if assessment.status is :hold { assessment.uncovered } else { assessment.concerns }
+  var lines = listed.map(concern => explain(concern, assessment.allowance))
+  if assessment.decision is some(decision) { lines.push(describe(decision, assessment.status)) }
   if assessment.finished is some(minute) {
     warning = if needs_warning(assessment, minute) { ", so it may have been used" } else { "" }
     lines.push("was finished at {format_time(minute)}{warning}")
@@ -148,8 +148,28 @@ fn needs_warning(assessment: Assessment, finished: Minute) -> Bool {
       and finished < decision.minute)
 }
 
-fn describe(decision: Decision) -> Text {
-  "{decision.pharmacist} rejected {decision.lot} at {format_time(decision.minute)}"
+fn describe(decision: Decision, status: Status) -> Text {
+  Decision { minute, lot, pharmacist, ruling } = decision
+  match ruling {
+    :reject => "{pharmacist} rejected {lot} at {format_time(minute)}"
+    :release(accepted) => {
+      coverage = if status is :released { "covered" } else { "not covered" }
+      release = "the release of {lot} by {pharmacist} at {format_time(minute)}"
+      "{coverage} by {release}, which accepts {format_limits(accepted)}"
+    }
+  }
+}
+
+fn format_limits(accepted: Accepted) -> Text {
+  filled = [
+    accepted.absolute_min.map(limit => "absolute_min {limit}"),
+    accepted.absolute_max.map(limit => "absolute_max {limit}"),
+    accepted.max_hot_time.map(limit => "max_hot_time {format_length(limit)}"),
+    accepted.max_mkt.map(limit => "max_mkt {limit}"),
+    accepted.max_unknown_time.map(limit => "max_unknown_time {format_length(limit)}"),
+  ]
+
+  filled.filter_map(limit => limit).join(", ")
 }
 
 fn explain(concern: Concern, allowed: Allowance) -> Text {
@@ -171,12 +191,12 @@ fn explain(concern: Concern, allowed: Allowance) -> Text {
 fn offers(assessments: [Assessment]) -> Map<Text, List<Text>> {
   claim every product, names in result {
     names == assessments
-      .filter(each => each.status is :usable and each.lot.product == product)
-      .map(each => each.name)
+      .filter(each => each.is_offered() and each.lot.product == product)
+      .map(each => label(each))
   }
 
   claim every each in assessments {
-    if each.status is :usable { result.has(each.lot.product) }
+    if each.is_offered() { result.has(each.lot.product) }
   }
 
   var found = Map<Text, List<Text>>()
@@ -184,14 +204,18 @@ fn offers(assessments: [Assessment]) -> Map<Text, List<Text>> {
     invariant every product: Text {
       (found.get(product) else [])
         == assessments[..index]
-          .filter(done => done.status is :usable and done.lot.product == product)
-          .map(done => done.name)
+          .filter(done => done.is_offered() and done.lot.product == product)
+          .map(done => label(done))
     }
 
-    if each.status is :usable { found.get_or_insert(each.lot.product, []).push(each.name) }
+    if each.is_offered() { found.get_or_insert(each.lot.product, []).push(label(each)) }
   }
 
   found
+}
+
+fn label(offered: Assessment) -> Text {
+  if offered.status is :released { "{offered.name} (released)" } else { offered.name }
 }
 
 fn order_of_use(offered: Map<Text, List<Text>>) -> Text {

@@ -13,7 +13,7 @@ pub data Mission {
   decisions: Decisions = decisions.empty(),
 }
 
-pub type Status = hold | rejected | usable | finished | upcoming
+pub type Status = hold | rejected | released | usable | finished | upcoming
 
 pub data Assessment {
   name: Text,
@@ -23,7 +23,8 @@ pub data Assessment {
   total: Exposure,
   mkt: Celsius?,
   concerns: List<Concern>,
-  decision: Decision?,  // the one that stands at the review
+  uncovered: List<Concern>,  // those that no release covers
+  decision: Decision?,       // the one that stands at the review
   status: Status,
 }
 
@@ -98,25 +99,41 @@ pub fn Mission.assess(self, name: Str, until: Minute) -> Assessment {
   lot = @tracking.packing.lots[name]
   allowance = @allowances[lot.product]
   finished = lot.finished_by(until)
-  total = @tracking.measure(@tracking.legs(lot, finished else until))
-  prove every minute in lot.start..(finished else until) {
-    @tracking.is_nearest_checked(total, lot, minute)
-  } by {
-    journey.nearest_is_checked(@tracking, total, lot, finished else until, minute)
+  end = finished else until
+  total = @tracking.measure(@tracking.legs(lot, end))
+  prove every minute in lot.start..end { @tracking.is_nearest_checked(total, lot, minute) } by {
+    journey.nearest_is_checked(@tracking, total, lot, end, minute)
   }
 
   mkt = total.mkt()
   concerns = allowance.concerns(total, mkt)
   decision = @decisions.at(name, until)
-  status = status_of(lot, concerns, decision, until)
-  Assessment { name, lot, allowance, finished, total, mkt, concerns, decision, status }
+  uncovered = if not concerns.is_empty()
+      and decision is some(Decision { minute, ruling: :release(accepted), .. }) {
+    released = min(minute, end)  // A lot may be released after it's finished.
+    earlier = @tracking.measure_between(lot, lot.start, released)
+    later = @tracking.measure_between(lot, released, end)
+    allowance.uncovered(accepted.applied_to(allowance), earlier, later, total, mkt)
+  } else {
+    concerns
+  }
+
+  status = status_of(lot, concerns, uncovered, decision, until)
+  Assessment { name, lot, allowance, finished, total, mkt, concerns, uncovered, decision, status }
 }
 
 // A finished lot can be held too, since it may have reached patients.
-fn status_of(lot: Lot, concerns: [Concern], decision: Decision?, until: Minute) -> Status {
+fn status_of(
+  lot: Lot,
+  concerns: [Concern],
+  uncovered: [Concern],
+  decision: Decision?,
+  until: Minute,
+) -> Status {
   if lot.created > until { return :upcoming }
   if decision?.ruling == :reject { return :rejected }
-  if not concerns.is_empty() { return :hold }
+  if not uncovered.is_empty() { return :hold }
+  if not concerns.is_empty() { return :released }
   if lot.finished_by(until) is none { :usable } else { :finished }
 }
 
@@ -127,9 +144,11 @@ pub fn Assessment.needs_action(self) -> Bool {
   match @status {
     :hold => true
     :rejected => @finished is none
-    :usable | :finished | :upcoming => false
+    :released | :usable | :finished | :upcoming => false
   }
 }
+
+pub fn Assessment.is_offered(self) -> Bool { @status is :released | :usable and @finished is none }
 
 pub fn Assessment.hot_time(self) -> Minutes { @total.minutes_above(@allowance.hot_above) }
 
@@ -141,19 +160,28 @@ spec fn Assessment.at_risk(self) -> Int {
   count_above(@total.counted, @allowance.hot_above) + @total.counted.count(minute => minute is none)
 }
 
+// Released lots come before the others, and in each group, those with most time at risk.
+spec fn Assessment.may_precede(self, other: Assessment) -> Bool {
+  if (@status is :released) == (other.status is :released) {
+    @at_risk() >= other.at_risk()
+  } else {
+    @status is :released
+  }
+}
+
 // Assesses every lot. They're grouped by product, each in the order that its lots should be used.
 pub fn Mission.review(self, until: Minute) -> List<Assessment> {
   claim is_permutation(result.map(each => each.name), @tracking.packing.lots.keys())
   claim every each in result { @is_right(each, until) }
   claim every each in result { was_averaged(each.total.counted, each.mkt) }
   claim every i in 0..result.size, j in 0..i {
-    if result[j].lot.product == result[i].lot.product { result[j].at_risk() >= result[i].at_risk() }
+    if result[j].lot.product == result[i].lot.product { result[j].may_precede(result[i]) }
   }
 
   var assessments = @tracking.packing.lots.keys().map(name => @assess(name, until))
   assessments.sort_by(each => {
     warmth = each.mkt.map(mkt => mkt.units) else Int.max_value()  // With no log, assume the worst.
-    (each.lot.product, -each.worst_case(), -warmth, each.name)
+    (each.lot.product, each.status is not :released, -each.worst_case(), -warmth, each.name)
   })
 
   assessments
