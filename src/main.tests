@@ -139,16 +139,16 @@ fn write_mission(world: World, seed: Int) {
   write_file("m/places.csv", model.places_csv)
   write_file("m/packing.csv", world.packing_csv(edit rng))
   for index, text in world.log_csvs(edit rng) { write_file("m/logs/{index}.csv", text) }
+  if world.decisions_csv(edit rng) is some(text) { write_file("m/decisions.csv", text) }
 }
 
 test "a random mission's report and exit code agree with the model" (seed: Int) with scenarios {
-  world = World.new(seed)
+  world = World.new(seed, has_pharmacist: each(false, true))
   scenarios.run(main, autostart: false, () => {
     write_mission(world, seed)
     for until in [seed.floor_mod(15), seed.floor_mod(model.length), model.length] {
-      is_any_held = world.lots_at(until).any(lot => lot.status() == "hold")
       expect run_command("m --until {stamp(until)}") == CommandResult {
-        exit_code: if is_any_held { 1 } else { 0 },
+        exit_code: if world.lots_at(until).any(lot => lot.exit_code() == 1) { 1 } else { 0 },
         stdout: model_report.summary(world, until),
       }
     }
@@ -156,14 +156,14 @@ test "a random mission's report and exit code agree with the model" (seed: Int) 
 }
 
 test "with --lot, each lot has the model's journey and exit code" (seed: Int) with scenarios {
-  world = World.new(seed)
+  world = World.new(seed, has_pharmacist: each(false, true))
   until = seed.floor_mod(model.length + 1)
   scenarios.run(main, autostart: false, () => {
     write_mission(world, seed)
     for lot in world.lots_at(until) {
       result = run_command("m --until {stamp(until)} --lot {lot.name}")
       expect result.stdout == model_report.journey(world, until, lot)
-      expect result.exit_code == if lot.status() == "hold" { 1 } else { 0 }
+      expect result.exit_code == lot.exit_code()
     }
   })
 }

@@ -37,6 +37,17 @@ pub data ModelMinute {
 
 pub data ModelSplit { child: Text, parent: Text, minute: Int }
 
+pub data ModelLimits {
+  lowest: Int? = none,
+  highest: Int? = none,
+  max_hot: Int? = none,
+  max_mkt: Int? = none,
+  max_unknown: Int? = none,
+}
+
+// It's a rejection if it accepts nothing.
+pub data ModelDecision { minute: Int, lot: Text, pharmacist: Text, accepts: ModelLimits }
+
 pub data ModelLot {
   name: Text,
   product: Product,
@@ -46,6 +57,7 @@ pub data ModelLot {
   exists: Bool = true,
   splits: List<ModelSplit> = [],  // latest first
   minutes: List<ModelMinute> = [],
+  decisions: List<ModelDecision> = [],  // those that it inherited, and then its own
 }
 
 pub data ModelReading { minute: Int, place: Text, thousandths: Int }
@@ -56,10 +68,11 @@ pub type World {
   inside: Map<Text, Text> = Map(),
   moved_this_minute: Set<Text> = Set(),
   readings: List<ModelReading> = [],
+  decisions: List<ModelDecision> = [],
   now: Int = 0,
 }
 
-pub fn World.new(seed: Int) -> World {
+pub fn World.new(seed: Int, has_pharmacist: Bool) -> World {
   var world = World {}, rng = random.new(seed)
   world.receive(:p, "cooler")
   if rng.below(2) == 0 { world.put("move", "cooler", "van", ",") }
@@ -71,6 +84,7 @@ pub fn World.new(seed: Int) -> World {
   }
 
   world.look_past_silent_loggers()
+  if has_pharmacist { world.decide(edit rng) }
   world
 }
 
@@ -81,11 +95,13 @@ pub fn World.lots_at(self, until: Int) -> List<ModelLot> {
     exists: lot.created <= until,
     finished: if lot.finished is some(minute) and minute <= until { minute } else { none },
     minutes: copy lot.minutes.first_items(max(until - lot.start, 0)),
+    decisions: lot.decisions.filter(decision => decision.minute <= until),
   })
 
   lots.sorted_by(
     lot => (
       lot.product.name,
+      if lot.status() == "released" { 0 } else { 1 },
       -lot.hot() - lot.unknown(),
       -(lot.mkt_in_hundredths() else 9999),
       lot.name,
@@ -94,6 +110,8 @@ pub fn World.lots_at(self, until: Int) -> List<ModelLot> {
 }
 
 pub fn World.last_packed(self) -> Int { @packing_rows[@packing_rows.size - 1].0 }
+
+pub fn World.last_decided(self) -> Int? { @decisions.last()?.minute }
 
 // Some moments within a minute, earliest first, each with its ways of being written.
 pub const moments: List<List<Text>> = [
@@ -149,6 +167,104 @@ pub fn World.log_csvs(self, edit rng: Rng) -> List<Text> {
   }
 
   files
+}
+
+// The rows come in any order, at any moment of their minutes.
+pub fn World.decisions_csv(self, edit rng: Rng) -> Text? {
+  if @decisions.is_empty() { return none }
+
+  var shuffled = @decisions
+  rng.shuffle(edit shuffled)
+  var text = "{decision_columns}\n"
+  for each in shuffled {
+    moment = rng.below(moments.size)
+    verb = if each.accepts == ModelLimits {} { "reject" } else { "release" }
+    cells = each.accepts.cells().join(",")
+    text.add(
+      "{written(each.minute, moment, edit rng)},{each.lot},{verb},{each.pharmacist},{cells}\n"
+    )
+  }
+
+  text
+}
+
+pub fn ModelLimits.cells(self) -> List<Text> {
+  [
+    degrees_cell(@lowest),
+    degrees_cell(@highest),
+    @max_hot.map(minutes => duration(minutes)) else "",
+    degrees_cell(@max_mkt),
+    @max_unknown.map(minutes => duration(minutes)) else "",
+  ]
+}
+
+fn degrees_cell(thousandths: Int?) -> Text {
+  thousandths.map(value => (F64(value) / 1000.0).to_fixed(2)) else ""
+}
+
+// Nothing in the model lasts more than an hour.
+pub fn duration(minutes: Int) -> Text {
+  if minutes == 60 { "1h" } else { "{minutes}m" }
+}
+
+// Lives through the mission again, with a pharmacist. A lot is often decided in the minute that it
+// appears or has a child split off, and may be decided once it's finished.
+fn World.decide(edit self, edit rng: Rng) {
+  for minute in 0..length {
+    for index in 0..@lots.size {
+      lot = @lots[index]
+      if lot.created == minute and lot.splits.first() is some(split) {
+        parent = @lots.first_where(each => each.name == split.parent) else panic("it has a parent")
+        @lots[index].decisions = parent.decisions
+      }
+
+      is_busy = lot.created == minute
+        or @lots.any(each => each.created == minute and each.splits.first()?.parent == lot.name)
+      if lot.created > minute
+          or @lots[index].is_rejected()
+          or rng.below(if is_busy { 4 } else { 16 }) > 0 {
+        continue
+      }
+
+      accepts = if rng.below(10) == 0 {
+        ModelLimits {}
+      } else {
+        lenient_limits(lot.product, edit rng)
+      }
+
+      decision = ModelDecision {
+        minute,
+        lot: lot.name,
+        pharmacist: ["Ann", "Dr Bo"][rng.below(2)],
+        accepts,
+      }
+
+      @lots[index].decisions.push(decision)
+      @decisions.push(decision)
+    }
+  }
+}
+
+// At least one limit, each of which is the product's or looser. Many are at or near a reading.
+fn lenient_limits(product: Product, edit rng: Rng) -> ModelLimits {
+  loop {
+    var limits = ModelLimits {}
+    if rng.below(4) > 0 {
+      limits.lowest = [product.lowest, product.lowest - 10, -500, -510][rng.below(4)]
+    }
+
+    if rng.below(4) > 0 {
+      limits.highest = [product.highest, product.highest + 10, 50_000, 50_010][rng.below(4)]
+    }
+
+    if rng.below(4) > 0 { limits.max_hot = product.max_hot + rng.below(30) }
+    if rng.below(4) > 0 { limits.max_mkt = product.max_mkt + 1000 * rng.below(15) }
+    if rng.below(4) > 0 {
+      limits.max_unknown = 60 - rng.below(61 - product.max_unknown)
+    }
+
+    if limits != ModelLimits {} { return limits }
+  }
 }
 
 // Many readings are at a limit, or within a hundredth of one.
@@ -279,14 +395,60 @@ pub fn ModelLot.mkt_in_hundredths(self) -> Int? {
   ((10_000.0 / -rate.ln() - 273.15) * 100.0).round().to_int()
 }
 
+pub fn ModelLot.is_rejected(self) -> Bool { @decisions.any(each => each.accepts == ModelLimits {}) }
+
+// The lot as it would be if no pharmacist had seen it.
+pub fn ModelLot.undecided(self) -> ModelLot { ModelLot { ..self, decisions: [] } }
+
+fn ModelLot.accepted(self) -> ModelLimits { @decisions.last()?.accepts else ModelLimits {} }
+
+// The lot without the readings that its release covers.
+pub fn ModelLot.without_covered_readings(self) -> ModelLot {
+  release = @decisions.last() else return self
+  lowest = release.accepts.lowest else @product.lowest
+  highest = release.accepts.highest else @product.highest
+  var lot = self
+  for index in 0..min(@minutes.size, release.minute - @start) {
+    edit minute = lot.minutes[index]
+    minute.readings.retain(each => not (lowest <= each <= highest))
+    minute.next_readings.retain(each => not (lowest <= each <= highest))
+    minute.outer_readings.retain(each => not (lowest <= each.thousandths <= highest))
+  }
+
+  lot
+}
+
+pub fn ModelLot.is_unknown_too_long(self) -> Bool {
+  @unknown() > (@accepted().max_unknown else @product.max_unknown)
+}
+
+pub fn ModelLot.is_hot_too_long(self) -> Bool {
+  @hot() > (@accepted().max_hot else @product.max_hot)
+}
+
+pub fn ModelLot.is_mkt_too_high(self) -> Bool {
+  @mkt_in_hundredths() is some(mkt) and mkt * 10 > (@accepted().max_mkt else @product.max_mkt)
+}
+
+fn ModelLot.is_held(self) -> Bool {
+  uncovered = @without_covered_readings()
+  checked = uncovered.readings() + uncovered.outer_readings().map(each => each.thousandths)
+  checked.any(reading => reading < @product.lowest or reading > @product.highest)
+    or @is_unknown_too_long()
+    or @is_hot_too_long()
+    or @is_mkt_too_high()
+}
+
 pub fn ModelLot.status(self) -> Str {
   if not @exists { return "upcoming" }
+  if @is_rejected() { return "rejected" }
+  if @undecided().is_held() {
+    return if @is_held() { "hold" } else { "released" }
+  }
 
-  checked = @readings() + @outer_readings().map(each => each.thousandths)
-  is_held = checked.any(reading => reading < @product.lowest or reading > @product.highest)
-    or @unknown() > @product.max_unknown
-    or @hot() > @product.max_hot
-    or (@mkt_in_hundredths() is some(mkt) and mkt * 10 > @product.max_mkt)
+  if @finished is not none { "finished" } else { "usable" }
+}
 
-  if is_held { "hold" } else if @finished is not none { "finished" } else { "usable" }
+pub fn ModelLot.exit_code(self) -> u8 {
+  if @status() == "hold" or (@status() == "rejected" and @finished is none) { 1 } else { 0 }
 }

@@ -1,21 +1,22 @@
 // The report that the command should print for one of the model's missions. Like the model, it
 // shares no code with the program.
-import ./model { ModelLot, World }
+import ./model { ModelLot, World, duration }
 
 pub fn stamp(minute: Int) -> Text { "1970-01-01T00:{minute.zero_pad(2)}Z" }
 
 pub fn summary(world: World, until: Int) -> Text {
   lots = world.lots_at(until)
   var text = preamble(world, until)
-  for status in ["hold", "usable", "finished", "upcoming"] {
+  for status in ["hold", "rejected", "released", "usable", "finished", "upcoming"] {
     listed = lots.filter(lot => lot.status() == status)
     if listed.size > 0 or status == "hold" or status == "usable" { text += section(status, listed) }
   }
 
   var offers = ""
   for product in model.Product.all {
-    names =
-      lots.filter(lot => lot.product == product and lot.status() == "usable").map(lot => lot.name)
+    in_stock = lots.filter(lot => lot.product == product and lot.finished is none)
+    names = in_stock.filter(lot => lot.status() == "released").map(lot => "{lot.name} (released)")
+      + in_stock.filter(lot => lot.status() == "usable").map(lot => lot.name)
     if names.size > 0 { offers += "{product.name}: {names.join(", then ")}\n" }
   }
 
@@ -50,9 +51,9 @@ fn leg_cells(leg: ModelLot) -> List<Text> {
     stamp(leg.start),
     leg.minutes[0].around.join(" in "),
     leg.minutes[0].logger else "-",
-    length(leg.peaks().size),
-    length(leg.unknown()),
-    length(leg.hot()),
+    duration(leg.peaks().size),
+    duration(leg.unknown()),
+    duration(leg.hot()),
     range(leg),
   ]
 }
@@ -74,12 +75,18 @@ fn preamble(world: World, until: Int) -> Text {
     text += "Note: later packing entries, up to {stamp(world.last_packed())}, aren't counted.\n"
   }
 
+  if world.last_decided() is some(minute) and minute > until {
+    text += "Note: later decisions, up to {stamp(minute)}, aren't counted.\n"
+  }
+
   text
 }
 
 fn section(status: Str, lots: [ModelLot]) -> Text {
   heading = match status {
     "hold" => "HOLD FOR A PHARMACIST'S REVIEW"
+    "rejected" => "REJECTED BY A PHARMACIST"
+    "released" => "RELEASED BY A PHARMACIST"
     "usable" => "WITHIN ALLOWANCES"
     "finished" => "FINISHED WITHIN ALLOWANCES"
     else => "NOT YET RECEIVED OR SPLIT OFF"
@@ -95,7 +102,7 @@ fn section(status: Str, lots: [ModelLot]) -> Text {
   rows = [titles] + lots.map(lot => cells(lot))
   for index, row in rows {
     text += table_line(row, rows)
-    if index > 0 { text += reasons(lots[index - 1]) }
+    if index > 0 { text += remarks(lots[index - 1]) }
   }
 
   text
@@ -105,9 +112,9 @@ fn cells(lot: ModelLot) -> List<Text> {
   [
     lot.name,
     lot.product.name,
-    length(lot.peaks().size),
-    "{length(lot.unknown())} of {length(lot.product.max_unknown)}",
-    "{length(lot.hot())} of {length(lot.product.max_hot)}",
+    duration(lot.peaks().size),
+    "{duration(lot.unknown())} of {duration(lot.product.max_unknown)}",
+    "{duration(lot.hot())} of {duration(lot.product.max_hot)}",
     lot.mkt_in_hundredths().map(mkt => degrees(mkt)) else "-",
     range(lot),
   ]
@@ -119,9 +126,48 @@ fn range(lot: ModelLot) -> Text {
   "{degrees(low.floor_div(10))} to {degrees(high.ceil_div(10))}"
 }
 
+// The lines below a lot's row.
+fn remarks(lot: ModelLot) -> Text {
+  status = lot.status()
+  if status == "usable" or status == "finished" { return "" }
+
+  var text = if status == "hold" { reasons(lot) } else { reasons(lot.undecided()) }
+  var may_be_used = status == "hold"
+  if lot.decisions.last() is some(decision) {
+    when = stamp(decision.minute)
+    if status == "rejected" {
+      text += "  - {decision.pharmacist} rejected {decision.lot} at {when}\n"
+      may_be_used = lot.finished is some(minute) and minute < decision.minute
+    } else {
+      text += if status == "hold" { "  - not covered" } else { "  - covered" }
+      text += " by the release of {decision.lot} by {decision.pharmacist} at {when}, "
+      text += "which accepts {filled_limits(decision.accepts.cells())}\n"
+    }
+  }
+
+  if lot.finished is some(minute) {
+    text += "  - was finished at {stamp(minute)}"
+    text += if may_be_used { ", so it may have been used\n" } else { "\n" }
+  }
+
+  text
+}
+
+fn filled_limits(limits: [Text]) -> Text {
+  columns = model.decision_columns.split(',').list()
+  var filled = List<Text>()
+  for index, cell in limits {
+    if cell != "" { filled.push("{columns[4 + index]} {cell}") }
+  }
+
+  filled.join(", ")
+}
+
+// The reasons that the lot's release, if it has one, doesn't cover.
 fn reasons(lot: ModelLot) -> Text {
   limits = lot.product
-  readings = lot.readings()
+  uncovered = lot.without_covered_readings()
+  readings = uncovered.readings()
   var text = ""
   if readings.max() is some(high) and high > limits.highest {
     text += "  - reached {degrees(high.ceil_div(10))}, "
@@ -133,7 +179,7 @@ fn reasons(lot: ModelLot) -> Text {
     text += "below the absolute minimum of {degrees(limits.lowest / 10)}\n"
   }
 
-  outer = lot.outer_readings()
+  outer = uncovered.outer_readings()
   if outer.sorted_by(each => -each.thousandths.ceil_div(10)).first() is some(high)
       and high.thousandths > limits.highest {
     text += "  - was unlogged while {high.place} reached {degrees(high.thousandths.ceil_div(10))}, "
@@ -146,29 +192,20 @@ fn reasons(lot: ModelLot) -> Text {
     text += "below the absolute minimum of {degrees(limits.lowest / 10)}\n"
   }
 
-  if lot.unknown() > limits.max_unknown {
-    text += "  - unknown for {length(lot.unknown())}, over the {length(limits.max_unknown)} allowed\n"
+  if lot.is_unknown_too_long() {
+    text += "  - unknown for {duration(lot.unknown())}, over the {duration(limits.max_unknown)} allowed\n"
   }
 
-  if lot.hot() > limits.max_hot {
-    text += "  - above {degrees(limits.hot / 10)} for {length(lot.hot())}, "
-    text += "over the {length(limits.max_hot)} allowed\n"
+  if lot.is_hot_too_long() {
+    text += "  - above {degrees(limits.hot / 10)} for {duration(lot.hot())}, "
+    text += "over the {duration(limits.max_hot)} allowed\n"
   }
 
-  if lot.mkt_in_hundredths() is some(mkt) and mkt * 10 > limits.max_mkt {
+  if lot.mkt_in_hundredths() is some(mkt) and lot.is_mkt_too_high() {
     text += "  - MKT of {degrees(mkt)}, over the {degrees(limits.max_mkt / 10)} allowed\n"
-  }
-
-  if text != "" and lot.finished is some(minute) {
-    text += "  - was finished at {stamp(minute)}, so it may have been used\n"
   }
 
   text
 }
 
 fn degrees(hundredths: Int) -> Text { (F64(hundredths) / 100.0).to_fixed(2) }
-
-// Nothing in the model lasts more than an hour.
-fn length(minutes: Int) -> Text {
-  if minutes == 60 { "1h" } else { "{minutes}m" }
-}

@@ -1,5 +1,6 @@
 import random { Rng }
 import ./model { ModelLot, World }
+import ./model_report
 import ./report
 import ./review { Assessment }
 
@@ -312,6 +313,11 @@ fn records_of(world: World, seed: Int) -> Records {
     places: Sheet { name: "places", text: model.places_csv },
     packing: Sheet { name: "packing", text: world.packing_csv(edit rng) },
     logs: world.log_csvs(edit rng).map(text => Sheet { name: "log", text }),
+    decisions: if world.decisions_csv(edit rng) is some(text) {
+      Sheet { name: "decisions", text }
+    } else {
+      none
+    },
   }
 }
 
@@ -328,7 +334,7 @@ fn expect_same(actual: [Assessment], expected: [ModelLot]) {
 }
 
 test "a review at any minute agrees with the model" (seed: Int) {
-  world = World.new(seed)
+  world = World.new(seed, has_pharmacist: each(false, true))
   mission = records_of(world, seed).read()
   for until in -1..=model.length { expect_same(mission.review(until), world.lots_at(until)) }
 }
@@ -341,7 +347,7 @@ fn is_held_from_outside_alone(found: Assessment) -> Bool {
 test "the model's missions often reach each status" {
   var statuses = Map<Text, Int>(), held_from_outside = 0
   for seed in 0..200 {
-    world = World.new(seed)
+    world = World.new(seed, has_pharmacist: false)
     mission = records_of(world, seed).read()
     for until in [seed % model.length, model.length] {
       expected = world.lots_at(until)
@@ -354,4 +360,33 @@ test "the model's missions often reach each status" {
 
   expect ["hold", "usable", "finished", "upcoming"].all(status => statuses[status] > 100)
   expect held_from_outside > 50
+}
+
+// What a pharmacist's decision did for a lot, in the ways that are easy to get wrong.
+fn effects_of_decision(found: Assessment) -> List<Text> {
+  decision = found.decision else return []
+  var effects: List<Text> = [found.status.name]
+  if decision.lot != found.name { effects.push("inherited {found.status.name}") }
+  if found.finished is not none { effects.push("finished {found.status.name}") }
+  if found.status is :hold and found.uncovered.any(concern => not found.concerns.has(concern)) {
+    effects.push("held for a milder reading")
+  }
+
+  effects
+}
+
+test "the model's pharmacist often releases, fails to release and rejects" {
+  var effects = Map<Text, Int>()
+  for seed in 0..600 {
+    world = World.new(seed, has_pharmacist: true)
+    actual = records_of(world, seed).read().review(model.length)
+    expect model_report.summary(world, model.length).ends_with(report.summary(actual))
+    for effect in actual.flat_map(effects_of_decision) { effects.increment(effect) }
+  }
+
+  for status in ["hold", "rejected", "released"] {
+    expect effects["inherited {status}"] > 20 and effects["finished {status}"] > 20
+  }
+
+  expect effects["usable"] > 100 and effects["held for a milder reading"] > 20
 }
