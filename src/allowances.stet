@@ -54,6 +54,22 @@ pub spec fn Allowance.is_met(
     and not (mkt is some(mean) and mean > @max_mkt)
 }
 
+pub spec fn Allowance.admits(self, reading: Extremes) -> Bool {
+  @absolute_min <= reading.coldest and reading.hottest <= @absolute_max
+}
+
+pub spec fn Allowance.admits_all(self, total: Exposure) -> Bool {
+  every reading: Extremes {
+    if total.checks(reading) { @admits(reading) }
+  }
+}
+
+pub spec fn Allowance.admits_totals(self, counted: [Extremes?], mkt: Celsius?) -> Bool {
+  counted.count(minute => minute is none) <= @max_unknown_time
+    and count_above(counted, @hot_above) <= @max_hot_time
+    and not (mkt is some(mean) and mean > @max_mkt)
+}
+
 // Reaching a limit is allowed, and passing it isn't.
 pub fn Allowance.concerns(self, total: Exposure, mkt: Celsius?) -> List<Concern> {
   claim result.is_empty() == @is_met(total.counted, total.felt, total.outside.readings, mkt)
@@ -72,17 +88,30 @@ pub fn Allowance.uncovered(
   mkt: Celsius?,
 ) -> List<Concern> {
   require accepted.is_as_lenient_as(self)
+  claim result.is_empty()
+    == (accepted.admits_all(earlier)
+      and @admits_all(old later)
+      and accepted.admits_totals(total.counted, mkt))
 
   // An earlier reading that's beyond what was accepted is judged along with the later ones, so that
   // each reason is given once, with its most extreme reading.
-  for concern in accepted.broken_limits(earlier) {
-    match concern {
-      :too_hot(value) | :too_cold(value) => later.feel(Extremes.exactly(value))
-      :too_hot_outside(place, value) | :too_cold_outside(place, value) =>
-        later.add_outside(OuterReading { place, temperature: Extremes.exactly(value) })
-      :unknown_too_long(_) | :hot_too_long(_) | :mkt_too_high(_) =>
-        panic("only readings break an absolute limit")
-    }
+  if earlier.extremes is some(Extremes { coldest, hottest }) {
+    if hottest > accepted.absolute_max { later.feel(Extremes.exactly(hottest)) }
+    if coldest < accepted.absolute_min { later.feel(Extremes.exactly(coldest)) }
+  }
+
+  if earlier.outside.hottest is some(outer) and outer.temperature.hottest > accepted.absolute_max {
+    later.add_outside(OuterReading {
+      ..outer,
+      temperature: Extremes.exactly(outer.temperature.hottest),
+    })
+  }
+
+  if earlier.outside.coldest is some(outer) and outer.temperature.coldest < accepted.absolute_min {
+    later.add_outside(OuterReading {
+      ..outer,
+      temperature: Extremes.exactly(outer.temperature.coldest),
+    })
   }
 
   @broken_limits(later) + accepted.overruns(total, mkt)
@@ -90,6 +119,8 @@ pub fn Allowance.uncovered(
 
 // The concerns about single readings.
 fn Allowance.broken_limits(self, total: Exposure) -> List<Concern> {
+  claim result.is_empty() == @admits_all(total)
+
   var found = List<Concern>()
   if total.extremes is some(extremes) {
     if extremes.hottest > @absolute_max { found.push(:too_hot(extremes.hottest)) }

@@ -15,6 +15,14 @@ pub data Accepted {
 }
 
 pub fn Accepted.applied_to(self, product: Allowance) -> Allowance {
+  // Each limit is the one that's stated, or else the product's.
+  claim result.absolute_min == (@absolute_min else product.absolute_min)
+    and result.absolute_max == (@absolute_max else product.absolute_max)
+    and result.hot_above == product.hot_above
+    and result.max_hot_time == (@max_hot_time else product.max_hot_time)
+    and result.max_mkt == (@max_mkt else product.max_mkt)
+    and result.max_unknown_time == (@max_unknown_time else product.max_unknown_time)
+
   Allowance {
     absolute_min: @absolute_min else product.absolute_min,
     absolute_max: @absolute_max else product.absolute_max,

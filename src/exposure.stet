@@ -35,6 +35,11 @@ pub type Exposure {
       and (any reading in @felt { reading.coldest == all.coldest })
   }
 
+// Whether the absolute limits apply to a temperature, as the lot's own or one from further out.
+pub spec fn Exposure.checks(self, reading: Extremes) -> Bool {
+  @felt.has(reading) or any outer in @outside.readings { outer.temperature == reading }
+}
+
 pub spec fn count_logged(counted: [Extremes?]) -> Int {
   counted.count(minute => minute is not none)
 }

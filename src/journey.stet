@@ -76,6 +76,14 @@ pub spec fn Tracking.is_all_outside(self, outside: [OuterReading], lot: Lot, end
   }
 }
 
+// Whether one of a lot's minutes makes the absolute limits apply to `reading`.
+pub spec fn Tracking.checks(self, lot: Lot, minute: Int, reading: Extremes) -> Bool {
+  places = @packing.whereabouts(lot, minute)
+  @shows(places, minute, reading) or any outer: OuterReading {
+    outer.temperature == reading and @shows_outside(places, minute, outer)
+  }
+}
+
 // Whether a minute's nearest reading is among those that the absolute limits apply to.
 pub spec fn Tracking.is_nearest_checked(self, total: Exposure, lot: Lot, minute: Int) -> Bool {
   every reading: Extremes {
@@ -97,6 +105,14 @@ pub proof fn nearest_is_checked(
   require tracking.is_all_felt(total.felt, lot, end), lot.start <= minute < end
   require tracking.is_all_outside(total.outside.readings, lot, end)
   claim tracking.is_nearest_checked(total, lot, minute)
+
+  nearest_counts(tracking, lot, minute)
+}
+
+pub proof fn nearest_counts(tracking: Tracking, lot: Lot, minute: Int) {
+  claim every reading: Extremes {
+    if tracking.is_nearest(reading, lot, minute) { tracking.checks(lot, minute, reading) }
+  }
 
   places = tracking.packing.whereabouts(lot, minute)
   prove every reading: Extremes {
@@ -195,6 +211,9 @@ pub fn Tracking.measure(self, legs: [Leg]) -> Exposure {
 // Measures a part of a lot's journey, as if the journey began at `from`.
 pub fn Tracking.measure_between(self, lot: Lot, from: Minute, until: Minute) -> Exposure {
   require lot.start <= from <= until
+  claim every reading: Extremes {
+    result.checks(reading) == any minute in from..until { @checks(lot, minute, reading) }
+  }
 
   @measure(@legs(Lot { ..lot, start: from }, until))
 }

@@ -28,6 +28,21 @@ pub data Assessment {
   status: Status,
 }
 
+// Whether `decision` is a release whose limits the journey's totals meet, as do the readings that
+// count for the minutes before it. From its minute on, the readings have to meet the product's.
+spec fn Mission.is_covered(self, lot: Lot, end: Int, mkt: Celsius?, decision: Decision?) -> Bool {
+  product = @allowances.get(lot.product) else return false
+  some(Decision { minute: released, ruling: :release(limits), .. }) = decision else return false
+  accepted = limits.applied_to(product)
+  accepted.admits_totals(@tracking.every_minute(lot, end), mkt) and every minute in lot.start..end {
+    every reading: Extremes {
+      if @tracking.checks(lot, minute, reading) {
+        if minute < released { accepted.admits(reading) } else { product.admits(reading) }
+      }
+    }
+  }
+}
+
 // Whether an assessment counts each minute of its lot's journey once, and has the verdict that
 // those minutes call for.
 spec fn Mission.is_right(self, found: Assessment, until: Minute) -> Bool {
@@ -39,6 +54,7 @@ spec fn Mission.is_right(self, found: Assessment, until: Minute) -> Bool {
   is_finished = lot.finished is some(minute) and minute <= until
   is_met = allowance.is_met(minutes, found.total.felt, found.total.outside.readings, found.mkt)
   is_rejected = found.decision?.ruling == :reject
+  is_covered = @is_covered(lot, end, found.mkt, found.decision)
 
   identical(found.lot, lot)
     and found.allowance == allowance
@@ -49,7 +65,8 @@ spec fn Mission.is_right(self, found: Assessment, until: Minute) -> Bool {
     and found.finished == (if is_finished { lot.finished } else { none })
     and found.decision == @decisions.at(found.name, until)
     and (found.status is :rejected) == (exists and is_rejected)
-    and (found.status is :hold) == (exists and not is_rejected and not is_met)
+    and (found.status is :hold) == (exists and not is_rejected and not is_met and not is_covered)
+    and (found.status is :released) == (exists and not is_met and is_covered)
     and (found.status is :usable) == (exists and not is_rejected and is_met and not is_finished)
     and (found.status is :finished) == (exists and not is_rejected and is_met and is_finished)
 }
@@ -90,6 +107,34 @@ pub fn Mission.assess(self, name: Str, until: Minute) -> Assessment {
     }
   }
 
+  // A release is no blank check. Whichever loggers failed, the nearest reading around the lot was
+  // always within what the pharmacist accepted, and since then within the product's own limits.
+  claim if result.status is :released {
+    result.decision is some(Decision { minute: released, ruling: :release(limits), .. })
+      and every minute in result.lot.start..min(until, result.lot.finished else until) {
+        every reading: Extremes {
+          if @tracking.is_nearest(reading, result.lot, minute) {
+            (result.allowance.absolute_min <= reading.coldest
+                or (minute < released
+                  and limits.absolute_min is some(lowest)
+                  and lowest <= reading.coldest))
+              and (reading.hottest <= result.allowance.absolute_max
+                or (minute < released
+                  and limits.absolute_max is some(highest)
+                  and reading.hottest <= highest))
+          }
+        }
+      }
+  }
+
+  // Nobody is told to use a lot that's rejected, held, finished or not yet there.
+  claim if result.is_offered() {
+    @decisions.at(name, until)?.ruling != :reject
+      and result.status is not :hold
+      and result.lot.created <= until
+      and not (result.lot.finished is some(minute) and minute <= until)
+  }
+
   // Nobody is told to use a lot whose plain average, rounded down, is over the limit for its MKT.
   claim if result.status is :usable and count_logged(result.total.counted) > 0 {
     total_heat(result.total.counted)
@@ -105,21 +150,45 @@ pub fn Mission.assess(self, name: Str, until: Minute) -> Assessment {
     journey.nearest_is_checked(@tracking, total, lot, end, minute)
   }
 
+  prove every minute in lot.start..end {
+    every reading: Extremes {
+      if @tracking.is_nearest(reading, lot, minute) { @tracking.checks(lot, minute, reading) }
+    }
+  } by {
+    journey.nearest_counts(@tracking, lot, minute)
+  }
+
   mkt = total.mkt()
   concerns = allowance.concerns(total, mkt)
   decision = @decisions.at(name, until)
-  uncovered = if not concerns.is_empty()
-      and decision is some(Decision { minute, ruling: :release(accepted), .. }) {
-    released = min(minute, end)  // A lot may be released after it's finished.
-    earlier = @tracking.measure_between(lot, lot.start, released)
-    later = @tracking.measure_between(lot, released, end)
-    allowance.uncovered(accepted.applied_to(allowance), earlier, later, total, mkt)
-  } else {
+  uncovered = if concerns.is_empty() {
     concerns
+  } else {
+    @left_by_release(decision, lot, end, total, mkt) else concerns
   }
 
   status = status_of(lot, concerns, uncovered, decision, until)
   Assessment { name, lot, allowance, finished, total, mkt, concerns, uncovered, decision, status }
+}
+
+// The reasons to hold a lot that `decision` doesn't cover, or none if it isn't a release.
+fn Mission.left_by_release(
+  self,
+  decision: Decision?,
+  lot: Lot,
+  end: Minute,
+  total: Exposure,
+  mkt: Celsius?,
+) -> List<Concern>? {
+  proved require total.counted == @tracking.every_minute(lot, end)
+  claim (result is some(left) and left.is_empty()) == @is_covered(lot, end, mkt, decision)
+
+  some(Decision { minute, ruling: :release(limits), .. }) = decision else return none
+  product = @allowances[lot.product]
+  released = min(minute, end)  // A lot may be released after it's finished.
+  earlier = @tracking.measure_between(lot, lot.start, released)
+  later = @tracking.measure_between(lot, released, end)
+  product.uncovered(limits.applied_to(product), earlier, later, total, mkt)
 }
 
 // A finished lot can be held too, since it may have reached patients.
