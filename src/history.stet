@@ -28,8 +28,12 @@ spec fn is_recorded(packing: Packing, event: Event) -> Bool {
   Event { minute, item, action } = event
   lot = packing.lots.get(item) else return action is :move(_)
   match action {
-    :receive(product, _) => lot.product == product and lot.start == minute and lot.created == minute
+    :receive(product, _) => lot.product == product
+      and lot.parent is none
+      and lot.start == minute
+      and lot.created == minute
     :split(parent, _) => packing.lots.get(parent) is some(source)
+      and lot.parent == parent
       and lot.product == source.product
       and lot.start == source.start
       and lot.created == minute
