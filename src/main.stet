@@ -53,6 +53,16 @@ fn read_records(folder: Path) -> Records {
       and is_file(result.packing, folder, "packing.csv")
   }
 
+  claim if succeeds {
+    if result.decisions is some(sheet) {
+      is_file(sheet, folder, "decisions.csv")
+    } else {
+      any io.exists(path) returned is_there {
+        path == path_in(folder, "decisions.csv") and not is_there
+      }
+    }
+  }
+
   Records {
     allowances: read_sheet(folder, "allowances.csv"),
     places: read_sheet(folder, "places.csv"),

@@ -45,6 +45,15 @@ pub fn Records.read(self) -> Mission {
     }
   }
 
+  claim if succeeds and @decisions is some(given) {
+    (any Sheet.rows<DecisionRow>(sheet) returned _ { sheet == given })
+      and is_as_decided(result.decisions, result.tracking.packing)
+  }
+
+  claim if succeeds and @decisions is none {
+    every name: Text, minute: Minute { result.decisions.at(name, minute) is none }
+  }
+
   products = read_allowances(@allowances)
   places = read_places(@places)
   packing = read_packing(@packing, products, places)
