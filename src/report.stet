@@ -215,6 +215,8 @@ fn offers(assessments: [Assessment]) -> Map<Text, List<Text>> {
 }
 
 fn label(offered: Assessment) -> Text {
+  claim result == offered.name + if offered.status is :released { " (released)" } else { "" }
+
   if offered.status is :released { "{offered.name} (released)" } else { offered.name }
 }
 

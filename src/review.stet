@@ -69,6 +69,8 @@ spec fn Mission.is_right(self, found: Assessment, until: Minute) -> Bool {
     and (found.status is :released) == (exists and not is_met and is_covered)
     and (found.status is :usable) == (exists and not is_rejected and is_met and not is_finished)
     and (found.status is :finished) == (exists and not is_rejected and is_met and is_finished)
+    and found.is_offered()
+      == (exists and not is_rejected and not is_finished and (is_met or is_covered))
 }
 
 pub fn Mission.assess(self, name: Str, until: Minute) -> Assessment {
