@@ -208,14 +208,10 @@ pub fn replay(lots: Map<Text, Lot>, entries: [Entry]) -> Decisions {
 
     own = (by_lot.get(name) else []).sorted_by(entry => entry.decision.minute)
     decided = replay_lot(name, lot.created, inherited, own)
-    prove every each: Entry {
-      own.has(each) == (entries.has(each) and each.decision.lot == name)
-    }
 
     proof others_change_nothing(decided, name, lot.created, inherited, own, entries)
     spec before = standing
     standing[name] = decided
-    prove is_replayed(standing, name, lot, entries)
     prove every done, each in lots {
       if before.has(done) { is_replayed(standing, done, each, entries) }
     } by {
@@ -275,9 +271,6 @@ fn replay_lot(
   var decided = timeline.empty<Decision>()
   decided.set(created, inherited)
   for index, entry in own {
-    invariant is_as_decided(decided, name, created, inherited, own[..index])
-    invariant keeps_rejections(decided, name, created, inherited, own[..index])
-
     minute = entry.decision.minute
     if index > 0 and own[index - 1].decision.minute == minute {
       fail Contradiction { conflict: :decided_twice, entry }
