@@ -69,6 +69,26 @@ test "later decisions are noted after later packing entries" with scenarios {
   })
 }
 
+test "a log that's added after a release holds the lot, unless it's covered" with scenarios {
+  with_example(() => {
+    write_file("m/decisions.csv", "{model.decision_columns}\n")
+    add_row("m/decisions.csv", "2027-01-06T06:00Z,PRO-1,release,Ann,,43.5,,30,")
+    write_file("m/logs/spare.csv", "time,place,celsius\n2027-01-05T10:30Z,crate,43.5\n")
+    expect run_command("{on_arrival} --lot PRO-1").exit_code == 0
+
+    (row, reason) = each(
+      ("2027-01-05T10:30Z,crate,43.501", "reached 43.51, above the absolute maximum of 40.00"),
+      ("2027-01-05T01:00Z,crate,1.99", "fell to 1.99, below the absolute minimum of 2.00"),
+      ("2027-01-06T06:01Z,storeroom,40.5", "reached 40.50, above the absolute maximum of 40.00"),
+    )
+
+    add_row("m/logs/spare.csv", row)
+    result = run_command("{on_arrival} --lot PRO-1")
+    expect result.exit_code == 1
+    expect result.stdout.contains("\n  - {reason}\n  - not covered by the release of PRO-1 ")
+  })
+}
+
 test "without --until, the time since the last reading is unknown" with scenarios {
   with_example(() => {
     now = minutes.minute_of(Clock.now()) else panic("the clock is in range")

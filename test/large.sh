@@ -57,3 +57,22 @@ code=0
 test "$code" = 1
 test "$(grep -cE '^[AB][0-9]+ +drug +0m +84d of 84d +0m of 84d +- +-$' ../out)" = 2000
 test "$(grep -cE '^  - was unlogged while box[0-9]+ reached 32.35, above ' ../out)" = 2000
+
+# Again, with a release of every lot on each day. Only the A lots' last one covers the whole journey.
+awk '
+BEGIN { print "time,lot,decision,by,absolute_min,absolute_max,max_hot_time,max_mkt,max_unknown_time" }
+/^2027/ && /T00:00Z/ && !/-01-01T/ {
+  for (lot = 0; lot < 1000; lot++) {
+    print substr($0, 1, 17) ",A" lot ",release,Ann,,32.35,,,"
+    print substr($0, 1, 17) ",B" lot ",release,Ann,,32.35,,,"
+  }
+}
+END { for (lot = 0; lot < 1000; lot++) print "2027-03-26T00:00Z,A" lot ",release,Bo,,32.35,,," }
+' logs/box0.csv > decisions.csv
+
+code=0
+"$PROGRAM" . --until 2027-03-26T00:00Z > ../out || code=$?
+test "$code" = 1
+test "$(grep -cE '^[AB][0-9]+ +drug +0m +84d of 84d +0m of 84d +- +-$' ../out)" = 2000
+test "$(grep -cE '^  - covered by the release of A[0-9]+ by Bo at 2027-03-26T00:00Z, ' ../out)" = 1000
+test "$(grep -cE '^  - not covered by the release of B[0-9]+ by Ann at 2027-03-25T00:00Z, ' ../out)" = 1000
