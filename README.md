@@ -1,6 +1,6 @@
 # Supply Heat Exposure Budget
 
-`heat-budget` follows a surgical mission's supplies through boxes, trucks and storerooms, and totals each lot's heat exposure. It lists the lots to hold for a pharmacist's review, the lots within their allowances, and which of those to use first. It doesn't check expiry dates.
+`heat-budget` follows a surgical mission's supplies through boxes, trucks and storerooms, and totals each lot's heat exposure. It lists the lots to hold for a pharmacist's review, the lots within their allowances, those that a pharmacist has released or rejected, and which to use first. It doesn't check expiry dates.
 
 ## Running it
 
@@ -39,7 +39,35 @@ sutures: SUT-1
 
 Add `--lot OXY-1B` to see that lot's journey, leg by leg. Without `--until`, journeys run until now, so the time since the logs ended is unknown.
 
-The exit code is 0 if no lot shown is held, 1 if one is, 2 if the input is refused or the program can't start, and 3 if the report couldn't be written. Any other code means that it stopped without a verdict.
+The exit code is 1 if a lot shown is held, or is rejected and not finished, and 0 if none is. It's 2 if the input is refused or the program can't start, and 3 if the report couldn't be written. Any other code means that it stopped without a verdict.
+
+## Recording a release
+
+PRO-1 is held because it reached 43.5 °C. If a pharmacist accepts that, say so in decisions.csv:
+
+    cp -r example tmp/mission
+    cat > tmp/mission/decisions.csv <<END
+    time,lot,decision,by,absolute_min,absolute_max,max_hot_time,max_mkt,max_unknown_time
+    2027-01-06T09:00+03:00,PRO-1,release,Dr Okello,,43.5,,,
+    END
+    tmp/heat-budget tmp/mission --until 2027-01-06T15:00+03:00
+
+PRO-1 moves to a section of its own, with the same figures, and is offered first. The rest of the report is as above.
+
+```
+RELEASED BY A PHARMACIST
+Lot    Product   Logged  Unknown   Hot        MKT    Range
+PRO-1  propofol  2d 3h   3h of 4h  9h of 12h  24.94  10.00 to 43.50
+  - reached 43.50, above the absolute maximum of 40.00
+  - covered by the release of PRO-1 by Dr Okello at 2027-01-06T06:00Z, which accepts absolute_max 43.50
+
+...
+
+USE FIRST
+oxytocin: OXY-1C, then OXY-1
+propofol: PRO-1 (released), then PRO-2
+sutures: SUT-1
+```
 
 ## A mission's folder
 
@@ -69,13 +97,20 @@ The rows apply in the order of their whole times, with seconds and any fraction.
 
 **logs/** holds any number of files with `time`, `place` and `celsius`.
 
+**decisions.csv** is optional. It has `time`, `lot`, `decision` (`release` or `reject`), `by` (a name), and five limits: `absolute_min`, `absolute_max`, `max_hot_time`, `max_mkt` and `max_unknown_time`. A release fills in at least one limit that the pharmacist accepts, and none may be stricter than the product's. An empty cell means the product's. A rejection fills in none.
+
+A lot can be decided from the minute that it's received or split off, even once it's finished, but only once in a minute. A rejection is final, so any later decision is refused, even for a lot that only inherited it.
+
 ## How it decides
 
 - Each minute, a lot has the temperature of the innermost place around it that has a logger. The minute is unknown if there's no such place, or no reading there covers it. Where readings overlap, the minute counts once, at the hottest, and the coldest is still checked against the minimum.
 - A reading in the very minute that a lot leaves a place, is finished or is reviewed adds no time, but counts for its absolute limits and its range.
 - In an unknown minute, the innermost place around the lot that does have a reading is checked against its absolute limits. So is the following minute, with the same places, unless the silent logger has resumed by then. The minute stays unknown, and these readings change no figure. The reason, such as `was unlogged while room reached 60.00, above the absolute maximum of 40.00`, gives the most extreme one, and the first place by name if they tie. While the lot's own logger covers a minute, places further out count for nothing.
 - Mean kinetic temperature (MKT) is `10000 / -log(mean of exp(-10000 / T))` over the logged minutes, in kelvins, which is the customary activation energy of 83.144 kJ/mol. `exp` and `log` are the GNU C library's, called in a sandbox from [src/glibc.c](src/glibc.c).
-- Of a product's lots that are within their allowances, the first to use is the one with the most hot and unknown time together. Ties go to the higher MKT, and then by name.
+- A decision applies from its minute. Lots that are split off in that minute or later inherit it, through any number of splits. A lot's own latest decision wholly replaces any earlier or inherited one.
+- A rejected lot is listed as rejected, whatever its exposure. Otherwise, a lot that meets its product's allowances is within them, with no mention of a release. Any other lot is released if its release covers every reason to hold it, and else held. Tables and reasons always quote the product's limits.
+- A release's times and MKT apply to the whole journey's totals. Its absolute limits cover only the readings that a review at its minute would check, including those around a silent logger. From that minute on, the product's apply again. A held lot lists only what its release doesn't cover, with the most extreme uncovered readings.
+- Of a product's unfinished lots, the released ones are offered first, and then those within their allowances. In each group, the first to use is the one with the most hot and unknown time together. Ties go to the higher MKT, and then by name.
 
 [NOTES.md](NOTES.md) has the finer rules.
 
@@ -84,8 +119,10 @@ The rows apply in the order of their whole times, with seconds and any fraction.
 - Unknown time and hot time have separate allowances. A lot with 2h of each passes a 2h allowance for hot time, if it's allowed 2h unknown.
 - A reading stands for the interval after it. A lot that left in an earlier minute isn't charged with it, since an emptied box often sits open in the sun.
 - MKT is over the whole journey so far, so cool storage can end a hold that was for MKT alone. Holding whenever it was once over would hold any lot that began warm.
+- A lot that stays where a reading is past its product's absolute limit is held again a minute after its release, even if that reading was taken earlier. Move it first.
 - MKT is rounded to the nearest hundredth before it's compared, so 25.003 passes a limit of 25.
-- Any printable name is allowed, and look-alike letters aren't noticed. A Latin A and a Cyrillic А are different lots.
+- Any printable name is allowed, and look-alike letters aren't noticed. A Latin A and a Cyrillic А are different lots. Nothing stops a lot's name from ending in `(released)`.
+- `by` is only printed. Nothing checks that it names a pharmacist.
 - Expiry isn't checked, and has no part in which lot is used first.
 - Cold counts only against the absolute minimum. There's no allowance for time spent cold.
 - Hidden files in logs/, whose names begin with a dot, are skipped without a warning.
@@ -96,7 +133,7 @@ The rows apply in the order of their whole times, with seconds and any fraction.
 The proofs hold for every mission. They start from the rows as the CSV library decodes them, and end at the printed text and the exit code.
 
 **Records**
-- Every file in logs/ that isn't hidden is read to its end, and so are the other three files, each as its own sheet. Only blank rows are skipped.
+- Every file in logs/ that isn't hidden is read to its end, and so are the other three files and any decisions.csv, each as its own sheet. Only blank rows are skipped.
 - Each product has the limits that its row gives, and each place has its row's interval. There's no place without a row.
 - Every reading counts in its own place's log, for each minute that it covers, whichever file it's in. A minute has exactly the hottest and coldest of the readings that cover it, and is unknown if none does.
 - Packing rows are replayed in the order of their whole times, and those with the very same time keep the order in which they were given to the replay.
@@ -104,32 +141,39 @@ The proofs hold for every mission. They start from the rows as the CSV library d
 - No split or move changes a lot's earlier minutes, and a split lot has all of its parent's minutes from before the split.
 - Replaying the packing history refuses a row exactly when it reuses a name, names a lot or place that doesn't exist by then, uses a finished lot, puts an item somewhere twice in a minute, or puts a box inside itself. No report is printed from records that were refused.
 
+**Decisions**
+- Every row of decisions.csv takes effect, with its own minute, lot, name and limits, and is for a lot that exists by then. Without the file, no lot has a decision.
+- At any minute, a lot has its own latest decision. If it has none, it has whatever stood for its parent in the minute of the split.
+- No row can undo a rejection, for its lot or for anything split from it from then on, through any number of splits.
+
 **Verdicts**
-- Every minute of a lot's journey is counted exactly once, at its nearest logger's temperature or as unknown.
+- Every minute of a lot's journey is counted exactly once, at its nearest logger's temperature or as unknown, whatever has been decided.
 - A lot has an MKT exactly when it has a logged minute, and the calculation is given just its own minutes, each once, and calls C's `exp` and `log`.
 - The absolute limits are checked against exactly these: the temperatures of those minutes; what each minute's logger shows in the next, even if the lot leaves then; and for an unknown minute, the nearest reading around the lot in it, and in the next unless its logger has resumed.
 - So whichever loggers fail, a lot isn't listed as within its allowances if, in any minute of its journey, the nearest reading around it passed an absolute limit.
-- A lot that exists by the time of the review is held exactly when one of those readings broke an absolute limit, it has too much unknown or hot time, or its calculated MKT is over the limit. No answer from C can release a lot that's held for one of the other reasons.
+- A lot that exists by the time of the review is listed as rejected exactly when a rejection stands for it then. Otherwise it's within its allowances, unless one of those readings broke its product's absolute limits, it has too much unknown or hot time, or its calculated MKT is over the limit. No answer from C can excuse one of the other reasons.
+- A lot that's neither rejected nor within its allowances is released exactly when it has a release, its totals meet the accepted limits, the readings checked for the minutes before the release meet them too, and those for the other minutes meet the product's. Otherwise it's held.
+- So whichever loggers fail, the nearest reading around a released lot never passed its product's absolute limit, except before the release and within a limit that the release states.
 - Every lot gets exactly one verdict.
 
 **The report**
 - Every lot's name begins a line in the section for its verdict, and each section is written from those lots alone.
-- USE FIRST names exactly the lots that are within their allowances and not finished, so never a held one. For each product, those with more hot and unknown time come first.
-- Once the options are read, the exit code is 0 or 1 only if the whole report was written, and it's then 1 exactly when a lot is held. With `--lot`, that's about the one lot.
+- USE FIRST names exactly the unfinished lots that are released or within their allowances, so never a held or rejected one. For each product, the released ones are marked and come first, and in each group, those with more hot and unknown time.
+- Once the options are read, the exit code is 0 or 1 only if the whole report was written, and it's then 1 exactly when a lot is held, or is rejected and not finished. With `--lot`, that's about the one lot.
 
 ## What's checked at run time
 
-Nothing is proved about C, so each MKT is checked: it can't be above the hottest minute, or below the plain average rounded down to a hundredth. So a lot whose plain average is a hundredth or more over `max_mkt` is never released. It's also checked that arithmetic doesn't overflow, that packing rows are replayed in order of time, that a lot's product has allowances, and that following boxes outward comes to an end. If a check failed, the program would stop with no report.
+Nothing is proved about C, so each MKT is checked: it can't be above the hottest minute, or below the plain average rounded down to a hundredth. So a lot whose plain average is a hundredth or more over `max_mkt` is never listed as within its allowances. It's also checked that arithmetic doesn't overflow, that packing rows are replayed in order of time, that a lot's product has allowances, that a lot's decisions are worked out after its parent's, that a release which is applied is no stricter than the product's limits and no earlier than the journey, and that following boxes outward comes to an end. If a check failed, the program would stop with no report.
 
 ## What's only tested
 
 - Turning text into rows: CSV, stray quotes, times with their seconds and fractions, lengths of time, and rounding a reading outward.
 - That packing rows with the very same time reach the replay in the file's order, and that shuffling the others changes neither the report nor whether it's refused.
-- The other refusals, such as a limit that's out of range or two names that look the same, and that valid files are accepted.
+- The other refusals, such as a limit that's out of range, two names that look the same or a decision that isn't allowed, and that valid files are accepted.
 - The MKT's formula and the weight that it gives each minute, within the bounds above.
 - Ties in the order of use.
-- The report's headings, its figures, its reasons for a hold and the places that they name, the journey that `--lot` prints, and the exit codes 2 and 3.
+- The report's headings, its figures, its notes, which reasons it lists and the readings and places that they name, its lines about decisions and finished lots, the journey that `--lot` prints, and the exit codes 2 and 3.
 
-A separate minute-by-minute model makes random missions with three products, nested boxes whose loggers fall silent, readings at and around the limits, shuffled packing rows that are seconds or less apart, and logs that are shuffled over several files. The tests compare their reviews at every minute, and the whole printed report, each lot's journey and the exit code at a few. One more mission has 2,000 lots and 1.2 million readings, and takes about 4 seconds and 110 MB.
+A separate minute-by-minute model makes random missions with three products, nested boxes whose loggers fall silent, readings at and around the limits, shuffled packing rows that are seconds or less apart, and logs that are shuffled over several files. Each is run with and without a pharmacist's shuffled decisions. The tests compare their reviews at every minute, and the whole printed report, each lot's journey and the exit code at a few. One more mission has 2,000 lots and 1.2 million readings, and takes about 4 seconds and 110 MB. With 167,000 releases it takes about 7 seconds and 150 MB, since a journey is measured a second time to see what its release covers.
 
 Two unlikely inputs cost far more than their size. Readings that overlap by months are slow: one a minute for 83 days, with a `logs_every` of `90d`, takes 23 seconds. And each split copies its parent's moves, so a chain of 2,000 splits takes 235 MB.

@@ -7,3 +7,23 @@ code=0
 "$PROGRAM" "$here/../example" --until 2027-01-06T15:00+03:00 > out || code=$?
 test "$code" = 1
 diff "$here/expected/summary.txt" out
+
+# The release that README.md shows.
+cp -r "$here/../example" mission
+cat > mission/decisions.csv <<END
+time,lot,decision,by,absolute_min,absolute_max,max_hot_time,max_mkt,max_unknown_time
+2027-01-06T09:00+03:00,PRO-1,release,Dr Okello,,43.5,,,
+END
+
+code=0
+"$PROGRAM" mission --until 2027-01-06T15:00+03:00 > out || code=$?
+test "$code" = 1
+diff "$here/expected/released.txt" out
+
+# A decisions.csv that leads nowhere isn't taken to mean that nothing was rejected.
+ln -sf gone.csv mission/decisions.csv
+code=0
+"$PROGRAM" mission --until 2027-01-06T15:00+03:00 > out 2> error || code=$?
+test "$code" = 2
+test ! -s out
+grep -q decisions.csv error
