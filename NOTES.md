@@ -1,11 +1,14 @@
 # Notes
 
 ## Open questions
-None.
+The ticket on returns doesn't say what a return does to the lot that takes the vials back. Leaving that lot as it was would offer overheated or rejected vials under its name, against rules 2, 4 and 11. So:
+- Is it right to assume that the same vials went out on every tray? Nothing records which did, so a carton is held after two trays in a row that each had 90 hot minutes, if it's allowed 2h.
+- Should a rejected tray make the whole carton rejected, as it does now, even if it's rejected after its return? If its vials can be told apart, record a `move` and not a `return`.
+- Should a tray's release pass to the carton? It doesn't now, so the carton needs its own.
 
 ## Rules that must always hold
 1. Every minute of a lot's journey is counted exactly once, as logged or unknown. A reading from further out never turns an unknown minute into a logged one.
-2. Splitting or repacking a lot never resets its exposure.
+2. Splitting, repacking or returning a lot never resets its exposure.
 3. A lot with too much unknown time or a broken absolute limit is held, whatever its average, unless a pharmacist has rejected it or a release covers that.
 4. A lot is listed as within its allowances exactly when it meets all of its product's and isn't rejected, and a held lot is never offered for use.
 5. A cooler reading never hides a hotter one.
@@ -14,8 +17,10 @@ None.
 8. A lot is held if, while its logger was silent, the nearest reading around it passed one of its absolute limits, unless it's rejected or a release covers that reading.
 9. Except between rows with the very same time, the packing rows' order never changes the report, or whether it's refused.
 10. A release excuses only what it states. Exposure beyond that holds the lot, even from a log that's added later.
-11. A rejected lot, and anything split from it from then on, is never offered for use.
+11. A rejected lot, and anything split from it from then on, is never offered for use, even as part of a lot that it was returned to.
 12. No decision resets exposure or changes a lot's figures, and a lot that passed a product's limit is never listed as within its allowances.
+13. Once a lot is returned, USE FIRST never names it.
+14. The rules on returns change neither the report nor the exit code of a mission that has none.
 
 ## Other rules
 - Seconds only order the packing rows, and are otherwise dropped, even from `--until`. A journey includes the minute in which it starts, and not the one in which it's finished or the one that `--until` names. The minute of a move belongs to the new place.
@@ -25,7 +30,7 @@ None.
 - A temperature has to be above -273.15 °C and at most 1000 °C. Anything else in a log, even an empty cell, is refused.
 - `hot_above` and `max_mkt` have to lie within the absolute limits.
 - A lot with no logged minutes has no MKT, and is judged by its unknown time and its absolute limits. In a tie for first use, it counts as the warmest.
-- Names are case-sensitive. Lots and places can't share a name, and a finished lot's name can't be used again, so lots can't be merged.
+- Names are case-sensitive. Lots and places can't share a name, and a finished lot's name can't be used again, so only a return can merge lots.
 - A name has to have a visible character. Two products' names, or two among the lots and places, can't differ only in invisible characters, in the kind or number of spaces between words or at either end, in the kind of dash, or in how an accent was typed.
 - Rows dated after `--until` are checked but not counted. The report says so if the packing history or the decisions have any. A lot that doesn't exist yet is listed as such, whatever it's going to inherit.
 - A quoted cell may have line breaks, unless its row also has enough quoted commas to hide another row. That's refused, since two stray quotes look the same.
@@ -33,6 +38,8 @@ None.
 - Anything in logs/ that's neither hidden nor a log, such as a folder, is refused.
 - A lot can be decided in the very minute that it's received or split off, whatever the seconds. That replaces a release that it inherits in that minute, and is refused if it inherits a rejection.
 - A release's limit may equal the product's, and its `max_mkt` needn't lie within the absolute limits.
-- A held lot that has a release lists its uncovered reasons, and then the release. A rejected or released lot lists all its reasons, and then the decision. Either way, the line names the lot in the decision's row, which may be an ancestor.
-- A finished lot that's held, rejected or released ends with when it was finished. It "may have been used" if it's held, or was finished in a minute before its rejection.
+- A held lot that has a release lists its uncovered reasons, and then the release. A rejected or released lot lists all its reasons, and then the decision. Either way, the line names the lot in the decision's row, which may be an ancestor, or a rejected lot whose leftovers it has. Its own or inherited rejection comes first, then the earliest, and then the first by name.
+- A finished lot that's held, rejected or released ends with when it was finished. It "may have been used" if it's held, or was finished in a minute before its rejection. A returned lot ends with its return instead, in every section, and never with that warning.
+- A return is never refused for the lot's exposure, or for a decision. A lot that's rejected only for its leftovers can still be decided, though no release helps it.
+- A lot can be returned in the minute that it's split off or moved.
 - A decisions.csv with just its header is accepted. One that's there but can't be read, such as a broken link, is refused.
