@@ -92,6 +92,7 @@ Start from a copy of [example/](example), whose allowances are made up. The file
 | `move` | The lot or place `item` goes `into` a place, with everything that's inside it. |
 | `split` | The new lot `item` is taken `from` a lot and put `into` a place. It keeps all of that lot's exposure so far, and that lot carries on too. |
 | `finish` | The lot `item` is used up, discarded or wholly split, and its journey ends. If it had passed a limit, it's still listed for review. |
+| `return` | What's left of the lot `item` goes back into the lot that it was directly split from, which can't be finished or returned by then. That lot stays where it is and carries on. `item` counts as finished, and is listed with `was returned to A at TIME`. |
 
 The rows apply in the order of their whole times, with seconds and any fraction. A time without seconds means `:00`. Only rows with the very same time go by the file's order. Exposure is counted in whole minutes, and an item can be put somewhere only once in a minute.
 

@@ -9,7 +9,7 @@ fn Entry.time(self) -> (Minute, Seconds) { (@event.minute, @seconds) }
 
 // Whether an event puts `item` somewhere.
 spec fn puts(event: Event, item: Text) -> Bool {
-  event.item == item and event.action is not :finish
+  event.item == item and event.action.destination() is not none
 }
 
 // The item is where the event put it, from that minute until it's next put somewhere.
@@ -23,7 +23,7 @@ spec fn stays_put(packing: Packing, event: Event, entries: [Entry]) -> Bool {
   }
 }
 
-// The lot is received, split off or finished just as the event says.
+// The lot is received, split off, finished or returned just as the event says.
 spec fn is_recorded(packing: Packing, event: Event) -> Bool {
   Event { minute, item, action } = event
   lot = packing.lots.get(item) else return action is :move(_)
@@ -41,7 +41,8 @@ spec fn is_recorded(packing: Packing, event: Event) -> Bool {
         past >= minute or lot.inside.at(past) == source.inside.at(past)
       }
     :move(_) => true
-    :finish => lot.finished == minute
+    :finish => lot.finished == minute and not lot.is_returned
+    :return_to_parent => lot.finished == minute and lot.is_returned
   }
 }
 
@@ -65,8 +66,9 @@ spec fn adds_nothing(packing: Packing, entries: [Entry]) -> Bool {
     }
   })
     and (every name, lot in packing.lots {
-      lot.finished is none
-        or any each in entries { each.event.item == name and each.event.action is :finish }
+      (lot.finished is none and not lot.is_returned) or any each in entries {
+        each.event.item == name and each.event.action is :finish | :return_to_parent
+      }
     })
     and every name, inside in packing.places {
       every minute: Int {
@@ -120,7 +122,7 @@ spec fn is_settled(packing: Packing, entries: [Entry]) -> Bool {
     packing.latest is some(latest) and each.event.minute <= latest
   })
     and every each in entries {
-      each.event.action is :finish
+      each.event.action is :finish | :return_to_parent
         or (packing.inside(each.event.item) is some(inside)
           and inside.last_set() is some(last)
           and packing.latest is some(latest)

@@ -7,12 +7,13 @@ pub type Action =
   | split(parent: Text, into: Text)
   | move(into: Text)
   | finish
+  | return_to_parent
 
 // The place that an action puts its item into.
 pub spec fn Action.destination(self) -> Text? {
   match self {
     :receive(_, into) | :split(_, into) | :move(into) => into
-    :finish => none
+    :finish | :return_to_parent => none
   }
 }
 
@@ -25,6 +26,7 @@ pub data Lot {
   created: Minute,  // when it was received or split off
   finished: Minute?,
   inside: Timeline<Text>,
+  is_returned: Bool = false,  // whether it was finished by going back into its parent
 }
 
 pub fn Lot.finished_by(self, until: Minute) -> Minute? {
@@ -49,6 +51,7 @@ pub type Conflict =
   | finished(Text)
   | moved_twice(Text)
   | inside_itself(Text)
+  | never_split(Text)
 
 pub fn Conflict.message(self) -> Text {
   match self {
@@ -59,6 +62,7 @@ pub fn Conflict.message(self) -> Text {
     :finished(name) => "{name} is already finished by then"
     :moved_twice(name) => "{name} is put somewhere twice in the same minute"
     :inside_itself(name) => "{name} would be inside itself"
+    :never_split(name) => "{name} wasn't split off, so it has no lot to return to"
   }
 }
 
@@ -130,6 +134,8 @@ pub spec fn Packing.allows(self, event: Event) -> Bool {
         @is_in_stock(item)
       }
     :finish => @is_in_stock(item)
+    :return_to_parent =>
+      @is_in_stock(item) and @lots[item].parent is some(parent) and @is_in_stock(parent)
   }
 }
 
@@ -168,6 +174,7 @@ spec fn Lot.is_after(self, before: Packing, event: Event) -> Bool {
       and @start == minute
       and @created == minute
       and @finished is none
+      and not @is_returned
       and is_put(@inside, none, into, minute)
     :split(parent, into) => before.lots.get(parent) is some(source)
       and @product == source.product
@@ -175,12 +182,15 @@ spec fn Lot.is_after(self, before: Packing, event: Event) -> Bool {
       and @start == source.start
       and @created == minute
       and @finished is none
+      and @is_returned == source.is_returned
       and is_put(@inside, source.inside, into, minute)
     :move(into) => before.lots.get(item) is some(was)
       and identical(self, Lot { ..was, inside: @inside })
       and is_put(@inside, was.inside, into, minute)
     :finish =>
       before.lots.get(item) is some(was) and identical(self, Lot { ..was, finished: minute })
+    :return_to_parent => before.lots.get(item) is some(was)
+      and identical(self, Lot { ..was, finished: minute, is_returned: true })
   }
 }
 
@@ -213,6 +223,7 @@ pub fn Packing.apply(edit self, event: Event) {
     :move(into) if @lots.has(item) => @move_lot(item, into, minute)
     :move(_) => fail Conflict.no_such_item(item)
     :finish => @finish(item, minute)
+    :return_to_parent => @return_to_parent(item, minute)
   }
 
   @latest = minute
@@ -282,6 +293,14 @@ fn record_move(edit inside: Timeline<Text>, name: Str, into: Str, minute: Minute
 fn Packing.finish(edit self, name: Str, minute: Minute) {
   @check_in_stock(name)
   @lots[name].finished = minute
+}
+
+fn Packing.return_to_parent(edit self, name: Str, minute: Minute) {
+  @check_in_stock(name)
+  parent = @lots[name].parent else fail Conflict.never_split(name)
+  @check_in_stock(parent)
+  @lots[name].finished = minute
+  @lots[name].is_returned = true
 }
 
 fn Packing.check_in_stock(self, name: Str) {

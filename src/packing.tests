@@ -65,6 +65,27 @@ test "nothing happens to a finished lot" {
   expect after([(5, "A", :finish), (6, "A", :finish)]) fails :finished("A")
 }
 
+test "a returned lot counts as finished, and its parent stays where it is" {
+  returned: List<(Minute, Text, Action)> = [
+    (5, "B", :split("A", "crate")),
+    (5, "B", :return_to_parent),
+  ]
+  expect after(returned).route("A") == "0 box"
+  expect after(
+    returned + [(6, "B", each(Action.move("box"), Action.finish, Action.return_to_parent))]
+  ) fails :finished("B")
+  expect after(returned + [(6, "C", :split("B", "box"))]) fails :finished("B")
+  expect after(returned + [(6, "B", :split("A", "box"))]) fails :name_taken("B")
+}
+
+test "a lot can't be returned to a finished parent" {
+  expect after([
+    (5, "B", :split("A", "box")),
+    (6, "A", :finish),
+    (6, "B", :return_to_parent),
+  ]) fails :finished("A")
+}
+
 test "a box can't be inside itself" {
   expect after([(5, "box", :move("box"))]) fails :inside_itself("box")
   expect after([

@@ -160,17 +160,18 @@ fn read_places(sheet: Sheet) -> Intervals {
   places
 }
 
-table Verb | columns: Str {
-  receive  | "into and product, and no from"
-  split    | "into and from, and no product"
-  move     | "into, and no product or from"
-  finish   | "no into, product or from"
+table Verb         | word: Str | columns: Str {
+  receive          | "receive" | "into and product, and no from"
+  split            | "split"   | "into and from, and no product"
+  move             | "move"    | "into, and no product or from"
+  finish           | "finish"  | "no into, product or from"
+  return_to_parent | "return"  | "no into, product or from"
 }
 
 Verb is Shown, FromText {
-  misfit = "must be receive, split, move or finish"
-  fn text(self) -> Text { @name }
-  fn read(text: Str) -> Verb? { Verb.from_name(text) }
+  misfit = "must be receive, split, move, finish or return"
+  fn text(self) -> Text { @word }
+  fn read(text: Str) -> Verb? { Verb.all.first_where(verb => verb.word == text) }
 }
 
 data PackingRow {
@@ -190,6 +191,7 @@ fn PackingRow.to_action(self) -> Action? {
     (:split, some(into), none, some(parent)) => :split(parent, into)
     (:move, some(into), none, none) => :move(into)
     (:finish, none, none, none) => :finish
+    (:return_to_parent, none, none, none) => :return_to_parent
     else => none
   }
 }
@@ -205,6 +207,7 @@ spec fn PackingRow.is_read_as(self, entry: Entry) -> Bool {
       :split(parent, _) => @action is :split and @from == parent
       :move(_) => @action is :move
       :finish => @action is :finish
+      :return_to_parent => @action is :return_to_parent
     }
 }
 
@@ -252,7 +255,7 @@ fn read_entries(sheet: Sheet, products: Map<Text, Allowance>) -> List<Entry> {
     invariant are_the_rows(entries)
 
     action =
-      row.to_action() else fail sheet.mistake(line, "{row.action.name} takes {row.action.columns}")
+      row.to_action() else fail sheet.mistake(line, "{row.action.word} takes {row.action.columns}")
     if row.product is some(product) and not products.has(product) {
       fail sheet.mistake(line, "there are no allowances for {product}")
     }
@@ -268,7 +271,7 @@ fn read_entries(sheet: Sheet, products: Map<Text, Allowance>) -> List<Entry> {
 fn check_names_differ(sheet: Sheet, entries: [Entry], place_names: [Text]) {
   var spellings = Spellings.new(place_names)
   for entry in entries {
-    if entry.event.action is :move(_) | :finish { continue }
+    if entry.event.action is :move(_) | :finish | :return_to_parent { continue }
     spellings.add(entry.event.item, sheet, entry.line)
   }
 }

@@ -101,7 +101,7 @@ test "mistakes in the places" {
 
 test "mistakes in the packing history" {
   expect with_rows(event: "1970-01-01T00:20Z,pack,A,fridge,,").complaint()
-    == "packing 3: action must be receive, split, move or finish"
+    == "packing 3: action must be receive, split, move, finish or return"
   expect with_rows(event: "1970-01-01T00:20Z,move,bog,fridge,,").complaint()
     == "packing 3: bog isn't a place, or a lot that exists by then"
   expect with_rows(event: "1970-01-01T00:20Z,receive,B,bag,q,").complaint()
@@ -126,6 +126,14 @@ test "a contradiction is reported at its own line, wherever that is in the file"
     == "packing 4: A is put somewhere twice in the same minute"
 }
 
+test "mistakes in a return" {
+  at_20 = "1970-01-01T00:20Z"
+  expect with_rows(event: "{at_20},return,A,{each("bag,,", ",p,", ",,A")}").complaint()
+    == "packing 3: return takes no into, product or from"
+  expect with_rows(event: "{at_20},return,bag,,,").complaint()
+    == "packing 3: no lot named bag has been received or split off by then"
+}
+
 // The report for a mission with these packing rows, or why it's refused.
 fn outcome_of(rows: [Text]) -> Text {
   mission = with_rows(event: rows.join("\n")).read() catch e { return e.message }
@@ -143,6 +151,8 @@ test "a minute's rows, possible or not, are taken in the order of their times" (
     "move,fridge,bag,,",
     "finish,A,,,",
     "finish,B,,,",
+    "return,B,,,",
+    "return,C,,,",
   ]
 
   var rng = random.new(seed)

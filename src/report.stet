@@ -127,17 +127,26 @@ fn totals(listed: [Assessment]) -> Body {
 }
 
 fn reasons(assessment: Assessment) -> Text {
-  if assessment.status is :usable | :finished { return "" }
-
   listed = if assessment.status is :hold { assessment.uncovered } else { assessment.concerns }
   var lines = listed.map(concern => explain(concern, assessment.allowance))
-  if assessment.decision is some(decision) { lines.push(describe(decision, assessment.status)) }
-  if assessment.finished is some(minute) {
-    warning = if needs_warning(assessment, minute) { ", so it may have been used" } else { "" }
-    lines.push("was finished at {format_time(minute)}{warning}")
+  if assessment.status is :hold | :rejected | :released and assessment.decision is some(decision) {
+    lines.push(describe(decision, assessment.status))
   }
 
+  if ending(assessment) is some(line) { lines.push(line) }
   lines.map(line => "\n  - {line}").join("")
+}
+
+// How a lot's journey ended, unless it was simply finished within its allowances.
+fn ending(assessment: Assessment) -> Text? {
+  minute = try assessment.finished
+  if assessment.lot.is_returned and assessment.lot.parent is some(parent) {
+    return "was returned to {parent} at {format_time(minute)}"
+  }
+
+  if assessment.status is :finished { return none }
+  warning = if needs_warning(assessment, minute) { ", so it may have been used" } else { "" }
+  "was finished at {format_time(minute)}{warning}"
 }
 
 // A lot that's finished once it has been rejected is taken to be discarded.
