@@ -1035,3 +1035,42 @@ test "a returned lot can't be moved" with scenarios {
       == refusal("packing.csv, line 5: B is already finished by then")
   })
 }
+
+// The carton A is in a store that stays at 20 °C. The theatre's readings begin at 01:00.
+fn operating_day(theatre: Str, packing: [Text], decisions: [Text] = []) -> Day {
+  Day {
+    limits: "2,40,25,2h,35,1h",
+    places: ["store,1h", "theatre,1h", "bag,1h", "cart,"],
+    packing: [copy "00:00Z,receive,A,store,propofol,", "00:00Z,move,bag,theatre,,"] + packing,
+    readings: hourly("store", 0, "20 ".repeat(10)) + hourly("theatre", 1, theatre),
+    decisions,
+  }
+}
+
+const at_nine = "m --until 2027-01-04T09:00Z"
+
+// The last line of the review at 09:00.
+fn offered() -> Text {
+  lines = run_command(at_nine).stdout.lines().map(line => copy line)
+  lines[lines.size - 1]
+}
+
+test "a rejected tray rejects its carton, even if it's rejected after the return" with scenarios {
+  time = each("01:30Z", "04:00Z")
+  day = operating_day(
+    "20 20",
+    [
+      "01:00Z,split,B,theatre,,A", "02:00:10Z,split,Early,store,,A", "02:00:20Z,return,B,,,",
+      "02:00:30Z,split,Late,store,,A",
+    ],
+    ["{time},B,reject,Ann,,,,,", "05:00Z,A,release,Bo,,50,,,"],
+  )
+
+  day.play(() => {
+    expect offered() == "propofol: Early"
+    carton = run_command("{at_nine} --lot A")
+    expect carton.exit_code == 1 and carton.stdout.contains("\nREJECTED BY A PHARMACIST\n")
+    expect carton.stdout.contains("\n  - Ann rejected B at 2027-01-04T{time}\n")
+    expect run_command("m --until 2027-01-04T01:59Z --lot A").exit_code == 0
+  })
+}

@@ -27,10 +27,17 @@ pub data Lot {
   finished: Minute?,
   inside: Timeline<Text>,
   is_returned: Bool = false,  // whether it was finished by going back into its parent
+  // Each returned lot that some of this one may have been part of, and the minute from which that's
+  // so. They're in the order that they came.
+  leftovers: Map<Text, Minute> = Map(),
 }
 
 pub fn Lot.finished_by(self, until: Minute) -> Minute? {
   if @finished is some(minute) and minute <= until { minute } else { none }
+}
+
+pub fn Lot.leftovers_by(self, until: Minute) -> List<Text> {
+  @leftovers.keys().filter(name => @leftovers[name] <= until)
 }
 
 // A place is anything that can hold a lot, such as a box, a truck or a storeroom. Each has a
@@ -301,6 +308,14 @@ fn Packing.return_to_parent(edit self, name: Str, minute: Minute) {
   @check_in_stock(parent)
   @lots[name].finished = minute
   @lots[name].is_returned = true
+  brought = @lots[name].leftovers.keys() + [copy name]
+  add_leftovers(edit @lots[parent].leftovers, brought, minute)
+}
+
+fn add_leftovers(edit leftovers: Map<Text, Minute>, names: [Text], minute: Minute) {
+  for name in names {
+    if not leftovers.has(name) { leftovers[name] = minute }
+  }
 }
 
 fn Packing.check_in_stock(self, name: Str) {

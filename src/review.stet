@@ -162,7 +162,7 @@ pub fn Mission.assess(self, name: Str, until: Minute) -> Assessment {
 
   mkt = total.mkt()
   concerns = allowance.concerns(total, mkt)
-  decision = @decisions.at(name, until)
+  decision = @decision_for(name, lot, until)
   uncovered = if concerns.is_empty() {
     concerns
   } else {
@@ -171,6 +171,17 @@ pub fn Mission.assess(self, name: Str, until: Minute) -> Assessment {
 
   status = status_of(lot, concerns, uncovered, decision, until)
   Assessment { name, lot, allowance, finished, total, mkt, concerns, uncovered, decision, status }
+}
+
+// A lot is rejected along with any of its leftovers, since they can't be told from the rest of it.
+fn Mission.decision_for(self, name: Str, lot: Lot, until: Minute) -> Decision? {
+  own = @decisions.at(name, until)
+  if own?.ruling == :reject { return own }
+  rejections = lot.leftovers_by(until)
+    .filter_map(returned => @decisions.at(returned, until))
+    .filter(decision => decision.ruling is :reject)
+  earliest = rejections.min_by(decision => (decision.minute, decision.lot)) else return own
+  earliest
 }
 
 // The reasons to hold a lot that `decision` doesn't cover, or none if it isn't a release.
