@@ -71,50 +71,58 @@ pub spec fn Allowance.admits_totals(self, counted: [Extremes?], mkt: Celsius?) -
 }
 
 // Reaching a limit is allowed, and passing it isn't.
-pub fn Allowance.concerns(self, total: Exposure, mkt: Celsius?) -> List<Concern> {
-  claim result.is_empty() == @is_met(total.counted, total.felt, total.outside.readings, mkt)
+pub fn Allowance.concerns(
+  self,
+  readings: Exposure,
+  total: Exposure,
+  mkt: Celsius?,
+) -> List<Concern> {
+  claim result.is_empty() == (@admits_all(readings) and @admits_totals(total.counted, mkt))
 
-  @broken_limits(total) + @overruns(total, mkt)
+  @broken_limits(readings) + @overruns(total, mkt)
 }
 
-// The concerns that a release leaves, if it accepts the limits `accepted`. `earlier` is the journey
-// before the release's minute, `later` is the rest, and `total` is the whole.
+// The concerns that a release leaves, if it accepts the limits `accepted`. All the `readings` have
+// to meet those, and the `later` ones, which the release doesn't reach, have to meet the product's.
 pub fn Allowance.uncovered(
   self,
   accepted: Allowance,
-  earlier: Exposure,
+  readings: Exposure,
   take later: Exposure,
   total: Exposure,
   mkt: Celsius?,
 ) -> List<Concern> {
   require accepted.is_as_lenient_as(self)
   claim result.is_empty()
-    == (accepted.admits_all(earlier)
+    == (accepted.admits_all(readings)
       and @admits_all(old later)
       and accepted.admits_totals(total.counted, mkt))
 
-  // An earlier reading that's beyond what was accepted is judged along with the later ones, so that
-  // each reason is given once, with its most extreme reading.
+  accepted.add_excess(readings, edit later)
+  @broken_limits(later) + accepted.overruns(total, mkt)
+}
+
+// An earlier reading that's beyond what was accepted is judged along with the later ones, so that
+// each reason is given once, with its most extreme reading.
+pub fn Allowance.add_excess(self, earlier: Exposure, edit later: Exposure) {
   if earlier.extremes is some(Extremes { coldest, hottest }) {
-    if hottest > accepted.absolute_max { later.feel(Extremes.exactly(hottest)) }
-    if coldest < accepted.absolute_min { later.feel(Extremes.exactly(coldest)) }
+    if hottest > @absolute_max { later.feel(Extremes.exactly(hottest)) }
+    if coldest < @absolute_min { later.feel(Extremes.exactly(coldest)) }
   }
 
-  if earlier.outside.hottest is some(outer) and outer.temperature.hottest > accepted.absolute_max {
+  if earlier.outside.hottest is some(outer) and outer.temperature.hottest > @absolute_max {
     later.add_outside(OuterReading {
       ..outer,
       temperature: Extremes.exactly(outer.temperature.hottest),
     })
   }
 
-  if earlier.outside.coldest is some(outer) and outer.temperature.coldest < accepted.absolute_min {
+  if earlier.outside.coldest is some(outer) and outer.temperature.coldest < @absolute_min {
     later.add_outside(OuterReading {
       ..outer,
       temperature: Extremes.exactly(outer.temperature.coldest),
     })
   }
-
-  @broken_limits(later) + accepted.overruns(total, mkt)
 }
 
 // The concerns about single readings.

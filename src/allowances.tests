@@ -12,7 +12,7 @@ fn exposure_of(stays: [(Celsius?, Minutes)]) -> Exposure {
 
 fn concerns_after(stays: [(Celsius?, Minutes)]) -> List<Concern> {
   total = exposure_of(stays)
-  chilled.concerns(total, total.mkt())
+  chilled.concerns(total, total, total.mkt())
 }
 
 test "a lot may reach every limit" {
@@ -61,7 +61,7 @@ test "the reasons from further out follow a lot's own limits, and ties go by nam
     total.add_outside(OuterReading { place, temperature: Extremes.exactly(value) })
   }
 
-  expect chilled.concerns(total, none) == [
+  expect chilled.concerns(total, total, none) == [
     :too_hot(41),
     :too_cold(-1),
     :too_hot_outside("van", 50),

@@ -115,6 +115,13 @@ pub fn Exposure.add_outside(edit self, reading: OuterReading) {
   @outside.add(reading)
 }
 
+// Takes in the most extreme of another's readings, for the absolute limits alone.
+pub fn Exposure.feel_extremes(edit self, other: Exposure) {
+  if other.extremes is some(extremes) { @feel(extremes) }
+  if other.outside.hottest is some(outer) { @add_outside(outer) }
+  if other.outside.coldest is some(outer) { @add_outside(outer) }
+}
+
 pub fn Exposure.logged(self) -> Minutes {
   claim result + @unknown == @counted.size
 

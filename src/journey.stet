@@ -215,7 +215,19 @@ pub fn Tracking.measure_between(self, lot: Lot, from: Minute, until: Minute) -> 
     result.checks(reading) == any minute in from..until { @checks(lot, minute, reading) }
   }
 
-  @measure(@legs(Lot { ..lot, start: from }, until))
+  @measure(@legs(Lot { ..lot, start: from, leftovers: Map() }, until))
+}
+
+// The extremes of a lot's own journey, `total`, and of its leftovers' while they were away.
+pub fn Tracking.readings(self, lot: Lot, total: Exposure, until: Minute) -> Exposure {
+  var found = Exposure.new()
+  found.feel_extremes(total)
+  for name in lot.leftovers_by(until) {
+    returned = @packing.lots[name]
+    found.feel_extremes(@measure_between(returned, returned.created, returned.end_by(until)))
+  }
+
+  found
 }
 
 // Whether `after` has the outer readings of `before`, and just those of these minutes as well.

@@ -1074,3 +1074,62 @@ test "a rejected tray rejects its carton, even if it's rejected after the return
     expect run_command("m --until 2027-01-04T01:59Z --lot A").exit_code == 0
   })
 }
+
+test "a tray that passed an absolute limit holds its carton, and what's split off later"
+    with scenarios {
+  (place, celsius, reason) = each(
+    ("theatre", "41", "reached 41.00, above"),
+    ("theatre", "1", "fell to 1.00, below"),
+    ("bag", "41", "was unlogged while theatre reached 41.00, above"),
+  )
+
+  day = operating_day(celsius, [
+    "00:30Z,split,B,store,,A",
+    "01:00Z,split,C,{place},,B",
+    "01:30Z,return,C,,,",
+    "02:00:10Z,split,Early,store,,A",
+    "02:00:20Z,return,B,,,",
+    "02:00:30Z,split,Late,store,,A",
+  ])
+
+  day.play(() => {
+    expect offered() == "propofol: Early"
+    carton = run_command("{at_nine} --lot A")
+    expect carton.exit_code == 1 and carton.stdout.contains("\n  - {reason} ")
+    expect run_command("m --until 2027-01-04T01:59Z --lot A").exit_code == 0
+  })
+}
+
+test "a carton's release covers a tray's reading if the tray was back, or is released too"
+    with scenarios {
+  (decisions, last_line): (List<Text>, Text) = each(
+    (["03:00Z,A,release,Ann,,41,,,"], "propofol: A (released)"),
+    (["03:00Z,A,release,Ann,,40.99,,,"], "none"),
+    (["02:59Z,A,release,Ann,,41,,,"], "none"),
+    (["00:30Z,A,release,Ann,,41,,,"], "none"),
+    (["02:30Z,B,release,Ann,,41,,,"], "none"),
+    (["02:30Z,B,release,Ann,,41,,,", "02:30Z,A,release,Ann,,41,,,"], "propofol: A (released)"),
+    (["02:30Z,B,release,Ann,,40.99,,,", "02:30Z,A,release,Ann,,41,,,"], "none"),
+    (["02:30Z,B,release,Ann,,41,,,", "02:30Z,A,release,Ann,,40.99,,,"], "none"),
+  )
+
+  day = operating_day("41 20", ["01:00Z,split,B,theatre,,A", "03:00Z,return,B,,,"], decisions)
+  day.play(() => { expect offered() == last_line })
+}
+
+test "a held tray can't pass under a release that its carton got while it was out" with scenarios {
+  day = operating_day(
+    "41",
+    [
+      "01:00Z,move,A,theatre,,", "01:30Z,move,A,store,,", "02:00Z,split,B,store,,A",
+      "04:00Z,return,B,,,",
+    ],
+    ["03:00Z,A,release,Ann,,41,,,"],
+  )
+
+  day.play(() => {
+    expect offered() == "none"
+    add_row("m/decisions.csv", "2027-01-04T05:00Z,{each("A", "B")},release,Ann,,41,,,")
+    expect offered() == "propofol: A (released)"
+  })
+}

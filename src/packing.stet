@@ -36,6 +36,8 @@ pub fn Lot.finished_by(self, until: Minute) -> Minute? {
   if @finished is some(minute) and minute <= until { minute } else { none }
 }
 
+pub fn Lot.end_by(self, until: Minute) -> Minute { @finished_by(until) else until }
+
 pub fn Lot.leftovers_by(self, until: Minute) -> List<Text> {
   @leftovers.keys().filter(name => @leftovers[name] <= until)
 }

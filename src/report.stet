@@ -111,7 +111,7 @@ fn totals(listed: [Assessment]) -> Body {
       "{format_length(each.total.unknown)} of {format_length(each.allowance.max_unknown_time)}",
       "{format_length(each.hot_time())} of {format_length(each.allowance.max_hot_time)}",
       format_mkt(each.mkt),
-      format_range(each.total),
+      format_range(each.readings),
     ])
   }
 

@@ -22,6 +22,7 @@ pub data Assessment {
   finished: Minute?,  // when it was finished, unless that's after the review
   total: Exposure,
   mkt: Celsius?,
+  readings: Exposure,  // the extremes that it or any of its leftovers met
   concerns: List<Concern>,
   uncovered: List<Concern>,  // those that no release covers
   decision: Decision?,       // the one that stands at the review
@@ -161,16 +162,29 @@ pub fn Mission.assess(self, name: Str, until: Minute) -> Assessment {
   }
 
   mkt = total.mkt()
-  concerns = allowance.concerns(total, mkt)
+  readings = @tracking.readings(lot, total, until)
+  concerns = allowance.concerns(readings, total, mkt)
   decision = @decision_for(name, lot, until)
   uncovered = if concerns.is_empty() {
     concerns
   } else {
-    @left_by_release(decision, lot, end, total, mkt) else concerns
+    @left_by_release(decision, lot, until, readings, total, mkt) else concerns
   }
 
   status = status_of(lot, concerns, uncovered, decision, until)
-  Assessment { name, lot, allowance, finished, total, mkt, concerns, uncovered, decision, status }
+  Assessment {
+    name,
+    lot,
+    allowance,
+    finished,
+    total,
+    mkt,
+    readings,
+    concerns,
+    uncovered,
+    decision,
+    status,
+  }
 }
 
 // A lot is rejected along with any of its leftovers, since they can't be told from the rest of it.
@@ -189,19 +203,44 @@ fn Mission.left_by_release(
   self,
   decision: Decision?,
   lot: Lot,
-  end: Minute,
+  until: Minute,
+  readings: Exposure,
   total: Exposure,
   mkt: Celsius?,
 ) -> List<Concern>? {
-  proved require total.counted == @tracking.every_minute(lot, end)
-  claim (result is some(left) and left.is_empty()) == @is_covered(lot, end, mkt, decision)
+  proved require total.counted == @tracking.every_minute(lot, lot.end_by(until))
+  claim (result is some(left) and left.is_empty())
+    == @is_covered(lot, lot.end_by(until), mkt, decision)
 
   some(Decision { minute, ruling: :release(limits), .. }) = decision else return none
   product = @allowances[lot.product]
+  end = lot.end_by(until)
   released = min(minute, end)  // A lot may be released after it's finished.
+  var later = @tracking.measure_between(lot, released, end)
+
+  // The pharmacist didn't see what came back since, so its own release has to cover it too.
+  for name in lot.leftovers_by(until) {
+    if lot.leftovers[name] > minute { later.feel_extremes(@unreleased(name, decision, until)) }
+  }
+
+  product.uncovered(limits.applied_to(product), readings, later, total, mkt)
+}
+
+// The readings of a returned lot that its own decision doesn't cover. If that's the very `release`
+// of the lot that it's now in, they were one lot until it was split off, so that part is left out.
+fn Mission.unreleased(self, name: Str, release: Decision?, until: Minute) -> Exposure {
+  lot = @tracking.packing.lots[name]
+  end = lot.end_by(until)
+  own = @decisions.at(name, until)
+  if own == release { return @tracking.measure_between(lot, lot.created, end) }
+  some(Decision { minute, ruling: :release(limits), .. }) =
+    own else return @tracking.measure_between(lot, lot.start, end)
+
+  released = min(minute, end)
   earlier = @tracking.measure_between(lot, lot.start, released)
-  later = @tracking.measure_between(lot, released, end)
-  product.uncovered(limits.applied_to(product), earlier, later, total, mkt)
+  var later = @tracking.measure_between(lot, released, end)
+  limits.applied_to(@allowances[lot.product]).add_excess(earlier, edit later)
+  later
 }
 
 // A finished lot can be held too, since it may have reached patients.
