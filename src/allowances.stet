@@ -1,5 +1,5 @@
 // What a manufacturer allows, and whether an exposure is within that.
-import ./exposure { Exposure, count_above }
+import ./exposure { Exposure, Totals, count_above }
 import ./minutes { Minutes }
 import ./surroundings { OuterReading }
 import ./temperatures { Celsius, Extremes }
@@ -64,22 +64,17 @@ pub spec fn Allowance.admits_all(self, total: Exposure) -> Bool {
   }
 }
 
-pub spec fn Allowance.admits_totals(self, counted: [Extremes?], mkt: Celsius?) -> Bool {
-  counted.count(minute => minute is none) <= @max_unknown_time
-    and count_above(counted, @hot_above) <= @max_hot_time
-    and not (mkt is some(mean) and mean > @max_mkt)
+pub spec fn Allowance.admits_totals(self, totals: Totals) -> Bool {
+  totals.unknown <= @max_unknown_time
+    and totals.hot <= @max_hot_time
+    and not (totals.mkt is some(mean) and mean > @max_mkt)
 }
 
 // Reaching a limit is allowed, and passing it isn't.
-pub fn Allowance.concerns(
-  self,
-  readings: Exposure,
-  total: Exposure,
-  mkt: Celsius?,
-) -> List<Concern> {
-  claim result.is_empty() == (@admits_all(readings) and @admits_totals(total.counted, mkt))
+pub fn Allowance.concerns(self, readings: Exposure, totals: Totals) -> List<Concern> {
+  claim result.is_empty() == (@admits_all(readings) and @admits_totals(totals))
 
-  @broken_limits(readings) + @overruns(total, mkt)
+  @broken_limits(readings) + @overruns(totals)
 }
 
 // The concerns that a release leaves, if it accepts the limits `accepted`. All the `readings` have
@@ -89,17 +84,14 @@ pub fn Allowance.uncovered(
   accepted: Allowance,
   readings: Exposure,
   take later: Exposure,
-  total: Exposure,
-  mkt: Celsius?,
+  totals: Totals,
 ) -> List<Concern> {
   require accepted.is_as_lenient_as(self)
   claim result.is_empty()
-    == (accepted.admits_all(readings)
-      and @admits_all(old later)
-      and accepted.admits_totals(total.counted, mkt))
+    == (accepted.admits_all(readings) and @admits_all(old later) and accepted.admits_totals(totals))
 
   accepted.add_excess(readings, edit later)
-  @broken_limits(later) + accepted.overruns(total, mkt)
+  @broken_limits(later) + accepted.overruns(totals)
 }
 
 // An earlier reading that's beyond what was accepted is judged along with the later ones, so that
@@ -147,11 +139,11 @@ fn Allowance.broken_limits(self, total: Exposure) -> List<Concern> {
 }
 
 // The concerns about a whole journey's totals.
-fn Allowance.overruns(self, total: Exposure, mkt: Celsius?) -> List<Concern> {
+fn Allowance.overruns(self, totals: Totals) -> List<Concern> {
+  Totals { unknown, hot, mkt } = totals
   var found = List<Concern>()
-  hot_time = total.minutes_above(@hot_above)
-  if total.unknown > @max_unknown_time { found.push(:unknown_too_long(total.unknown)) }
-  if hot_time > @max_hot_time { found.push(:hot_too_long(hot_time)) }
+  if unknown > @max_unknown_time { found.push(:unknown_too_long(unknown)) }
+  if hot > @max_hot_time { found.push(:hot_too_long(hot)) }
   if mkt is some(mean) and mean > @max_mkt { found.push(:mkt_too_high(mean)) }
   found
 }

@@ -12,7 +12,7 @@ fn exposure_of(stays: [(Celsius?, Minutes)]) -> Exposure {
 
 fn concerns_after(stays: [(Celsius?, Minutes)]) -> List<Concern> {
   total = exposure_of(stays)
-  chilled.concerns(total, total, total.mkt())
+  chilled.concerns(total, total.totals(chilled.hot_above))
 }
 
 test "a lot may reach every limit" {
@@ -61,7 +61,7 @@ test "the reasons from further out follow a lot's own limits, and ties go by nam
     total.add_outside(OuterReading { place, temperature: Extremes.exactly(value) })
   }
 
-  expect chilled.concerns(total, total, none) == [
+  expect chilled.concerns(total, total.totals(chilled.hot_above)) == [
     :too_hot(41),
     :too_cold(-1),
     :too_hot_outside("van", 50),
@@ -78,13 +78,10 @@ test "a lot with nothing logged is judged by its unknown time" {
 const lenient = Allowance { ..chilled, absolute_min: -5, absolute_max: 45, max_unknown_time: 60 }
 
 fn uncovered_after(earlier: [(Celsius?, Minutes)], later: [(Celsius?, Minutes)]) -> List<Concern> {
-  chilled.uncovered(
-    lenient,
-    exposure_of(earlier),
-    exposure_of(later),
-    exposure_of(earlier + later),
-    none,
-  )
+  chilled.uncovered(lenient, exposure_of(earlier), exposure_of(later), Totals {
+    ..exposure_of(earlier + later).totals(chilled.hot_above),
+    mkt: none,
+  })
 }
 
 test "accepted absolute limits cover earlier readings alone" {
@@ -114,7 +111,7 @@ test "uncovered readings from further out tie by name, across the release" {
     temperature: Extremes { coldest: -9, hottest: 50 },
   })
 
-  expect chilled.uncovered(lenient, earlier, later, Exposure.new(), none)
+  expect chilled.uncovered(lenient, earlier, later, Totals { unknown: 0, hot: 0, mkt: none })
     == [:too_hot_outside("van", 50), :too_cold_outside("van", -9)]
 }
 

@@ -35,6 +35,9 @@ pub type Exposure {
       and (any reading in @felt { reading.coldest == all.coldest })
   }
 
+// The figures that a product's allowances limit over a whole journey.
+pub data Totals { unknown: Minutes, hot: Minutes, mkt: Celsius? }
+
 // Whether the absolute limits apply to a temperature, as the lot's own or one from further out.
 pub spec fn Exposure.checks(self, reading: Extremes) -> Bool {
   @felt.has(reading) or any outer in @outside.readings { outer.temperature == reading }
@@ -155,4 +158,8 @@ pub fn Exposure.mkt(self) -> Celsius? {
   claim was_averaged(@counted, result) and could_be_mkt(result, @counted)
 
   kinetic.mean(@minutes_at)
+}
+
+pub fn Exposure.totals(self, hot_above: Celsius) -> Totals {
+  Totals { unknown: @unknown, hot: @minutes_above(hot_above), mkt: @mkt() }
 }

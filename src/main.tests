@@ -1133,3 +1133,41 @@ test "a held tray can't pass under a release that its carton got while it was ou
     expect offered() == "propofol: A (released)"
   })
 }
+
+// The figures in a lot's row at 09:00.
+fn figures(lot: Str) -> Text {
+  printed = run_command("{at_nine} --lot {lot}").stdout
+  printed.lines()[5].words().list()[2..].join(" ")
+}
+
+test "the times of trays add up if the same vials may have been on both" with scenarios {
+  (place, reason) =
+    each(("theatre", "above 25.00 for 3h, over the 2h"), ("cart", "unknown for 3h, over the 1h"))
+  day = operating_day("26 26 26 26 26", [
+    "01:00Z,split,B,{place},,A",
+    "02:00Z,return,B,,,",
+    "03:00Z,split,C,{place},,A",
+    "04:00Z,return,C,,,",
+    "04:00Z,split,D,{place},,A",
+    "05:00Z,return,D,,,",
+  ])
+
+  day.play(() => {
+    expect run_command("m --until 2027-01-04T03:59Z --lot A").exit_code == 0
+    expect run_command("{at_nine} --lot A").stdout.contains("\n  - {reason} allowed\n")
+    expect offered() == "none"
+  })
+}
+
+test "they don't if one left before the other was back" with scenarios {
+  day = operating_day("26 26 26 26", [
+    "01:00Z,split,B,theatre,,A", "03:00Z,split,C,theatre,,A", "03:00Z,return,B,,,",
+    "05:00Z,return,C,,,", "06:00Z,split,D,cart,,A", "06:00Z,split,E,cart,,A", "06:30Z,return,D,,,",
+    "07:00Z,return,E,,,",
+  ])
+
+  day.play(() => {
+    expect figures("A").starts_with("8h 1h of 1h 2h of 2h ")
+    expect offered() == "propofol: A"
+  })
+}

@@ -26,7 +26,8 @@ pub data Lot {
   created: Minute,  // when it was received or split off
   finished: Minute?,
   inside: Timeline<Text>,
-  is_returned: Bool = false,  // whether it was finished by going back into its parent
+  is_returned: Bool = false,     // whether it was finished by going back into its parent
+  returned_after: Text? = none,  // if so, the lot that its parent had last taken back
   // Each returned lot that some of this one may have been part of, and the minute from which that's
   // so. They're in the order that they came.
   leftovers: Map<Text, Minute> = Map(),
@@ -40,6 +41,11 @@ pub fn Lot.end_by(self, until: Minute) -> Minute { @finished_by(until) else unti
 
 pub fn Lot.leftovers_by(self, until: Minute) -> List<Text> {
   @leftovers.keys().filter(name => @leftovers[name] <= until)
+}
+
+// The last lot that was returned to this one, or to an ancestor before this was split off.
+pub fn Lot.last_taken_back(self) -> Text? {
+  if @leftovers.is_empty() { none } else { @leftovers.key_at(@leftovers.size - 1) }
 }
 
 // A place is anything that can hold a lot, such as a box, a truck or a storeroom. Each has a
@@ -310,6 +316,7 @@ fn Packing.return_to_parent(edit self, name: Str, minute: Minute) {
   @check_in_stock(parent)
   @lots[name].finished = minute
   @lots[name].is_returned = true
+  @lots[name].returned_after = @lots[parent].last_taken_back()
   brought = @lots[name].leftovers.keys() + [copy name]
   add_leftovers(edit @lots[parent].leftovers, brought, minute)
 }

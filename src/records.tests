@@ -336,9 +336,9 @@ fn expect_same(actual: [Assessment], expected: [ModelLot]) {
   for index, lot in expected {
     found = actual[index]
     expect found.lot.product == lot.product.name
-    expect found.total.logged() == lot.peaks().size and found.total.unknown == lot.unknown()
-    expect found.hot_time() == lot.hot()
-    expect found.mkt.map(mkt => mkt.units) == lot.mkt_in_hundredths()
+    expect found.logged() == lot.peaks().size and found.worst.unknown == lot.unknown()
+    expect found.worst.hot == lot.hot()
+    expect found.worst.mkt.map(mkt => mkt.units) == lot.mkt_in_hundredths()
     expect found.status.name == lot.status()
   }
 }

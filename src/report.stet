@@ -107,10 +107,10 @@ fn totals(listed: [Assessment]) -> Body {
     width = max(width, unicode.display_width(each.name))
     rows.push([
       each.lot.product,
-      format_length(each.total.logged()),
-      "{format_length(each.total.unknown)} of {format_length(each.allowance.max_unknown_time)}",
-      "{format_length(each.hot_time())} of {format_length(each.allowance.max_hot_time)}",
-      format_mkt(each.mkt),
+      format_length(each.logged()),
+      "{format_length(each.worst.unknown)} of {format_length(each.allowance.max_unknown_time)}",
+      "{format_length(each.worst.hot)} of {format_length(each.allowance.max_hot_time)}",
+      format_mkt(each.worst.mkt),
       format_range(each.readings),
     ])
   }

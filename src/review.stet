@@ -1,10 +1,13 @@
 // Decides which lots to hold, and in what order to use the rest.
 import ./allowances { Allowance, Concern }
 import ./decisions { Decision, Decisions }
-import ./exposure { Exposure, could_be_mkt, count_above, count_logged, total_heat, was_averaged }
+import ./exposure {
+  Exposure, Totals, could_be_mkt, count_above, count_logged, total_heat, was_averaged,
+}
 import ./journey { Tracking }
 import ./minutes { Minute, Minutes }
 import ./packing { Lot }
+import ./routes
 import ./temperatures { Celsius, Extremes }
 
 pub data Mission {
@@ -19,9 +22,10 @@ pub data Assessment {
   name: Text,
   lot: Lot,
   allowance: Allowance,
-  finished: Minute?,  // when it was finished, unless that's after the review
-  total: Exposure,
-  mkt: Celsius?,
+  finished: Minute?,   // when it was finished, unless that's after the review
+  total: Exposure,     // of its own journey, as if it had taken nothing back
+  own: Totals,         // of that journey
+  worst: Totals,       // the highest that any of its vials may have
   readings: Exposure,  // the extremes that it or any of its leftovers met
   concerns: List<Concern>,
   uncovered: List<Concern>,  // those that no release covers
@@ -31,11 +35,11 @@ pub data Assessment {
 
 // Whether `decision` is a release whose limits the journey's totals meet, as do the readings that
 // count for the minutes before it. From its minute on, the readings have to meet the product's.
-spec fn Mission.is_covered(self, lot: Lot, end: Int, mkt: Celsius?, decision: Decision?) -> Bool {
+spec fn Mission.is_covered(self, lot: Lot, end: Int, totals: Totals, decision: Decision?) -> Bool {
   product = @allowances.get(lot.product) else return false
   some(Decision { minute: released, ruling: :release(limits), .. }) = decision else return false
   accepted = limits.applied_to(product)
-  accepted.admits_totals(@tracking.every_minute(lot, end), mkt) and every minute in lot.start..end {
+  accepted.admits_totals(totals) and every minute in lot.start..end {
     every reading: Extremes {
       if @tracking.checks(lot, minute, reading) {
         if minute < released { accepted.admits(reading) } else { product.admits(reading) }
@@ -53,16 +57,16 @@ spec fn Mission.is_right(self, found: Assessment, until: Minute) -> Bool {
   minutes = @tracking.every_minute(lot, end)
   exists = lot.created <= until
   is_finished = lot.finished is some(minute) and minute <= until
-  is_met = allowance.is_met(minutes, found.total.felt, found.total.outside.readings, found.mkt)
+  is_met = allowance.is_met(minutes, found.total.felt, found.total.outside.readings, found.own.mkt)
   is_rejected = found.decision?.ruling == :reject
-  is_covered = @is_covered(lot, end, found.mkt, found.decision)
+  is_covered = @is_covered(lot, end, found.worst, found.decision)
 
   identical(found.lot, lot)
     and found.allowance == allowance
     and found.total.counted == minutes
     and @tracking.is_all_felt(found.total.felt, lot, end)
     and @tracking.is_all_outside(found.total.outside.readings, lot, end)
-    and could_be_mkt(found.mkt, minutes)
+    and could_be_mkt(found.own.mkt, minutes)
     and found.finished == (if is_finished { lot.finished } else { none })
     and found.decision == @decisions.at(found.name, until)
     and (found.status is :rejected) == (exists and is_rejected)
@@ -76,7 +80,7 @@ spec fn Mission.is_right(self, found: Assessment, until: Minute) -> Bool {
 
 pub fn Mission.assess(self, name: Str, until: Minute) -> Assessment {
   claim result.name == name and @is_right(result, until)
-  claim was_averaged(result.total.counted, result.mkt)
+  claim was_averaged(result.total.counted, result.own.mkt)
 
   // Whatever C answers, nobody is told to use a lot that's known to have frozen or overheated.
   claim if result.status is :usable {
@@ -161,14 +165,15 @@ pub fn Mission.assess(self, name: Str, until: Minute) -> Assessment {
     journey.nearest_counts(@tracking, lot, minute)
   }
 
-  mkt = total.mkt()
+  own = total.totals(allowance.hot_above)
+  worst = routes.worst(@tracking, name, until, allowance.hot_above, own)
   readings = @tracking.readings(lot, total, until)
-  concerns = allowance.concerns(readings, total, mkt)
+  concerns = allowance.concerns(readings, worst)
   decision = @decision_for(name, lot, until)
   uncovered = if concerns.is_empty() {
     concerns
   } else {
-    @left_by_release(decision, lot, until, readings, total, mkt) else concerns
+    @left_by_release(decision, lot, until, readings, worst) else concerns
   }
 
   status = status_of(lot, concerns, uncovered, decision, until)
@@ -178,7 +183,8 @@ pub fn Mission.assess(self, name: Str, until: Minute) -> Assessment {
     allowance,
     finished,
     total,
-    mkt,
+    own,
+    worst,
     readings,
     concerns,
     uncovered,
@@ -205,12 +211,10 @@ fn Mission.left_by_release(
   lot: Lot,
   until: Minute,
   readings: Exposure,
-  total: Exposure,
-  mkt: Celsius?,
+  totals: Totals,
 ) -> List<Concern>? {
-  proved require total.counted == @tracking.every_minute(lot, lot.end_by(until))
   claim (result is some(left) and left.is_empty())
-    == @is_covered(lot, lot.end_by(until), mkt, decision)
+    == @is_covered(lot, lot.end_by(until), totals, decision)
 
   some(Decision { minute, ruling: :release(limits), .. }) = decision else return none
   product = @allowances[lot.product]
@@ -223,7 +227,7 @@ fn Mission.left_by_release(
     if lot.leftovers[name] > minute { later.feel_extremes(@unreleased(name, decision, until)) }
   }
 
-  product.uncovered(limits.applied_to(product), readings, later, total, mkt)
+  product.uncovered(limits.applied_to(product), readings, later, totals)
 }
 
 // The readings of a returned lot that its own decision doesn't cover. If that's the very `release`
@@ -271,15 +275,17 @@ pub fn Assessment.needs_action(self) -> Bool {
 
 pub fn Assessment.is_offered(self) -> Bool { @status is :released | :usable and @finished is none }
 
-pub fn Assessment.hot_time(self) -> Minutes { @total.minutes_above(@allowance.hot_above) }
+pub fn Assessment.logged(self) -> Minutes {
+  claim result + @worst.unknown == @total.counted.size
+
+  @total.logged() + @total.unknown - @worst.unknown
+}
 
 // The most hot time that the lot can have had.
-fn Assessment.worst_case(self) -> Int { @hot_time() + @total.unknown }
+fn Assessment.worst_case(self) -> Int { @worst.hot + @worst.unknown }
 
 // How many of the lot's minutes were hot or unknown.
-spec fn Assessment.at_risk(self) -> Int {
-  count_above(@total.counted, @allowance.hot_above) + @total.counted.count(minute => minute is none)
-}
+spec fn Assessment.at_risk(self) -> Int { @worst.hot + @worst.unknown }
 
 // Released lots come before the others, and in each group, those with most time at risk.
 spec fn Assessment.may_precede(self, other: Assessment) -> Bool {
@@ -294,14 +300,15 @@ spec fn Assessment.may_precede(self, other: Assessment) -> Bool {
 pub fn Mission.review(self, until: Minute) -> List<Assessment> {
   claim is_permutation(result.map(each => each.name), @tracking.packing.lots.keys())
   claim every each in result { @is_right(each, until) }
-  claim every each in result { was_averaged(each.total.counted, each.mkt) }
+  claim every each in result { was_averaged(each.total.counted, each.own.mkt) }
   claim every i in 0..result.size, j in 0..i {
     if result[j].lot.product == result[i].lot.product { result[j].may_precede(result[i]) }
   }
 
   var assessments = @tracking.packing.lots.keys().map(name => @assess(name, until))
   assessments.sort_by(each => {
-    warmth = each.mkt.map(mkt => mkt.units) else Int.max_value()  // With no log, assume the worst.
+    // With no log, assume the worst.
+    warmth = each.worst.mkt.map(mkt => mkt.units) else Int.max_value()
     (each.lot.product, each.status is not :released, -each.worst_case(), -warmth, each.name)
   })
 
