@@ -55,6 +55,21 @@ pub fn mean(minutes_at: MinutesByTemperature) -> Celsius? {
   panic("the C library's answers give a mean below the plain average, or above the hottest minute")
 }
 
+// How much each part of a journey ages a product, in minutes at the hottest temperature of them
+// all. The more that some parts age it for each of their minutes, the higher their mean.
+pub fn aging(parts: [MinutesByTemperature]) -> List<F64> {
+  var seen = Set<Celsius>()
+  for part in parts { seen.extend(part.keys()) }
+  temperatures = seen.keys()
+  hottest = temperatures.max() else return parts.map(_ => 0.0)
+  var rates = temperatures.map(temperature => exponent(hottest) - exponent(temperature))
+  Glibc.exp_each(edit rates)
+
+  var rate_at = Map<Celsius, F64>()
+  for index, temperature in temperatures { rate_at[temperature] = rates[index] }
+  parts.map(part => part.entry_list().sum(entry => rate_at[entry.key] * F64(entry.value)))
+}
+
 // In hundredths of a degree, rounded down.
 fn plain_average(minutes_at: MinutesByTemperature) -> Int {
   require minutes_at.values().sum() > 0

@@ -1171,3 +1171,18 @@ test "they don't if one left before the other was back" with scenarios {
     expect offered() == "propofol: A"
   })
 }
+
+test "a carton has its warmest vials' MKT, even if they missed cool hours in an unlogged tray"
+    with scenarios {
+  day = operating_day("39", [
+    "01:00Z,split,B,theatre,,A", "02:00Z,return,B,,,", "03:00Z,split,C,cart,,A",
+    "04:00Z,return,C,,,", "00:00Z,receive,Twin,store,propofol,", "01:00Z,move,Twin,theatre,,",
+    "02:00Z,move,Twin,store,,", "03:00Z,move,Twin,cart,,", "04:00Z,move,Twin,store,,",
+  ])
+
+  Day { ..day, limits: "2,40,25,2h,25.25,1h" }.play(() => {
+    expect figures("A") == "8h 1h of 1h 1h of 2h 25.49 20.00 to 39.00"
+      and figures("A") == figures("Twin")
+    expect offered() == "none"
+  })
+}

@@ -3,6 +3,7 @@
 // worst. Every return can double the routes, so they're kept as the stages that they share.
 import ./exposure { Exposure, Totals }
 import ./journey { Tracking }
+import ./kinetic { MinutesByTemperature }
 import ./minutes { Minute, Minutes }
 import ./packing { Lot, Packing }
 import ./temperatures { Celsius }
@@ -63,6 +64,40 @@ fn longest(stages: [Stage], lengths: [Int]) -> Minutes {
   heaviest(stages, lengths).sum(index => lengths[index])
 }
 
+// A stage's weight is a whole number of billionths of a minute.
+const weight_per_minute = 1_000_000_000.0
+
+// Routes differ in how many of their minutes are logged, so the one that ages a product most
+// needn't have the highest mean. Each round finds the route that's furthest ahead of the best rate
+// so far, until none is ahead. This is Dinkelbach's method, and takes a few rounds.
+fn highest_mkt(stages: [Stage], parts: [Exposure]) -> Celsius? {
+  aging = kinetic.aging(parts.map(part => part.minutes_at))
+  logged = parts.map(part => F64(part.logged()))
+  var warmest = List<Size>(), best_rate = 0.0
+  loop {
+    leads = List.filled_by(parts.size, index => {
+      lead = aging[index] - best_rate * logged[index]
+      (lead * weight_per_minute).to_int() else panic("the C library's rates are from 0 to 1")
+    })
+
+    route = heaviest(stages, leads)
+    minutes = route.sum(index => logged[index])
+    if minutes == 0.0 { break }
+    rate = route.sum(index => aging[index]) / minutes
+    if rate <= best_rate { break }
+    (warmest, best_rate) = (route, rate)
+  }
+
+  var minutes_at: MinutesByTemperature = Map()
+  for index in warmest {
+    for temperature, minutes in parts[index].minutes_at {
+      minutes_at.get_or_insert(temperature, 0) += minutes
+    }
+  }
+
+  kinetic.mean(minutes_at)
+}
+
 // Raises each total of a lot's `own` journey to that of the route on which it's highest.
 pub fn worst(
   tracking: Tracking,
@@ -80,6 +115,6 @@ pub fn worst(
   Totals {
     unknown: max(own.unknown, longest(stages, parts.map(part => Int(part.unknown)))),
     hot: max(own.hot, longest(stages, parts.map(part => Int(part.minutes_above(hot_above))))),
-    mkt: own.mkt,
+    mkt: [own.mkt, highest_mkt(stages, parts)].filter_map(mkt => mkt).max(),
   }
 }
