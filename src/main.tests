@@ -163,7 +163,7 @@ fn write_mission(world: World, seed: Int) {
 }
 
 test "a random mission's report and exit code agree with the model" (seed: Int) with scenarios {
-  world = World.new(seed, has_pharmacist: each(false, true))
+  world = World.new(seed, has_pharmacist: each(false, true), has_trays: each(false, true))
   scenarios.run(main, autostart: false, () => {
     write_mission(world, seed)
     for until in [seed.floor_mod(15), seed.floor_mod(model.length), model.length] {
@@ -176,7 +176,7 @@ test "a random mission's report and exit code agree with the model" (seed: Int) 
 }
 
 test "with --lot, each lot has the model's journey and exit code" (seed: Int) with scenarios {
-  world = World.new(seed, has_pharmacist: each(false, true))
+  world = World.new(seed, has_pharmacist: each(false, true), has_trays: each(false, true))
   until = seed.floor_mod(model.length + 1)
   scenarios.run(main, autostart: false, () => {
     write_mission(world, seed)

@@ -48,6 +48,13 @@ pub data ModelLimits {
 // It's a rejection if it accepts nothing.
 pub data ModelDecision { minute: Int, lot: Text, pharmacist: Text, accepts: ModelLimits }
 
+// One way that a vial may have come to be in a lot. Lots are given by their place in World.lots.
+pub data ModelVial {
+  since: Int,  // the minute of its last return
+  lot_by_minute: List<Int>,
+  returned_with: List<Int> = [],
+}
+
 pub data ModelLot {
   name: Text,
   product: Product,
@@ -58,6 +65,11 @@ pub data ModelLot {
   splits: List<ModelSplit> = [],  // latest first
   minutes: List<ModelMinute> = [],
   decisions: List<ModelDecision> = [],  // those that it inherited, and then its own
+  is_returned: Bool = false,
+  vials: List<ModelVial>,  // every possible one, beginning with one that was never returned
+  // A review fills these in: the other vials' journeys, and each returned lot with when it came.
+  others: List<ModelLot> = [],
+  leftovers: List<(Int, ModelLot)> = [],
 }
 
 pub data ModelReading { minute: Int, place: Text, thousandths: Int }
@@ -72,13 +84,14 @@ pub type World {
   now: Int = 0,
 }
 
-pub fn World.new(seed: Int, has_pharmacist: Bool) -> World {
+pub fn World.new(seed: Int, has_pharmacist: Bool, has_trays: Bool = false) -> World {
   var world = World {}, rng = random.new(seed)
   world.receive(:p, "cooler")
   if rng.below(2) == 0 { world.put("move", "cooler", "van", ",") }
   if rng.below(2) == 0 { world.put("move", "van", "room", ",") }
   for _ in 0..length {
     while rng.below(5) < 2 { world.repack(edit rng) }
+    while has_trays and rng.below(5) == 0 { world.send_or_return_tray(edit rng) }
     while rng.below(2) == 0 { world.take_reading(edit rng) }
     world.tick()
   }
@@ -98,15 +111,41 @@ pub fn World.lots_at(self, until: Int) -> List<ModelLot> {
     decisions: lot.decisions.filter(decision => decision.minute <= until),
   })
 
-  lots.sorted_by(
-    lot => (
-      lot.product.name,
-      if lot.status() == "released" { 0 } else { 1 },
-      -lot.hot() - lot.unknown(),
-      -(lot.mkt_in_hundredths() else 9999),
-      lot.name,
+  lots
+    .map(lot => lot.with_leftovers(lots, until))
+    .sorted_by(
+      lot => (
+        lot.product.name,
+        if lot.status() == "released" { 0 } else { 1 },
+        -lot.hot() - lot.unknown(),
+        -(lot.mkt_in_hundredths() else 9999),
+        lot.name,
+      )
     )
-  )
+}
+
+fn ModelLot.with_leftovers(self, lots: [ModelLot], until: Int) -> ModelLot {
+  var lot = self
+  back = @vials[1..].filter(vial => vial.since <= until)
+  for vial in back {
+    minutes = List.filled_by(@minutes.size, index => lots[vial.lot_by_minute[index]].minutes[index])
+    lot.others.push(ModelLot { ..self, minutes, vials: [] })
+  }
+
+  for index, returned in lots {
+    since =
+      back.filter(vial => vial.returned_with.has(index)).map(vial => vial.since).min() else continue
+    lot.leftovers.push((since, returned))
+  }
+
+  rejections =
+    lot.leftovers.flat_map(each => each.1.decisions).filter(each => each.accepts == ModelLimits {})
+  if not @is_rejected()
+      and rejections.sorted_by(each => (each.minute, each.lot)).first() is some(first) {
+    lot.decisions.push(first)
+  }
+
+  lot
 }
 
 pub fn World.last_packed(self) -> Int { @packing_rows[@packing_rows.size - 1].0 }
@@ -306,9 +345,50 @@ fn World.repack(edit self, edit rng: Rng) {
   }
 }
 
+// Each return can double a lot's possible vials, and the model follows every one.
+const max_vials = 24
+
+fn World.send_or_return_tray(edit self, edit rng: Rng) {
+  is_returning = rng.below(3) > 0
+  first = rng.below(@lots.size)
+  for offset in 0..@lots.size {
+    index = (first + offset) % @lots.size
+    lot = @lots[index]
+    if lot.finished is not none { continue }
+    if not is_returning {
+      @split(lot, places[rng.below(places.size)])
+      return
+    }
+
+    parent = @lots.find_where(
+      each => each.name == lot.splits.first()?.parent and each.finished is none
+    ) else continue
+    if lot.vials.size + @lots[parent].vials.size > max_vials { continue }
+    @lots[index].finished = @now
+    @lots[index].is_returned = true
+    for vial in lot.vials {
+      @lots[parent].vials.push(ModelVial {
+        ..vial,
+        since: @now,
+        returned_with: vial.returned_with + [index],
+      })
+    }
+
+    @packing_rows.push((@now, "return,{lot.name},,,"))
+    return
+  }
+}
+
 fn World.receive(edit self, product: Product, into: Str) {
   name = "L{@lots.size}"
-  @lots.push(ModelLot { name, product, start: @now, created: @now })
+  @lots.push(ModelLot {
+    name,
+    product,
+    start: @now,
+    created: @now,
+    vials: [ModelVial { since: @now, lot_by_minute: [] }],
+  })
+
   @put("receive", name, into, "{product.name},")
 }
 
@@ -343,7 +423,9 @@ fn World.this_minute(self, item: Str) -> ModelMinute {
 fn World.tick(edit self) {
   for index in 0..@lots.size {
     current = @this_minute(@lots[index].name)
-    if @lots[index].finished is none { @lots[index].minutes.push(current) }
+    if @lots[index].finished is not none { continue }
+    @lots[index].minutes.push(current)
+    for edit vial in @lots[index].vials { vial.lot_by_minute.push(index) }
   }
 
   @moved_this_minute = Set()
@@ -377,18 +459,37 @@ fn World.look_past_silent_loggers(edit self) {
 
 // In the order of their places' names.
 pub fn ModelLot.outer_readings(self) -> List<ModelReading> {
-  @minutes.flat_map(each => each.outer_readings).sorted_by(each => each.place)
+  found =
+    @minutes.flat_map(each => each.outer_readings) + @others.flat_map(each => each.outer_readings())
+  found.sorted_by(each => each.place)
 }
 
 pub fn ModelLot.readings(self) -> List<Int> {
   @minutes.flat_map(each => each.readings + each.next_readings)
+    + @others.flat_map(each => each.readings())
 }
 
-pub fn ModelLot.peaks(self) -> List<Int> { @minutes.filter_map(each => each.readings.max()) }
-pub fn ModelLot.unknown(self) -> Int { @minutes.count(each => each.readings.is_empty()) }
-pub fn ModelLot.hot(self) -> Int { @peaks().count(peak => peak > @product.hot) }
+fn ModelLot.peaks(self) -> List<Int> { @minutes.filter_map(each => each.readings.max()) }
+pub fn ModelLot.logged(self) -> Int { @minutes.size - @unknown() }
+
+pub fn ModelLot.unknown(self) -> Int {
+  max(
+    @minutes.count(each => each.readings.is_empty()),
+    @others.map(each => each.unknown()).max() else 0,
+  )
+}
+
+pub fn ModelLot.hot(self) -> Int {
+  max(@peaks().count(peak => peak > @product.hot), @others.map(each => each.hot()).max() else 0)
+}
 
 pub fn ModelLot.mkt_in_hundredths(self) -> Int? {
+  var all = @others.filter_map(each => each.own_mkt())
+  if @own_mkt() is some(own) { all.push(own) }
+  all.max()
+}
+
+fn ModelLot.own_mkt(self) -> Int? {
   peaks = @peaks().map(peak => F64(peak.ceil_div(10)) / 100.0)
   if peaks.is_empty() { return none }
   rate = peaks.sum(peak => (-10_000.0 / (peak + 273.15)).exp()) / F64(peaks.size)
@@ -413,6 +514,18 @@ pub fn ModelLot.without_covered_readings(self) -> ModelLot {
     minute.readings.retain(each => not (lowest <= each <= highest))
     minute.next_readings.retain(each => not (lowest <= each <= highest))
     minute.outer_readings.retain(each => not (lowest <= each.thousandths <= highest))
+  }
+
+  // It covers any vial's readings, except those above, and those that a later return brings with no
+  // release of its own.
+  lot.others = @others.map(
+    each => ModelLot {
+      ..each,
+      decisions: [ModelDecision { ..release, minute: length }],
+    }.without_covered_readings()
+  )
+  for (since, returned) in @leftovers {
+    if since > release.minute { lot.others.push(returned.without_covered_readings()) }
   }
 
   lot

@@ -39,7 +39,7 @@ pub fn journey(world: World, until: Int, lot: ModelLot) -> Text {
     later = lot.minutes[index + 1..]
     stay = 1 + (later.find_where(each => each.is_moved) else later.size)
     minutes = copy lot.minutes[index..index + stay]
-    rows.push(leg_cells(ModelLot { ..lot, start: lot.start + index, minutes }))
+    rows.push(leg_cells(ModelLot { ..lot, start: lot.start + index, minutes, others: [] }))
   }
 
   text + rows.map(row => table_line(row, rows)).join("")
@@ -51,7 +51,7 @@ fn leg_cells(leg: ModelLot) -> List<Text> {
     stamp(leg.start),
     leg.minutes[0].around.join(" in "),
     leg.minutes[0].logger else "-",
-    duration(leg.peaks().size),
+    duration(leg.logged()),
     duration(leg.unknown()),
     duration(leg.hot()),
     range(leg),
@@ -112,7 +112,7 @@ fn cells(lot: ModelLot) -> List<Text> {
   [
     lot.name,
     lot.product.name,
-    duration(lot.peaks().size),
+    duration(lot.logged()),
     "{duration(lot.unknown())} of {duration(lot.product.max_unknown)}",
     "{duration(lot.hot())} of {duration(lot.product.max_hot)}",
     lot.mkt_in_hundredths().map(mkt => degrees(mkt)) else "-",
@@ -129,7 +129,13 @@ fn range(lot: ModelLot) -> Text {
 // The lines below a lot's row.
 fn remarks(lot: ModelLot) -> Text {
   status = lot.status()
-  if status == "usable" or status == "finished" { return "" }
+  returned = if lot.is_returned and lot.finished is some(minute) {
+    "  - was returned to {lot.splits[0].parent} at {stamp(minute)}\n"
+  } else {
+    ""
+  }
+
+  if status == "usable" or status == "finished" { return returned }
 
   var text = if status == "hold" { reasons(lot) } else { reasons(lot.undecided()) }
   var may_be_used = status == "hold"
@@ -145,6 +151,7 @@ fn remarks(lot: ModelLot) -> Text {
     }
   }
 
+  if lot.is_returned { return text + returned }
   if lot.finished is some(minute) {
     text += "  - was finished at {stamp(minute)}"
     text += if may_be_used { ", so it may have been used\n" } else { "\n" }

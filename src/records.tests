@@ -336,7 +336,7 @@ fn expect_same(actual: [Assessment], expected: [ModelLot]) {
   for index, lot in expected {
     found = actual[index]
     expect found.lot.product == lot.product.name
-    expect found.logged() == lot.peaks().size and found.worst.unknown == lot.unknown()
+    expect found.logged() == lot.logged() and found.worst.unknown == lot.unknown()
     expect found.worst.hot == lot.hot()
     expect found.worst.mkt.map(mkt => mkt.units) == lot.mkt_in_hundredths()
     expect found.status.name == lot.status()
@@ -399,4 +399,39 @@ test "the model's pharmacist often releases, fails to release and rejects" {
   }
 
   expect effects["usable"] > 100 and effects["held for a milder reading"] > 20
+}
+
+test "with trays too, a review at any minute agrees with the model" {
+  seed = each(0..12)
+  world = World.new(seed, has_pharmacist: true, has_trays: true)
+  mission = records_of(world, seed).read()
+  for until in -1..=model.length { expect_same(mission.review(until), world.lots_at(until)) }
+}
+
+// What returns did to a lot, in the ways that are easy to get wrong.
+fn effects_of_returns(found: Assessment) -> List<Text> {
+  var effects = List<Text>()
+  if found.lot.is_returned { effects.push("returned {found.status.name}") }
+  if not found.lot.leftovers.is_empty() { effects.push("mixed {found.status.name}") }
+  if found.worst.unknown > found.own.unknown { effects.push("unknown") }
+  if found.worst.hot > found.own.hot { effects.push("hot") }
+  if found.worst.mkt != found.own.mkt { effects.push("mkt") }
+  if found.readings.extremes != found.total.extremes { effects.push("range") }
+  effects
+}
+
+test "the model's trays often change their cartons' figures, in every section" {
+  var effects = Map<Text, Int>()
+  for seed in 0..300 {
+    world = World.new(seed, has_pharmacist: true, has_trays: true)
+    actual = records_of(world, seed).read().review(model.length)
+    expect model_report.summary(world, model.length).ends_with(report.summary(actual))
+    for effect in actual.flat_map(effects_of_returns) { effects.increment(effect) }
+  }
+
+  for status in ["hold", "rejected", "released", "finished"] {
+    expect effects["returned {status}"] > 20 and effects["mixed {status}"] > 20
+  }
+
+  expect ["unknown", "hot", "mkt", "range"].all(figure => effects[figure] > 100)
 }
