@@ -33,6 +33,12 @@ pub fn journey(world: World, until: Int, lot: ModelLot) -> Text {
     text += "{each.child} was split from {each.parent} at {stamp(each.minute)}.\n"
   }
 
+  alone = ModelLot { ..lot.undecided(), others: [] }
+  if cells(lot) != cells(alone) or reasons(lot.undecided()) != reasons(alone) {
+    names = lot.leftovers.map(each => each.1.name).sorted().join(", ")
+    text += "Its exposure includes that of the leftovers from {names}, which these legs leave out.\n"
+  }
+
   var rows: List<List<Text>> = [["From", "Where", "Logger", "Logged", "Unknown", "Hot", "Range"]]
   for index, minute in lot.minutes {
     if not minute.is_moved { continue }

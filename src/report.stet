@@ -56,7 +56,8 @@ pub fn journey(mission: Mission, assessment: Assessment, until: Minute) -> Text 
   verdict = section(assessment.status, [assessment])
   if assessment.status is :upcoming { return verdict }
 
-  "{verdict}\nJOURNEY\n{ancestry(mission, assessment.name)}{legs(mission, assessment, until)}"
+  origins = ancestry(mission, assessment.name) + leftovers(assessment, until)
+  "{verdict}\nJOURNEY\n{origins}{legs(mission, assessment, until)}"
 }
 
 table heading(status: Status) -> Str {
@@ -254,6 +255,18 @@ fn ancestry(mission: Mission, name: Str) -> Text {
   }
 
   text
+}
+
+// Says why a lot's figures or reasons are more than its legs account for, if they are.
+fn leftovers(assessment: Assessment, until: Minute) -> Text {
+  Assessment { lot, allowance, total, own, worst, readings, concerns, .. } = assessment
+  if worst == own
+      and readings.extremes == total.extremes
+      and concerns == allowance.concerns(total, own) {
+    return ""
+  }
+
+  "Its exposure includes that of the leftovers from {lot.leftovers_by(until).sorted().join(", ")}, which these legs leave out.\n"
 }
 
 fn legs(mission: Mission, assessment: Assessment, until: Minute) -> Text {
