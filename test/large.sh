@@ -76,3 +76,25 @@ test "$code" = 1
 test "$(grep -cE '^[AB][0-9]+ +drug +0m +84d of 84d +0m of 84d +- +-$' ../out)" = 2000
 test "$(grep -cE '^  - covered by the release of A[0-9]+ by Bo at 2027-03-26T00:00Z, ' ../out)" = 1000
 test "$(grep -cE '^  - not covered by the release of B[0-9]+ by Ann at 2027-03-25T00:00Z, ' ../out)" = 1000
+
+# The same logs, with 24 cartons that each send out a tray every night, for 10 cool minutes that no
+# logger sees. A vial may have been on any of its carton's 84 trays, or on all of them.
+rm decisions.csv
+sed -i 's/^drug,.*/drug,0,40,25,84d,30,14h/' allowances.csv
+echo "cart," >> places.csv
+awk '
+BEGIN {
+  print "time,action,item,into,product,from"
+  for (lot = 0; lot < 24; lot++) print "2027-01-01T00:00Z,receive,A" lot ",box" lot ",drug,"
+}
+/T00:00Z/ {
+  for (lot = 0; lot < 24; lot++) {
+    print substr($0, 1, 10) "T01:00Z,split,B" ++trays ",cart,,A" lot
+    print substr($0, 1, 10) "T01:10Z,return,B" trays ",,,"
+  }
+}' logs/box0.csv > packing.csv
+
+"$PROGRAM" . --until 2027-03-26T00:00Z > ../out
+test "$(grep -cE '^A[0-9]+ +drug +83d 10h +14h of 14h +42d 21h of 84d +26.10 +18.00 to 32.35$' ../out)" = 24
+test "$(grep -cE '^  - was returned to A[0-9]+ at ' ../out)" = 2016
+tail -n 1 ../out | grep -qE '^drug: A[0-9]+(, then A[0-9]+){23}$'
