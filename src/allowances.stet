@@ -59,15 +59,20 @@ pub spec fn Allowance.admits(self, reading: Extremes) -> Bool {
 }
 
 pub spec fn Allowance.admits_all(self, total: Exposure) -> Bool {
-  every reading: Extremes {
-    if total.checks(reading) { @admits(reading) }
-  }
+  total.is_between(@absolute_min, @absolute_max)
 }
 
 pub spec fn Allowance.admits_totals(self, totals: Totals) -> Bool {
   totals.unknown <= @max_unknown_time
     and totals.hot <= @max_hot_time
     and not (totals.mkt is some(mean) and mean > @max_mkt)
+}
+
+pub proof fn met_in_two_parts(allowance: Allowance, total: Exposure, totals: Totals) {
+  require totals.unknown == total.unknown,
+    totals.hot == count_above(total.counted, allowance.hot_above)
+  claim allowance.is_met(total.counted, total.felt, total.outside.readings, totals.mkt)
+    == (allowance.admits_all(total) and allowance.admits_totals(totals))
 }
 
 // Reaching a limit is allowed, and passing it isn't.
@@ -90,26 +95,29 @@ pub fn Allowance.uncovered(
   claim result.is_empty()
     == (accepted.admits_all(readings) and @admits_all(old later) and accepted.admits_totals(totals))
 
-  accepted.add_excess(readings, edit later)
+  @add_excess(accepted, readings, edit later)
   @broken_limits(later) + accepted.overruns(totals)
 }
 
 // An earlier reading that's beyond what was accepted is judged along with the later ones, so that
 // each reason is given once, with its most extreme reading.
-pub fn Allowance.add_excess(self, earlier: Exposure, edit later: Exposure) {
+pub fn Allowance.add_excess(self, accepted: Allowance, earlier: Exposure, edit later: Exposure) {
+  require accepted.is_as_lenient_as(self)
+  claim @admits_all(later) == (accepted.admits_all(earlier) and @admits_all(old later))
+
   if earlier.extremes is some(Extremes { coldest, hottest }) {
-    if hottest > @absolute_max { later.feel(Extremes.exactly(hottest)) }
-    if coldest < @absolute_min { later.feel(Extremes.exactly(coldest)) }
+    if hottest > accepted.absolute_max { later.feel(Extremes.exactly(hottest)) }
+    if coldest < accepted.absolute_min { later.feel(Extremes.exactly(coldest)) }
   }
 
-  if earlier.outside.hottest is some(outer) and outer.temperature.hottest > @absolute_max {
+  if earlier.outside.hottest is some(outer) and outer.temperature.hottest > accepted.absolute_max {
     later.add_outside(OuterReading {
       ..outer,
       temperature: Extremes.exactly(outer.temperature.hottest),
     })
   }
 
-  if earlier.outside.coldest is some(outer) and outer.temperature.coldest < @absolute_min {
+  if earlier.outside.coldest is some(outer) and outer.temperature.coldest < accepted.absolute_min {
     later.add_outside(OuterReading {
       ..outer,
       temperature: Extremes.exactly(outer.temperature.coldest),

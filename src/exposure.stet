@@ -38,9 +38,22 @@ pub type Exposure {
 // The figures that a product's allowances limit over a whole journey.
 pub data Totals { unknown: Minutes, hot: Minutes, mkt: Celsius? }
 
+pub spec fn Totals.is_at_least(self, other: Totals) -> Bool {
+  @unknown >= other.unknown
+    and @hot >= other.hot
+    and if other.mkt is some(theirs) { @mkt is some(mine) and mine >= theirs }
+}
+
 // Whether the absolute limits apply to a temperature, as the lot's own or one from further out.
 pub spec fn Exposure.checks(self, reading: Extremes) -> Bool {
   @felt.has(reading) or any outer in @outside.readings { outer.temperature == reading }
+}
+
+// Whether all that the absolute limits apply to lies from `low` to `high`.
+pub spec fn Exposure.is_between(self, low: Celsius, high: Celsius) -> Bool {
+  every reading: Extremes {
+    if @checks(reading) { low <= reading.coldest and reading.hottest <= high }
+  }
 }
 
 pub spec fn count_logged(counted: [Extremes?]) -> Int {
@@ -120,6 +133,10 @@ pub fn Exposure.add_outside(edit self, reading: OuterReading) {
 
 // Takes in the most extreme of another's readings, for the absolute limits alone.
 pub fn Exposure.feel_extremes(edit self, other: Exposure) {
+  claim every low: Celsius, high: Celsius {
+    @is_between(low, high) == ((old self).is_between(low, high) and other.is_between(low, high))
+  }
+
   if other.extremes is some(extremes) { @feel(extremes) }
   if other.outside.hottest is some(outer) { @add_outside(outer) }
   if other.outside.coldest is some(outer) { @add_outside(outer) }
@@ -161,5 +178,9 @@ pub fn Exposure.mkt(self) -> Celsius? {
 }
 
 pub fn Exposure.totals(self, hot_above: Celsius) -> Totals {
+  claim result.unknown == @counted.count(minute => minute is none)
+  claim result.hot == count_above(@counted, hot_above)
+  claim was_averaged(@counted, result.mkt) and could_be_mkt(result.mkt, @counted)
+
   Totals { unknown: @unknown, hot: @minutes_above(hot_above), mkt: @mkt() }
 }

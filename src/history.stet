@@ -37,12 +37,20 @@ spec fn is_recorded(packing: Packing, event: Event) -> Bool {
       and lot.product == source.product
       and lot.start == source.start
       and lot.created == minute
+      and (every name, since in source.leftovers {
+        since >= minute or lot.leftovers.get(name) == since
+      })
       and every past: Int {
         past >= minute or lot.inside.at(past) == source.inside.at(past)
       }
     :move(_) => true
     :finish => lot.finished == minute and not lot.is_returned
-    :return_to_parent => lot.finished == minute and lot.is_returned
+    :return_to_parent => lot.finished == minute
+      and lot.is_returned
+      and lot.parent is some(parent)
+      and packing.lots.get(parent) is some(taker)
+      and taker.has_leftover(item, minute)
+      and every name, _ in lot.leftovers { taker.has_leftover(name, minute) }
   }
 }
 
@@ -58,7 +66,8 @@ spec fn is_possible(packing: Packing, event: Event) -> Bool {
     and if event.action.destination() is some(into) { packing.places.has(into) }
 }
 
-// No lot appears or is finished, and no place is inside another, unless an entry says so.
+// No lot appears, is finished or is returned, and no place is inside another, unless an entry says
+// so.
 spec fn adds_nothing(packing: Packing, entries: [Entry]) -> Bool {
   (every name, _ in packing.lots {
     any each in entries {
@@ -68,6 +77,13 @@ spec fn adds_nothing(packing: Packing, entries: [Entry]) -> Bool {
     and (every name, lot in packing.lots {
       (lot.finished is none and not lot.is_returned) or any each in entries {
         each.event.item == name and each.event.action is :finish | :return_to_parent
+      }
+    })
+    and (every _, lot in packing.lots {
+      every name, _ in lot.leftovers {
+        any each in entries {
+          each.event.item == name and each.event.action is :return_to_parent
+        }
       }
     })
     and every name, inside in packing.places {
@@ -121,6 +137,9 @@ spec fn is_settled(packing: Packing, entries: [Entry]) -> Bool {
   (every each in entries {
     packing.latest is some(latest) and each.event.minute <= latest
   })
+    and (every _, lot in packing.lots {
+      every _, since in lot.leftovers { packing.latest is some(latest) and since <= latest }
+    })
     and every each in entries {
       each.event.action is :finish | :return_to_parent
         or (packing.inside(each.event.item) is some(inside)

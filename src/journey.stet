@@ -4,7 +4,7 @@ import ./logs { TemperatureLog }
 import ./minutes { Minute }
 import ./packing { Leg, Lot, Packing }
 import ./surroundings { OuterReading }
-import ./temperatures { Extremes }
+import ./temperatures { Celsius, Extremes }
 
 // The log of each place that has a logger, even if none of its readings were supplied.
 pub type Logs = Map<Text, TemperatureLog>
@@ -215,14 +215,82 @@ pub fn Tracking.measure_between(self, lot: Lot, from: Minute, until: Minute) -> 
     result.checks(reading) == any minute in from..until { @checks(lot, minute, reading) }
   }
 
+  claim every low: Celsius, high: Celsius {
+    result.is_between(low, high) == @stays_between(lot, from, until, low, high)
+  }
+
   @measure(@legs(Lot { ..lot, start: from, leftovers: Map() }, until))
+}
+
+// Whether the readings that count for some of a lot's minutes all lie from `low` to `high`.
+pub spec fn Tracking.stays_between(
+  self,
+  lot: Lot,
+  from: Int,
+  end: Int,
+  low: Celsius,
+  high: Celsius,
+) -> Bool {
+  every minute in from..end {
+    every reading: Extremes {
+      if @checks(lot, minute, reading) { low <= reading.coldest and reading.hottest <= high }
+    }
+  }
+}
+
+// The same, for a returned lot from its split to its return.
+pub spec fn Tracking.was_away_between(
+  self,
+  name: Text,
+  until: Minute,
+  low: Celsius,
+  high: Celsius,
+) -> Bool {
+  lot = @packing.lots.get(name) else return false
+  @stays_between(lot, lot.created, min(until, lot.finished else until), low, high)
+}
+
+pub spec fn Tracking.are_leftovers_between(
+  self,
+  lot: Lot,
+  until: Minute,
+  low: Celsius,
+  high: Celsius,
+) -> Bool {
+  every name: Text {
+    if lot.has_leftover(name, until) { @was_away_between(name, until, low, high) }
+  }
+}
+
+// Whether `found` passes a limit exactly when the lot's own readings or its leftovers' do.
+pub spec fn Tracking.has_extremes(self, found: Exposure, lot: Lot, until: Minute) -> Bool {
+  every low: Celsius, high: Celsius {
+    found.is_between(low, high)
+      == (@stays_between(lot, lot.start, min(until, lot.finished else until), low, high)
+        and @are_leftovers_between(lot, until, low, high))
+  }
 }
 
 // The extremes of a lot's own journey, `total`, and of its leftovers' while they were away.
 pub fn Tracking.readings(self, lot: Lot, total: Exposure, until: Minute) -> Exposure {
+  proved require @is_all_felt(total.felt, lot, lot.end_by(until)),
+    @is_all_outside(total.outside.readings, lot, lot.end_by(until))
+  claim @has_extremes(result, lot, until)
+  claim every low: Celsius, high: Celsius {
+    result.is_between(low, high)
+      == (total.is_between(low, high) and @are_leftovers_between(lot, until, low, high))
+  }
+
   var found = Exposure.new()
   found.feel_extremes(total)
-  for name in lot.leftovers_by(until) {
+  leftovers = lot.leftovers_by(until)
+  for index, name in leftovers {
+    invariant every low: Celsius, high: Celsius {
+      found.is_between(low, high)
+        == (total.is_between(low, high)
+          and every done in leftovers[..index] { @was_away_between(done, until, low, high) })
+    }
+
     returned = @packing.lots[name]
     found.feel_extremes(@measure_between(returned, returned.created, returned.end_by(until)))
   }

@@ -39,7 +39,13 @@ pub fn Lot.finished_by(self, until: Minute) -> Minute? {
 
 pub fn Lot.end_by(self, until: Minute) -> Minute { @finished_by(until) else until }
 
+pub spec fn Lot.has_leftover(self, name: Text, until: Int) -> Bool {
+  @leftovers.get(name) is some(since) and since <= until
+}
+
 pub fn Lot.leftovers_by(self, until: Minute) -> List<Text> {
+  claim every name: Text { result.has(name) == @has_leftover(name, until) }
+
   @leftovers.keys().filter(name => @leftovers[name] <= until)
 }
 
@@ -57,6 +63,7 @@ pub type Packing {
   pub readonly places: Places,
   pub readonly latest: Minute?,
 }
+  claim every name, lot in @lots { lot.parent != name }
 
 pub type Conflict =
   | name_taken(Text)
@@ -162,23 +169,44 @@ spec fn is_put(after: Timeline<Text>, before: Timeline<Text>?, into: Text, minut
   }
 }
 
-// Whether this is `before`, with the event's item changed as the event says, and nothing else.
+// Whether this is `before`, with the event's item changed as the event says, and nothing else but
+// the leftovers of a lot that it's returned to.
 pub spec fn Packing.is_after(self, before: Packing, event: Event) -> Bool {
   Event { minute, item, action } = event
   is_place_moved = action is :move(_) and before.places.has(item)
+  taker: Text? = if action is :return_to_parent and before.lots.get(item) is some(was) {
+    was.parent
+  } else {
+    none
+  }
 
   @latest == minute
     and (every name: Text {
       (name == item and is_place_moved) or identical(@places.get(name), before.places.get(name))
     })
     and (every name: Text {
-      (name == item and not is_place_moved) or identical(@lots.get(name), before.lots.get(name))
+      (name == item and not is_place_moved)
+        or name == taker
+        or identical(@lots.get(name), before.lots.get(name))
     })
+    and (if taker is some(parent) { @has_taken_back(before, parent, event) })
     and if is_place_moved and action is :move(into) {
       @places.has(item) and is_put(@places[item], before.places[item], into, minute)
     } else {
       @lots.get(item) is some(lot) and lot.is_after(before, event)
     }
+}
+
+// The parent gains the returned lot and all of its leftovers, and is otherwise as it was.
+spec fn Packing.has_taken_back(self, before: Packing, parent: Text, event: Event) -> Bool {
+  lot = @lots.get(parent) else return false
+  was = before.lots.get(parent) else return false
+  returned = before.lots.get(event.item) else return false
+  identical(lot, Lot { ..was, leftovers: lot.leftovers }) and every name: Text {
+    is_brought = name == event.item or returned.leftovers.has(name)
+    lot.leftovers.get(name)
+      == (was.leftovers.get(name) else if is_brought { some(event.minute) } else { none })
+  }
 }
 
 spec fn Lot.is_after(self, before: Packing, event: Event) -> Bool {
@@ -190,6 +218,7 @@ spec fn Lot.is_after(self, before: Packing, event: Event) -> Bool {
       and @created == minute
       and @finished is none
       and not @is_returned
+      and @leftovers.is_empty()
       and is_put(@inside, none, into, minute)
     :split(parent, into) => before.lots.get(parent) is some(source)
       and @product == source.product
@@ -198,14 +227,19 @@ spec fn Lot.is_after(self, before: Packing, event: Event) -> Bool {
       and @created == minute
       and @finished is none
       and @is_returned == source.is_returned
+      and identical(@leftovers, source.leftovers)
       and is_put(@inside, source.inside, into, minute)
     :move(into) => before.lots.get(item) is some(was)
       and identical(self, Lot { ..was, inside: @inside })
       and is_put(@inside, was.inside, into, minute)
     :finish =>
       before.lots.get(item) is some(was) and identical(self, Lot { ..was, finished: minute })
-    :return_to_parent => before.lots.get(item) is some(was)
-      and identical(self, Lot { ..was, finished: minute, is_returned: true })
+    :return_to_parent => before.lots.get(item) is some(was) and identical(self, Lot {
+      ..was,
+      finished: minute,
+      is_returned: true,
+      returned_after: @returned_after,
+    })
   }
 }
 
@@ -257,6 +291,8 @@ fn Packing.split(edit self, name: Str, parent: Str, into: Str, minute: Minute) {
 }
 
 fn Packing.add_lot(edit self, name: Str, take lot: Lot, into: Str) {
+  proved require if lot.parent is some(parent) { @lots.has(parent) }
+
   if @lots.has(name) or @places.has(name) { fail Conflict.name_taken(name) }
   @check_place(into)
   lot.inside.set(lot.created, into)
@@ -322,6 +358,11 @@ fn Packing.return_to_parent(edit self, name: Str, minute: Minute) {
 }
 
 fn add_leftovers(edit leftovers: Map<Text, Minute>, names: [Text], minute: Minute) {
+  claim every name: Text {
+    leftovers.get(name)
+      == ((old leftovers).get(name) else if names.has(name) { some(minute) } else { none })
+  }
+
   for name in names {
     if not leftovers.has(name) { leftovers[name] = minute }
   }

@@ -33,18 +33,81 @@ pub data Assessment {
   status: Status,
 }
 
-// Whether `decision` is a release whose limits the journey's totals meet, as do the readings that
-// count for the minutes before it. From its minute on, the readings have to meet the product's.
-spec fn Mission.is_covered(self, lot: Lot, end: Int, totals: Totals, decision: Decision?) -> Bool {
+// Whether the readings that count for a lot's minutes meet the limits that `decision` accepts, if
+// it's a release. From its minute on, or if it isn't one, they have to meet the product's.
+spec fn Mission.is_excused(
+  self,
+  lot: Lot,
+  from: Int,
+  until: Minute,
+  product: Allowance,
+  decision: Decision?,
+) -> Bool {
+  every minute in from..min(until, lot.finished else until) {
+    every reading: Extremes {
+      if @tracking.checks(lot, minute, reading) {
+        if decision is some(Decision { minute: released, ruling: :release(limits), .. })
+            and minute < released {
+          limits.applied_to(product).admits(reading)
+        } else {
+          product.admits(reading)
+        }
+      }
+    }
+  }
+}
+
+// Whether the readings that a lot's leftovers met while they were away are within these limits.
+spec fn Mission.admits_leftovers(self, limits: Allowance, lot: Lot, until: Minute) -> Bool {
+  @tracking.are_leftovers_between(lot, until, limits.absolute_min, limits.absolute_max)
+}
+
+// Whether a returned lot's readings are excused by its own decision. If it only inherited
+// `release`, that excuses nothing from the split on.
+spec fn Mission.came_excused(
+  self,
+  name: Text,
+  product: Allowance,
+  release: Decision?,
+  until: Minute,
+) -> Bool {
+  lot = @tracking.packing.lots.get(name) else return false
+  own = @decisions.at(name, until)
+  if own == release { return @is_excused(lot, lot.created, until, product, none) }
+  @is_excused(lot, lot.start, until, product, own)
+}
+
+// Whether `decision` is a release that covers the lot's totals, its readings and its leftovers'.
+spec fn Mission.is_covered(
+  self,
+  lot: Lot,
+  until: Minute,
+  totals: Totals,
+  decision: Decision?,
+) -> Bool {
   product = @allowances.get(lot.product) else return false
   some(Decision { minute: released, ruling: :release(limits), .. }) = decision else return false
   accepted = limits.applied_to(product)
-  accepted.admits_totals(totals) and every minute in lot.start..end {
-    every reading: Extremes {
-      if @tracking.checks(lot, minute, reading) {
-        if minute < released { accepted.admits(reading) } else { product.admits(reading) }
+  accepted.admits_totals(totals)
+    and @is_excused(lot, lot.start, until, product, decision)
+    and @admits_leftovers(accepted, lot, until)
+    and every name: Text {
+      if lot.has_leftover(name, until) and not lot.has_leftover(name, released) {
+        @came_excused(name, product, decision, until)
       }
     }
+}
+
+// Whether `found` is the lot's own decision, unless only one of its leftovers' is a rejection.
+spec fn Mission.stands(self, found: Decision?, name: Text, lot: Lot, until: Minute) -> Bool {
+  own = @decisions.at(name, until)
+  is_tainted = any each: Text {
+    lot.has_leftover(each, until) and @decisions.at(each, until)?.ruling == :reject
+  }
+
+  if own?.ruling == :reject or not is_tainted { return found == own }
+  found?.ruling == :reject and any each: Text {
+    lot.has_leftover(each, until) and @decisions.at(each, until) == found
   }
 }
 
@@ -58,8 +121,10 @@ spec fn Mission.is_right(self, found: Assessment, until: Minute) -> Bool {
   exists = lot.created <= until
   is_finished = lot.finished is some(minute) and minute <= until
   is_met = allowance.is_met(minutes, found.total.felt, found.total.outside.readings, found.own.mkt)
+    and allowance.admits_totals(found.worst)
+    and @admits_leftovers(allowance, lot, until)
   is_rejected = found.decision?.ruling == :reject
-  is_covered = @is_covered(lot, end, found.worst, found.decision)
+  is_covered = @is_covered(lot, until, found.worst, found.decision)
 
   identical(found.lot, lot)
     and found.allowance == allowance
@@ -67,8 +132,12 @@ spec fn Mission.is_right(self, found: Assessment, until: Minute) -> Bool {
     and @tracking.is_all_felt(found.total.felt, lot, end)
     and @tracking.is_all_outside(found.total.outside.readings, lot, end)
     and could_be_mkt(found.own.mkt, minutes)
+    and found.own.unknown == minutes.count(minute => minute is none)
+    and found.own.hot == count_above(minutes, allowance.hot_above)
+    and found.worst.is_at_least(found.own)
+    and (found.worst == found.own or any name: Text { lot.has_leftover(name, until) })
     and found.finished == (if is_finished { lot.finished } else { none })
-    and found.decision == @decisions.at(found.name, until)
+    and @stands(found.decision, found.name, lot, until)
     and (found.status is :rejected) == (exists and is_rejected)
     and (found.status is :hold) == (exists and not is_rejected and not is_met and not is_covered)
     and (found.status is :released) == (exists and not is_met and is_covered)
@@ -142,6 +211,22 @@ pub fn Mission.assess(self, name: Str, until: Minute) -> Assessment {
       and not (result.lot.finished is some(minute) and minute <= until)
   }
 
+  // Going back in the carton clears nothing. Nobody is told to use the vials of a rejected lot, or,
+  // without a release, those of one that froze or overheated while it was away.
+  claim every returned, tray in @tracking.packing.lots {
+    if result.is_offered() and result.lot.has_leftover(returned, until) {
+      @decisions.at(returned, until)?.ruling != :reject
+        and (result.status is :released
+          or @tracking.stays_between(
+            tray,
+            tray.created,
+            min(until, tray.finished else until),
+            result.allowance.absolute_min,
+            result.allowance.absolute_max,
+          ))
+    }
+  }
+
   // Nobody is told to use a lot whose plain average, rounded down, is over the limit for its MKT.
   claim if result.status is :usable and count_logged(result.total.counted) > 0 {
     total_heat(result.total.counted)
@@ -169,6 +254,13 @@ pub fn Mission.assess(self, name: Str, until: Minute) -> Assessment {
   worst = routes.worst(@tracking, name, until, allowance.hot_above, own)
   readings = @tracking.readings(lot, total, until)
   concerns = allowance.concerns(readings, worst)
+  prove allowance.admits_all(readings)
+    == (allowance.admits_all(total) and @admits_leftovers(allowance, lot, until))
+  proof allowances.met_in_two_parts(allowance, total, own)
+  prove concerns.is_empty()
+    == (allowance.is_met(total.counted, total.felt, total.outside.readings, own.mkt)
+      and allowance.admits_totals(worst)
+      and @admits_leftovers(allowance, lot, until))
   decision = @decision_for(name, lot, until)
   uncovered = if concerns.is_empty() {
     concerns
@@ -195,6 +287,8 @@ pub fn Mission.assess(self, name: Str, until: Minute) -> Assessment {
 
 // A lot is rejected along with any of its leftovers, since they can't be told from the rest of it.
 fn Mission.decision_for(self, name: Str, lot: Lot, until: Minute) -> Decision? {
+  claim @stands(result, name, lot, until)
+
   own = @decisions.at(name, until)
   if own?.ruling == :reject { return own }
   rejections = lot.leftovers_by(until)
@@ -213,8 +307,8 @@ fn Mission.left_by_release(
   readings: Exposure,
   totals: Totals,
 ) -> List<Concern>? {
-  claim (result is some(left) and left.is_empty())
-    == @is_covered(lot, lot.end_by(until), totals, decision)
+  proved require @tracking.has_extremes(readings, lot, until)
+  claim (result is some(left) and left.is_empty()) == @is_covered(lot, until, totals, decision)
 
   some(Decision { minute, ruling: :release(limits), .. }) = decision else return none
   product = @allowances[lot.product]
@@ -223,8 +317,14 @@ fn Mission.left_by_release(
   var later = @tracking.measure_between(lot, released, end)
 
   // The pharmacist didn't see what came back since, so its own release has to cover it too.
-  for name in lot.leftovers_by(until) {
-    if lot.leftovers[name] > minute { later.feel_extremes(@unreleased(name, decision, until)) }
+  spec own = later
+  late = lot.leftovers_by(until).filter(name => lot.leftovers[name] > minute)
+  for index, name in late {
+    invariant product.admits_all(later)
+      == (product.admits_all(own)
+        and every done in late[..index] { @came_excused(done, product, decision, until) })
+
+    later.feel_extremes(@unreleased(name, product, decision, until))
   }
 
   product.uncovered(limits.applied_to(product), readings, later, totals)
@@ -232,7 +332,15 @@ fn Mission.left_by_release(
 
 // The readings of a returned lot that its own decision doesn't cover. If that's the very `release`
 // of the lot that it's now in, they were one lot until it was split off, so that part is left out.
-fn Mission.unreleased(self, name: Str, release: Decision?, until: Minute) -> Exposure {
+fn Mission.unreleased(
+  self,
+  name: Str,
+  product: Allowance,
+  release: Decision?,
+  until: Minute,
+) -> Exposure {
+  claim product.admits_all(result) == @came_excused(name, product, release, until)
+
   lot = @tracking.packing.lots[name]
   end = lot.end_by(until)
   own = @decisions.at(name, until)
@@ -243,7 +351,7 @@ fn Mission.unreleased(self, name: Str, release: Decision?, until: Minute) -> Exp
   released = min(minute, end)
   earlier = @tracking.measure_between(lot, lot.start, released)
   var later = @tracking.measure_between(lot, released, end)
-  limits.applied_to(@allowances[lot.product]).add_excess(earlier, edit later)
+  product.add_excess(limits.applied_to(product), earlier, edit later)
   later
 }
 

@@ -106,6 +106,9 @@ pub fn worst(
   hot_above: Celsius,
   own: Totals,
 ) -> Totals {
+  claim result.is_at_least(own)
+  claim result == own or any each: Text { tracking.packing.lots[name].has_leftover(each, until) }
+
   if tracking.packing.lots[name].leftovers_by(until).is_empty() { return own }
 
   stages = stages_of(tracking.packing, name, until)
