@@ -208,9 +208,14 @@ pub fn Tracking.measure(self, legs: [Leg]) -> Exposure {
   total
 }
 
+pub spec fn Tracking.minutes_between(self, lot: Lot, from: Int, until: Int) -> [Extremes?] {
+  range_list(from, until).map(minute => @temperature(@packing.whereabouts(lot, minute), minute))
+}
+
 // Measures a part of a lot's journey, as if the journey began at `from`.
 pub fn Tracking.measure_between(self, lot: Lot, from: Minute, until: Minute) -> Exposure {
   require lot.start <= from <= until
+  claim result.counted == @minutes_between(lot, from, until)
   claim every reading: Extremes {
     result.checks(reading) == any minute in from..until { @checks(lot, minute, reading) }
   }

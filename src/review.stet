@@ -227,6 +227,15 @@ pub fn Mission.assess(self, name: Str, until: Minute) -> Assessment {
     }
   }
 
+  // Nor does it reset the hot or unknown time of any vial, whichever trays it went out on.
+  claim result.lot.leftovers_by(until).is_empty()
+    or routes.hides_no_time(
+      result.worst,
+      routes.stages_of(@tracking.packing, name, until),
+      @tracking,
+      result.allowance.hot_above,
+    )
+
   // Nobody is told to use a lot whose plain average, rounded down, is over the limit for its MKT.
   claim if result.status is :usable and count_logged(result.total.counted) > 0 {
     total_heat(result.total.counted)
@@ -409,6 +418,16 @@ pub fn Mission.review(self, until: Minute) -> List<Assessment> {
   claim is_permutation(result.map(each => each.name), @tracking.packing.lots.keys())
   claim every each in result { @is_right(each, until) }
   claim every each in result { was_averaged(each.total.counted, each.own.mkt) }
+  claim every each in result {
+    each.lot.leftovers_by(until).is_empty()
+      or routes.hides_no_time(
+        each.worst,
+        routes.stages_of(@tracking.packing, each.name, until),
+        @tracking,
+        each.allowance.hot_above,
+      )
+  }
+
   claim every i in 0..result.size, j in 0..i {
     if result[j].lot.product == result[i].lot.product { result[j].may_precede(result[i]) }
   }

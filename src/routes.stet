@@ -1,12 +1,12 @@
 // Once a lot has taken others back, its vials have had different journeys, and nothing records
 // which went where. Each journey that a vial may have had is a route, and the lot is judged by the
 // worst. Every return can double the routes, so they're kept as the stages that they share.
-import ./exposure { Exposure, Totals }
+import ./exposure { Exposure, Totals, count_above }
 import ./journey { Tracking }
 import ./kinetic { MinutesByTemperature }
 import ./minutes { Minute, Minutes }
 import ./packing { Lot, Packing }
-import ./temperatures { Celsius }
+import ./temperatures { Celsius, Extremes }
 
 // A part of one lot's journey in which it takes nothing back.
 pub data Stage {
@@ -42,17 +42,73 @@ fn Meeting.onward(self, lot: Str, until: Minute) -> Stage {
   Stage { lot, from: @minute, until, follows: @stages }
 }
 
+// Whether `route` leads back from the stage `last`, through stages that each follow the next.
+spec fn leads_back(stages: [Stage], route: [Size], last: Int) -> Bool {
+  stage = stages.get(last) else return false
+  if route.size == 0 or route[0] != last { return false }
+  if route.size == 1 { return stage.follows.is_empty() }
+  stage.follows.has(route[1]) and leads_back(stages, route[1..], route[1])
+}
+
+spec fn weight_of(route: [Size], weights: [Int]) -> Int {
+  route.sum(index => weights.get(index) else 0)
+}
+
+spec fn none_weighs_more(stages: [Stage], weights: [Int], limit: Int) -> Bool {
+  every route: List<Size> {
+    if leads_back(stages, route, stages.size - 1) { weight_of(route, weights) <= limit }
+  }
+}
+
+// Whether each of `most` is its stage's weight, plus the greatest among those that it follows.
+spec fn adds_up(stages: [Stage], weights: [Int], most: [Int]) -> Bool {
+  most.size <= stages.size == weights.size and every index in 0..most.size {
+    follows = stages[index].follows
+    (every earlier in follows {
+      earlier < index and most[index] >= weights[index] + most[earlier]
+    })
+      and if follows.is_empty() {
+        most[index] == weights[index]
+      } else {
+        any earlier in follows {
+          earlier < index and most[index] == weights[index] + most[earlier]
+        }
+      }
+  }
+}
+
+proof fn bounds_route(stages: [Stage], weights: [Int], most: [Int], route: [Size], last: Int) {
+  require adds_up(stages, weights, most), most.size == stages.size
+  claim if leads_back(stages, route, last) { weight_of(route, weights) <= most[last] }
+
+  if route.size > 1 { bounds_route(stages, weights, most, route[1..], route[1]) }
+}
+
 // Returns the route whose stages weigh most, from its last stage back to its first.
 fn heaviest(stages: [Stage], weights: [Int]) -> List<Size> {
   require weights.size == stages.size > 0
+  claim none_weighs_more(stages, weights, weight_of(result, weights))
 
   var most = List<Int>()  // for each stage, the weight of the heaviest route to its end
   for index, stage in stages {
+    invariant most.size == index and adds_up(stages, weights, most)
+
     most.push(weights[index] + (stage.follows.map(earlier => most[earlier]).max() else 0))
+  }
+
+  prove every other: List<Size> {
+    if leads_back(stages, other, stages.size - 1) {
+      weight_of(other, weights) <= most[stages.size - 1]
+    }
+  } by {
+    bounds_route(stages, weights, most, other, stages.size - 1)
   }
 
   var route = List<Size>(), next: Size? = stages.size - 1
   while next is some(index) {
+    invariant weight_of(route, weights) + (if next is some(at) { most.get(at) else 0 } else { 0 })
+      == most[stages.size - 1]
+
     route.push(index)
     next = stages[index].follows.max_by(earlier => most[earlier])
   }
@@ -61,6 +117,8 @@ fn heaviest(stages: [Stage], weights: [Int]) -> List<Size> {
 }
 
 fn longest(stages: [Stage], lengths: [Int]) -> Minutes {
+  claim none_weighs_more(stages, lengths, result)
+
   heaviest(stages, lengths).sum(index => lengths[index])
 }
 
@@ -98,6 +156,23 @@ fn highest_mkt(stages: [Stage], parts: [Exposure]) -> Celsius? {
   kinetic.mean(minutes_at)
 }
 
+spec fn Stage.minutes(self, tracking: Tracking) -> [Extremes?] {
+  lot = tracking.packing.lots.get(@lot) else return []
+  tracking.minutes_between(lot, @from, @until)
+}
+
+// Whether no route through these stages has more unknown or hot time than `totals` says.
+pub spec fn hides_no_time(
+  totals: Totals,
+  stages: [Stage],
+  tracking: Tracking,
+  hot_above: Celsius,
+) -> Bool {
+  unknown = stages.map(stage => stage.minutes(tracking).count(minute => minute is none))
+  hot = stages.map(stage => count_above(stage.minutes(tracking), hot_above))
+  none_weighs_more(stages, unknown, totals.unknown) and none_weighs_more(stages, hot, totals.hot)
+}
+
 // Raises each total of a lot's `own` journey to that of the route on which it's highest.
 pub fn worst(
   tracking: Tracking,
@@ -108,6 +183,8 @@ pub fn worst(
 ) -> Totals {
   claim result.is_at_least(own)
   claim result == own or any each: Text { tracking.packing.lots[name].has_leftover(each, until) }
+  claim tracking.packing.lots[name].leftovers_by(until).is_empty()
+    or hides_no_time(result, stages_of(tracking.packing, name, until), tracking, hot_above)
 
   if tracking.packing.lots[name].leftovers_by(until).is_empty() { return own }
 
@@ -115,9 +192,15 @@ pub fn worst(
   parts = stages.map(
     stage => tracking.measure_between(tracking.packing.lots[stage.lot], stage.from, stage.until)
   )
+
+  unknown = parts.map(part => Int(part.unknown))
+  hot = parts.map(part => Int(part.minutes_above(hot_above)))
+  prove every index, stage in stages { parts[index].counted == stage.minutes(tracking) }
+  prove unknown == stages.map(stage => stage.minutes(tracking).count(minute => minute is none))
+  prove hot == stages.map(stage => count_above(stage.minutes(tracking), hot_above))
   Totals {
-    unknown: max(own.unknown, longest(stages, parts.map(part => Int(part.unknown)))),
-    hot: max(own.hot, longest(stages, parts.map(part => Int(part.minutes_above(hot_above))))),
+    unknown: max(own.unknown, longest(stages, unknown)),
+    hot: max(own.hot, longest(stages, hot)),
     mkt: [own.mkt, highest_mkt(stages, parts)].filter_map(mkt => mkt).max(),
   }
 }
