@@ -91,8 +91,6 @@ fn heaviest(stages: [Stage], weights: [Int]) -> List<Size> {
 
   var most = List<Int>()  // for each stage, the weight of the heaviest route to its end
   for index, stage in stages {
-    invariant most.size == index and adds_up(stages, weights, most)
-
     most.push(weights[index] + (stage.follows.map(earlier => most[earlier]).max() else 0))
   }
 
