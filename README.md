@@ -92,7 +92,7 @@ Start from a copy of [example/](example), whose allowances are made up. The file
 | `move` | The lot or place `item` goes `into` a place, with everything that's inside it. |
 | `split` | The new lot `item` is taken `from` a lot and put `into` a place. It keeps all of that lot's exposure so far, and that lot carries on too. |
 | `finish` | The lot `item` is used up, discarded or wholly split, and its journey ends. If it had passed a limit, it's still listed for review. |
-| `return` | What's left of the lot `item` goes back into the lot that it was directly split from, which can't be finished or returned by then. That lot stays where it is and carries on. `item` counts as finished, and is listed with `was returned to A at TIME`. |
+| `return` | What's left of the lot `item` goes back into the lot that it was directly split from, which can't be finished or returned by then. That lot stays where it is and carries on. `item` counts as finished, and is listed with `was returned to A at TIME`. Its exposure and any rejection [go back with it](#after-a-return). |
 
 The rows apply in the order of their whole times, with seconds and any fraction. A time without seconds means `:00`. Only rows with the very same time go by the file's order. Exposure is counted in whole minutes, and an item can be put somewhere only once in a minute.
 
@@ -113,6 +113,16 @@ A lot can be decided from the minute that it's received or split off, even once 
 - A release's times and MKT apply to the whole journey's totals. Its absolute limits cover only the readings that a review at its minute would check, including those around a silent logger. From that minute on, the product's apply again. A held lot lists only what its release doesn't cover, with the most extreme uncovered readings.
 - Of a product's unfinished lots, the released ones are offered first, and then those within their allowances. In each group, the first to use is the one with the most hot and unknown time together. Ties go to the higher MKT, and then by name.
 
+### After a return
+
+Nobody can tell a returned lot's vials, its leftovers, from the rest of the carton. So the carton, and anything split from it afterward, is judged by the worst that any of its vials may have been through. A tray that did no worse than its carton changes none of its figures.
+
+- Its hot time, its unknown time and its MKT are each the highest on any journey that one vial could have had. Trays that went out one after another add up, and trays that were out together don't. Logged is the rest of the journey, after that unknown time.
+- Its range and its absolute limits take in its leftovers' readings.
+- It's rejected if any of its leftovers is, even after the return.
+- A tray's release doesn't pass to the carton. The carton's own release has to accept its leftovers' readings. If they came back after that release's minute, any reading of theirs past the product's limits has to be covered by the tray's release too, which may be the same one, inherited.
+- `--lot` shows the carton's own legs, and names its leftovers if they add to its figures or reasons.
+
 [NOTES.md](NOTES.md) has the finer rules.
 
 ## Limits
@@ -121,6 +131,8 @@ A lot can be decided from the minute that it's received or split off, even once 
 - A reading stands for the interval after it. A lot that left in an earlier minute isn't charged with it, since an emptied box often sits open in the sun.
 - MKT is over the whole journey so far, so cool storage can end a hold that was for MKT alone. Holding whenever it was once over would hold any lot that began warm.
 - A lot that stays where a reading is past its product's absolute limit is held again a minute after its release, even if that reading was taken earlier. Move it first.
+- A carton's figures may each come from different vials, and assume that the same vials can go out day after day. To keep a doubtful tray from holding its carton, keep it apart, and record a `move`.
+- A returned lot's own verdict stays that of a finished lot. It can still be listed as held once its carton is released, or once cool storage has brought its vials' MKT back within the limit.
 - MKT is rounded to the nearest hundredth before it's compared, so 25.003 passes a limit of 25.
 - Any printable name is allowed, and look-alike letters aren't noticed. A Latin A and a Cyrillic А are different lots. Nothing stops a lot's name from ending in `(released)`.
 - `by` is only printed. Nothing checks that it names a pharmacist.
@@ -138,16 +150,17 @@ The proofs hold for every mission. They start from the rows as the CSV library d
 - Each product has the limits that its row gives, and each place has its row's interval. There's no place without a row.
 - Every reading counts in its own place's log, for each minute that it covers, whichever file it's in. A minute has exactly the hottest and coldest of the readings that cover it, and is unknown if none does.
 - Packing rows are replayed in the order of their whole times, and those with the very same time keep the order in which they were given to the replay.
-- Every packing row takes effect: a lot is received, split off or finished at the row's minute, and an item stays where it's put until it's next moved. A row changes nothing but its own item, and no lot appears or is finished without one.
-- No split or move changes a lot's earlier minutes, and a split lot has all of its parent's minutes from before the split.
-- Replaying the packing history refuses a row exactly when it reuses a name, names a lot or place that doesn't exist by then, uses a finished lot, puts an item somewhere twice in a minute, or puts a box inside itself. No report is printed from records that were refused.
+- Every packing row takes effect: a lot is received, split off, finished or returned at the row's minute, and an item stays where it's put until it's next moved. A row changes nothing but its own item and, for a return, which leftovers the parent has. No lot appears, is finished or is returned without one.
+- A return gives the parent the returned lot's leftovers, along with any that it had taken back itself. A split lot has those that its parent had then.
+- No split, move or return changes a lot's earlier minutes, and a split lot has all of its parent's minutes from before the split.
+- Replaying the packing history refuses a row exactly when it reuses a name, names a lot or place that doesn't exist by then, uses a finished lot, puts an item somewhere twice in a minute, puts a box inside itself, or returns anything but a split lot whose parent is unfinished. No report is printed from records that were refused.
 
 **Decisions**
 - Every row of decisions.csv takes effect, with its own minute, lot, name and limits, and is for a lot that exists by then. Without the file, no lot has a decision.
 - At any minute, a lot has its own latest decision. If it has none, it has whatever stood for its parent in the minute of the split.
 - No row can undo a rejection, for its lot or for anything split from it from then on, through any number of splits.
 
-**Verdicts**
+**Verdicts,** for a lot with no leftovers
 - Every minute of a lot's journey is counted exactly once, at its nearest logger's temperature or as unknown, whatever has been decided.
 - A lot has an MKT exactly when it has a logged minute, and the calculation is given just its own minutes, each once, and calls C's `exp` and `log`.
 - The absolute limits are checked against exactly these: the temperatures of those minutes; what each minute's logger shows in the next, even if the lot leaves then; and for an unknown minute, the nearest reading around the lot in it, and in the next unless its logger has resumed.
@@ -155,16 +168,22 @@ The proofs hold for every mission. They start from the rows as the CSV library d
 - A lot that exists by the time of the review is listed as rejected exactly when a rejection stands for it then. Otherwise it's within its allowances, unless one of those readings broke its product's absolute limits, it has too much unknown or hot time, or its calculated MKT is over the limit. No answer from C can excuse one of the other reasons.
 - A lot that's neither rejected nor within its allowances is released exactly when it has a release, its totals meet the accepted limits, the readings checked for the minutes before the release meet them too, and those for the other minutes meet the product's. Otherwise it's held.
 - So whichever loggers fail, the nearest reading around a released lot never passed its product's absolute limit, except before the release and within a limit that the release states.
-- Every lot gets exactly one verdict.
+
+**Returns**
+- A lot with leftovers has its own journey counted and checked in the same way, and its hot time, unknown time and MKT are never below that journey's.
+- It's rejected exactly when it or one of its leftovers is. Otherwise it's within its allowances exactly when its figures, its own readings and those that its leftovers met while they were away are. If not, it's released exactly when its release covers all of those, as described above.
+- So the vials of a rejected lot are never offered under another name. Nor, without a release, are those of one that passed an absolute limit while it was away.
+- The journeys of a lot and its leftovers are cut into stages at each return, and no route through those stages has more hot or unknown time than the lot is given. That these routes are just the ones that a vial could take is only tested.
 
 **The report**
+- Every lot gets exactly one verdict.
 - Every lot's name begins a line in the section for its verdict, and each section is written from those lots alone.
-- USE FIRST names exactly the unfinished lots that are released or within their allowances, so never a held or rejected one. For each product, the released ones are marked and come first, and in each group, those with more hot and unknown time.
+- USE FIRST names exactly the unfinished lots that are released or within their allowances, so never a held, rejected or returned one. For each product, the released ones are marked and come first, and in each group, those with more hot and unknown time.
 - Once the options are read, the exit code is 0 or 1 only if the whole report was written, and it's then 1 exactly when a lot is held, or is rejected and not finished. With `--lot`, that's about the one lot.
 
 ## What's checked at run time
 
-Nothing is proved about C, so each MKT is checked: it can't be above the hottest minute, or below the plain average rounded down to a hundredth. So a lot whose plain average is a hundredth or more over `max_mkt` is never listed as within its allowances. It's also checked that arithmetic doesn't overflow, that packing rows are replayed in order of time, that a lot's product has allowances, that a lot's decisions are worked out after its parent's, that a release which is applied is no stricter than the product's limits and no earlier than the journey, and that following boxes outward comes to an end. If a check failed, the program would stop with no report.
+Nothing is proved about C, so each MKT is checked: it can't be above the hottest minute, or below the plain average rounded down to a hundredth. So a lot whose plain average is a hundredth or more over `max_mkt` is never listed as within its allowances. It's also checked that arithmetic doesn't overflow, that packing rows are replayed in order of time, that a lot's product has allowances, that a lot's decisions are worked out after its parent's, that a release which is applied is no stricter than the product's limits and no earlier than the journey, that each stage of a route comes after those that it follows, and that following boxes outward comes to an end. If a check failed, the program would stop with no report.
 
 ## What's only tested
 
@@ -172,9 +191,10 @@ Nothing is proved about C, so each MKT is checked: it can't be above the hottest
 - That packing rows with the very same time reach the replay in the file's order, and that shuffling the others changes neither the report nor whether it's refused.
 - The other refusals, such as a limit that's out of range, two names that look the same or a decision that isn't allowed, and that valid files are accepted.
 - The MKT's formula and the weight that it gives each minute, within the bounds above.
+- That a lot with leftovers has the highest MKT of any route, and that none of its figures is higher than every route's.
 - Ties in the order of use.
-- The report's headings, its figures, its notes, which reasons it lists and the readings and places that they name, its lines about decisions and finished lots, the journey that `--lot` prints, and the exit codes 2 and 3.
+- The report's headings, its figures, its notes, which reasons it lists and the readings and places that they name, its lines about decisions, leftovers and finished or returned lots, the journey that `--lot` prints, and the exit codes 2 and 3.
 
-A separate minute-by-minute model makes random missions with three products, nested boxes whose loggers fall silent, readings at and around the limits, shuffled packing rows that are seconds or less apart, and logs that are shuffled over several files. Each is run with and without a pharmacist's shuffled decisions. The tests compare their reviews at every minute, and the whole printed report, each lot's journey and the exit code at a few. One more mission has 2,000 lots and 1.2 million readings, and takes about 4 seconds and 110 MB. With 167,000 releases it takes about 7 seconds and 150 MB, since a journey is measured a second time to see what its release covers.
+A separate minute-by-minute model makes random missions with three products, nested boxes whose loggers fall silent, readings at and around the limits, shuffled packing rows that are seconds or less apart, and logs that are shuffled over several files. Each is run with and without a pharmacist's shuffled decisions. Some have trays that go out and come back, and the model then follows every possible vial. The tests compare their reviews at every minute, and the whole printed report, each lot's journey and the exit code at a few. One more mission has 2,000 lots and 1.2 million readings, and takes about 4 seconds and 110 MB. With 167,000 releases it takes about 5 seconds and 150 MB. With 24 cartons that each take back a tray on all 84 days, it takes about 7 seconds and 120 MB.
 
-Two unlikely inputs cost far more than their size. Readings that overlap by months are slow: one a minute for 83 days, with a `logs_every` of `90d`, takes 23 seconds. And each split copies its parent's moves, so a chain of 2,000 splits takes 235 MB.
+Three unlikely inputs cost far more than their size. Readings that overlap by months are slow: one a minute for 83 days, with a `logs_every` of `90d`, takes 23 seconds. Each split copies its parent's moves, so a chain of 2,000 splits takes 235 MB. And each tray is judged with all that came back before it, so 2,000 trays from a single carton take 10 seconds and 420 MB, or 83 seconds and 490 MB if 24 are out at a time.
