@@ -143,7 +143,7 @@ Nobody can tell a returned lot's vials, its leftovers, from the rest of the cart
 
 ## What's proved
 
-The proofs hold for every mission. They start from the rows as the CSV library decodes them, and end at the printed text and the exit code.
+The proofs hold for every mission. They start from the rows as the CSV library decodes them, and end at the printed text and the exit code. A lot's *leftovers* are the returned lots whose vials may be in it.
 
 **Records**
 - Every file in logs/ that isn't hidden is read to its end, and so are the other three files and any decisions.csv, each as its own sheet. Only blank rows are skipped.
@@ -151,7 +151,7 @@ The proofs hold for every mission. They start from the rows as the CSV library d
 - Every reading counts in its own place's log, for each minute that it covers, whichever file it's in. A minute has exactly the hottest and coldest of the readings that cover it, and is unknown if none does.
 - Packing rows are replayed in the order of their whole times, and those with the very same time keep the order in which they were given to the replay.
 - Every packing row takes effect: a lot is received, split off, finished or returned at the row's minute, and an item stays where it's put until it's next moved. A row changes nothing but its own item and, for a return, which leftovers the parent has. No lot appears, is finished or is returned without one.
-- A return gives the parent the returned lot's leftovers, along with any that it had taken back itself. A split lot has those that its parent had then.
+- A returned lot becomes one of its parent's leftovers, and so do any that it had itself. A split lot starts with the leftovers that its parent had then.
 - No split, move or return changes a lot's earlier minutes, and a split lot has all of its parent's minutes from before the split.
 - Replaying the packing history refuses a row exactly when it reuses a name, names a lot or place that doesn't exist by then, uses a finished lot, puts an item somewhere twice in a minute, puts a box inside itself, or returns anything but a split lot whose parent is unfinished. No report is printed from records that were refused.
 
@@ -169,11 +169,11 @@ The proofs hold for every mission. They start from the rows as the CSV library d
 - A lot that's neither rejected nor within its allowances is released exactly when it has a release, its totals meet the accepted limits, the readings checked for the minutes before the release meet them too, and those for the other minutes meet the product's. Otherwise it's held.
 - So whichever loggers fail, the nearest reading around a released lot never passed its product's absolute limit, except before the release and within a limit that the release states.
 
-**Returns**
-- A lot with leftovers has its own journey counted and checked in the same way, and its hot time, unknown time and MKT are never below that journey's.
-- It's rejected exactly when it or one of its leftovers is. Otherwise it's within its allowances exactly when its figures, its own readings and those that its leftovers met while they were away are. If not, it's released exactly when its release covers all of those, as described above.
-- So the vials of a rejected lot are never offered under another name. Nor, without a release, are those of one that passed an absolute limit while it was away.
-- The journeys of a lot and its leftovers are cut into stages at each return, and no route through those stages has more hot or unknown time than the lot is given. That these routes are just the ones that a vial could take is only tested.
+**Verdicts,** for a lot with leftovers
+- Its own journey is counted and checked in the same way, and its hot time, unknown time and MKT are never below that journey's. That these three figures are those of its worst-off vials is only tested.
+- It's rejected exactly when it or one of its leftovers is, so returning a rejected lot never gets its vials offered.
+- Otherwise it's within its allowances exactly when its product allows those three figures, its own readings, and the readings that its leftovers met while they were away. So without a release, it's never offered if any of them passed an absolute limit.
+- Failing that, it's released exactly when its release covers those figures and readings, and each leftover that reached it after the release is covered too. That leftover's own or inherited release has to cover any of its readings that passed the product's limits. A release of a tray that it came back in doesn't count, which is bug 1 in [REVIEWS.md](REVIEWS.md).
 
 **The report**
 - Every lot gets exactly one verdict.
@@ -183,7 +183,7 @@ The proofs hold for every mission. They start from the rows as the CSV library d
 
 ## What's checked at run time
 
-Nothing is proved about C, so each MKT is checked: it can't be above the hottest minute, or below the plain average rounded down to a hundredth. So a lot whose plain average is a hundredth or more over `max_mkt` is never listed as within its allowances. It's also checked that arithmetic doesn't overflow, that packing rows are replayed in order of time, that a lot's product has allowances, that a lot's decisions are worked out after its parent's, that a release which is applied is no stricter than the product's limits and no earlier than the journey, that each stage of a route comes after those that it follows, and that following boxes outward comes to an end. If a check failed, the program would stop with no report.
+Nothing is proved about C, so each MKT is checked: it can't be above the hottest minute, or below the plain average rounded down to a hundredth. So a lot whose plain average is a hundredth or more over `max_mkt` is never listed as within its allowances. It's also checked that arithmetic doesn't overflow, that packing rows are replayed in order of time, that a lot's product has allowances, that a lot's decisions are worked out after its parent's, that a release which is applied is no stricter than the product's limits and no earlier than the journey, that the parts of a vial's journey are added up in order, and that following boxes outward comes to an end. If a check failed, the program would stop with no report.
 
 ## What's only tested
 
@@ -191,7 +191,7 @@ Nothing is proved about C, so each MKT is checked: it can't be above the hottest
 - That packing rows with the very same time reach the replay in the file's order, and that shuffling the others changes neither the report nor whether it's refused.
 - The other refusals, such as a limit that's out of range, two names that look the same or a decision that isn't allowed, and that valid files are accepted.
 - The MKT's formula and the weight that it gives each minute, within the bounds above.
-- That a lot with leftovers has the highest MKT of any route, and that none of its figures is higher than every route's.
+- That a lot with leftovers has exactly the highest hot time, unknown time and MKT that any one vial could have. It's proved that none of the journeys that the program considers has more hot or unknown time than the lot is given. Finding those journeys is only tested.
 - Ties in the order of use.
 - The report's headings, its figures, its notes, which reasons it lists and the readings and places that they name, its lines about decisions, leftovers and finished or returned lots, the journey that `--lot` prints, and the exit codes 2 and 3.
 
