@@ -67,3 +67,25 @@ I saw each of these. They follow the written rules or fall outside them, but cou
 4. **Should a misnamed decisions file be refused?** `Decisions.csv` is passed over without a word, and the lot that it rejects is offered.
 5. **Should a log that ends without a line break get a warning?** A last reading of `45` that's cut to `4` counts as 4 °C, and the lot is offered.
 6. **Should a carton's place in USE FIRST add up different vials' times?** With two trays out together, one hot and one unlogged for 100 minutes, the carton counts as 200, and comes before a lot with 115 hot minutes. Its row can also show 0m logged, beside 1h 40m hot and an MKT.
+
+## 2027-01-08, a second review, at 943f7b1
+
+No new bug. The code hasn't changed, so the three above are still open.
+
+**What I tried**
+- 3,000 random missions with trays, nested boxes, silent loggers and releases, each run again with one thing changed. These changed no lot's figures, reasons or verdict: mixing time zones, dropping the rows after `--until`, using `--lot`, and adding a tray that's back within its minute. A lot that was split off at the review matched its parent, and a returned lot matched a finished one. Hotter readings never ended a hold, and a wide release at the review always did.
+- Steady temperatures at every hundredth from -90 to 90 °C, and near both ends of the range. Each range and MKT was exact. One log with all 127,315 temperatures got the MKT that I worked out separately.
+- Killing the C library's process, pausing and interrupting a run, a missing `.foreign` folder, and a full or closed output. Each gave the same report, or an exit code that isn't a verdict.
+- A folder and a program reached through links, a decisions.csv that's a folder or a link, odd file names in logs/, and 20,000 log files. No rejection or hot log was passed over. A link that leaves the mission's folder is refused.
+- Look-alike and non-Latin names, ditto marks, decimal commas, and odd limits and options.
+
+### For the owner to decide
+
+I saw each of these. The files and times are those of the first review, unless I say otherwise, and the numbers follow on from its questions.
+
+7. **Should a tray still be offered on its carton's release, once the pharmacist has rejected that carton?** A spends 10 minutes in the sun, and Ann releases it at 01:00. B is split off at 02:00, and Ann rejects A at 03:00. Both have had the very same exposure, but USE FIRST offers `B (released)`, "covered by the release of A". `--lot B` exits with 0, and never mentions the rejection. The ticket on decisions asks for this, but daily trays make it likelier. A line of warning would do.
+8. **Should a lot be offered in the minute that it's put somewhere too hot?** A is moved from the store to the sun at 04:00, and the sun reads 43 in that minute. With `--until` 04:00, A is offered, with a range of 20.00 to 20.00. At 04:01 it's held. README.md says that a reading in the minute of the review counts, but only the place that the lot left is checked. That fits NOTES.md, where a journey leaves out that minute.
+9. **Should a released carton name its tray's release too?** Ann releases A at 01:00, accepting 45. Its tray B reaches 44 at 02:00, is released by Bob at 03:00, and is returned. A then shows `reached 44.00`, `covered by the release of A by Ann` at 01:00. Ann never saw that reading, and A's lines don't name Bob.
+10. **Should a logger that's a second off lose a whole minute?** A 5-minute logger reads 20 °C at 00:00:00, 00:04:59, 00:10:00, 00:14:59 and so on, and misses nothing. After a day, its lot is held as unknown for 2h 24m, because seconds are dropped. README.md could advise a `logs_every` that's a minute longer.
+11. **Should question 5 cover packing.csv too?** A last row `split,B,store,,A12` that's cut to `A1` gives B the history of the cool lot A1, in place of the overheated A12, and B is offered.
+12. **Does a depot's whole year have to be quick?** Even without trays, the time grows with the lots times the readings that each one meets. With one 1-minute logger, 2,000 lots take 23 s for 84 days and 118 s for a year. That year has 526,000 readings, and README.md quotes 4 seconds for 2,000 lots and 1.2 million. I didn't count it as a bug, since it's large for a mission.
