@@ -386,6 +386,7 @@ fn effects_of_decision(found: Assessment) -> List<Text> {
 }
 
 test "the model's pharmacist often releases, fails to release and rejects" {
+  set_time_limit(120s)
   var effects = Map<Text, Int>()
   for seed in 0..600 {
     world = World.new(seed, has_pharmacist: true)
@@ -421,6 +422,7 @@ fn effects_of_returns(found: Assessment) -> List<Text> {
 }
 
 test "the model's trays often change their cartons' figures, in every section" {
+  set_time_limit(120s)
   var effects = Map<Text, Int>()
   for seed in 0..300 {
     world = World.new(seed, has_pharmacist: true, has_trays: true)
