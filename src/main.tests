@@ -144,6 +144,34 @@ test "bad input gives a message and no report" with scenarios {
   })
 }
 
+const known_files = "allowances.csv, places.csv, packing.csv, decisions.csv"
+
+fn unread(names: Str) -> CommandResult {
+  refusal("{names} would go unread: a mission has only {known_files} and logs/")
+}
+
+test "a rejection in a misnamed file isn't skipped" with scenarios {
+  day = Day {
+    limits: "2,40,25,2h,35,2h",
+    places: ["store,1d"],
+    packing: ["00:00Z,receive,A,store,propofol,"],
+    readings: ["00:00Z,store,20"],
+  }
+
+  day.play(() => {
+    write_file("m/Decisions.csv", "{model.decision_columns}\n")
+    add_row("m/Decisions.csv", "2027-01-04T02:00Z,A,reject,Pharmacy,,,,,")
+    expect run_command("m --until 2027-01-04T05:00Z") == unread("Decisions.csv")
+  })
+}
+
+test "nor is a log that's saved beside logs/" with scenarios {
+  with_example(() => {
+    write_file("m/spare.CSV", "time,place,celsius\n2027-01-06T09:29Z,storeroom,60\n")
+    expect run_command("{on_arrival}{each("", " --lot PRO-2")}") == unread("spare.CSV")
+  })
+}
+
 test "a report that's lost isn't taken as a verdict" with scenarios {
   with_example(() => {
     process = start_command(on_arrival)
