@@ -45,7 +45,19 @@ spec fn is_file(sheet: Sheet, folder: Path, name: Text) -> Bool {
   any read_sheet(from, file) returned read { from == folder and file == name and read == sheet }
 }
 
+// Whether each visible CSV file that's directly in the folder was read.
+spec fn has_read_each_csv(folder: Path) -> Bool {
+  any io.list_names(listed) returned names {
+    listed == folder and every name in names {
+      name.starts_with(".")
+        or not name.lower_ascii().ends_with(".csv")
+        or any read_sheet(from, file) returned _ { from == folder and file == name }
+    }
+  }
+}
+
 fn read_records(folder: Path) -> Records {
+  claim if succeeds { has_read_each_csv(folder) }
   claim if succeeds { has_each_log(result.logs, path_in(folder, "logs")) }
   claim if succeeds {
     is_file(result.allowances, folder, "allowances.csv")
@@ -125,6 +137,9 @@ spec fn is_asked_for(until: Minute, options: Options) -> Bool {
 fn run(options: Options) -> Outcome {
   // Nothing is printed unless the records were accepted.
   claim before io.write_stdout(_) { Records.read returned _ }
+
+  // Nor while a CSV file goes unread, since it may hold a rejection or a hot log.
+  claim before io.write_stdout(_) { has_read_each_csv(options.folder.path()) }
 
   // A verdict comes with the whole report of the review that it's from.
   claim if succeeds and result is :all_clear | :needs_action and options.lot is none {
