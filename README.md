@@ -73,6 +73,8 @@ sutures: SUT-1
 
 Start from a copy of [example/](example), whose allowances are made up. The files are CSV in UTF-8, with a header. Rows needn't be in order of time, and other columns are ignored. Temperatures are in °C, times have a zone (`2027-01-04T07:00+01:00` or `2027-01-04T06:00:00Z`), and lengths of time look like `90m`, `48h` or `2d 12h`.
 
+Anything directly in the folder whose name ends in `.csv`, in any mix of capitals, is refused unless it has exactly one of the four names below.
+
 **allowances.csv** has a row for each `product`, with every limit filled in. A lot may reach a limit, and is held if it passes one.
 
 | Column | What it limits |
@@ -138,7 +140,7 @@ Nobody can tell a returned lot's vials, its leftovers, from the rest of the cart
 - `by` is only printed. Nothing checks that it names a pharmacist.
 - Expiry isn't checked, and has no part in which lot is used first.
 - Cold counts only against the absolute minimum. There's no allowance for time spent cold.
-- Hidden files in logs/, whose names begin with a dot, are skipped without a warning.
+- Hidden files, whose names begin with a dot, are passed over without a warning, in the mission's folder and in logs/. So are files and folders beside logs/ whose names don't end in `.csv`, such as `decisions.xlsx` or `decisions.csv.txt`.
 - A stay that begins and ends within one minute isn't counted.
 
 ## What's proved

@@ -10,6 +10,9 @@ import ./review { Assessment, Mission }
 import ./sheets { Mistake, Sheet }
 
 const program = "heat-budget"
+const known_files: List<Text> = ["allowances.csv", "places.csv", "packing.csv", "decisions.csv"]
+
+data StrayFiles { names: List<Text> }
 
 table Outcome  | exit_code: u8 {
   all_clear    | 0
@@ -69,24 +72,32 @@ fn read_records(folder: Path) -> Records {
     if result.decisions is some(sheet) {
       is_file(sheet, folder, "decisions.csv")
     } else {
-      any io.exists(path) returned is_there {
-        path == path_in(folder, "decisions.csv") and not is_there
+      any io.list_names(listed) returned names {
+        listed == folder and not names.has("decisions.csv")
       }
     }
   }
+
+  names = io.list_names(folder) catch e {
+    _ = read_sheet(folder, "allowances.csv")  // If that fails too, its message says what's wanted.
+    fail e
+  }
+
+  strays = names.filter(name => is_stray(name))
+  if not strays.is_empty() { fail StrayFiles { names: strays } }
 
   Records {
     allowances: read_sheet(folder, "allowances.csv"),
     places: read_sheet(folder, "places.csv"),
     packing: read_sheet(folder, "packing.csv"),
     logs: read_logs(path_in(folder, "logs")),
-    decisions: read_sheet_if_any(folder, "decisions.csv"),
+    // A broken link is listed, and so is refused. Passing over it could undo a rejection.
+    decisions: if names.has("decisions.csv") { read_sheet(folder, "decisions.csv") } else { none },
   }
 }
 
-// A broken link counts as a file, and so is refused. Passing over it could undo a rejection.
-fn read_sheet_if_any(folder: Path, name: Str) -> Sheet? {
-  if io.exists(path_in(folder, name)) { read_sheet(folder, name) } else { none }
+fn is_stray(name: Str) -> Bool {
+  name.lower_ascii().ends_with(".csv") and not name.starts_with(".") and not known_files.has(name)
 }
 
 // Whether a file is hidden, or else was read and has its text among the sheets that were found.
@@ -205,6 +216,10 @@ fn main() -> u8 {
   outcome = run(options) catch e {
     complain(:bad_input, match e {
       Mistake(mistake) => "{mistake.sheet}, line {mistake.line}: {mistake.message}"
+      StrayFiles(strays) => {
+        wanted = "{known_files.join(", ")} and logs/"
+        "{strays.names.join(", ")} would go unread: a mission has only {wanted}"
+      }
       io.Error(error) => "{error.unquoted()}"
     })
   }

@@ -144,10 +144,9 @@ test "bad input gives a message and no report" with scenarios {
   })
 }
 
-const known_files = "allowances.csv, places.csv, packing.csv, decisions.csv"
-
 fn unread(names: Str) -> CommandResult {
-  refusal("{names} would go unread: a mission has only {known_files} and logs/")
+  wanted = "allowances.csv, places.csv, packing.csv, decisions.csv and logs/"
+  refusal("{names} would go unread: a mission has only {wanted}")
 }
 
 test "a rejection in a misnamed file isn't skipped" with scenarios {
@@ -169,6 +168,24 @@ test "nor is a log that's saved beside logs/" with scenarios {
   with_example(() => {
     write_file("m/spare.CSV", "time,place,celsius\n2027-01-06T09:29Z,storeroom,60\n")
     expect run_command("{on_arrival}{each("", " --lot PRO-2")}") == unread("spare.CSV")
+  })
+}
+
+test "each stray is named, even a folder, or one that stands in for a missing file" with scenarios {
+  scenarios.run(main, autostart: false, () => {
+    write_file("m/Allowances.cSv", "")
+    write_file("m/old.csv/notes.txt", "")
+    expect run_command(on_arrival) == unread("Allowances.cSv, old.csv")
+  })
+}
+
+test "hidden files, other endings and other folders are passed over" with scenarios {
+  with_example(() => {
+    for name in [".old.csv", ".csv", "csv", "notes.txt", "decisions.csv.bak", "old/a.csv"] {
+      write_file("m/{name}", "x")
+    }
+
+    expect run_command(on_arrival) == CommandResult { exit_code: 1, stdout: expected_summary }
   })
 }
 
