@@ -37,8 +37,8 @@ spec fn is_recorded(packing: Packing, event: Event) -> Bool {
       and lot.product == source.product
       and lot.start == source.start
       and lot.created == minute
-      and (every name, since in source.leftovers {
-        since >= minute or lot.leftovers.get(name) == since
+      and (every name, arrival in source.leftovers {
+        arrival.minute >= minute or lot.leftovers.get(name) == arrival
       })
       and every past: Int {
         past >= minute or lot.inside.at(past) == source.inside.at(past)
@@ -49,7 +49,7 @@ spec fn is_recorded(packing: Packing, event: Event) -> Bool {
       and lot.is_returned
       and lot.parent is some(parent)
       and packing.lots.get(parent) is some(taker)
-      and taker.has_leftover(item, minute)
+      and taker.took_back(item) == minute
       and every name, _ in lot.leftovers { taker.has_leftover(name, minute) }
   }
 }
@@ -138,7 +138,9 @@ spec fn is_settled(packing: Packing, entries: [Entry]) -> Bool {
     packing.latest is some(latest) and each.event.minute <= latest
   })
     and (every _, lot in packing.lots {
-      every _, since in lot.leftovers { packing.latest is some(latest) and since <= latest }
+      every _, arrival in lot.leftovers {
+        packing.latest is some(latest) and arrival.minute <= latest
+      }
     })
     and every each in entries {
       each.event.action is :finish | :return_to_parent

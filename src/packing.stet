@@ -19,6 +19,12 @@ pub spec fn Action.destination(self) -> Text? {
 
 pub data Event { minute: Minute, item: Text, action: Action }
 
+// When a returned lot's vials reached another lot.
+pub data Arrival {
+  minute: Minute,
+  is_direct: Bool,  // false if they came back inside another lot
+}
+
 pub data Lot {
   product: Text,
   parent: Text?,
@@ -28,9 +34,8 @@ pub data Lot {
   inside: Timeline<Text>,
   is_returned: Bool = false,     // whether it was finished by going back into its parent
   returned_after: Text? = none,  // if so, the lot that its parent had last taken back
-  // Each returned lot that some of this one may have been part of, and the minute from which that's
-  // so. They're in the order that they came.
-  leftovers: Map<Text, Minute> = Map(),
+  // Each returned lot that some of this one may have been part of, in the order that they came.
+  leftovers: Map<Text, Arrival> = Map(),
 }
 
 pub fn Lot.finished_by(self, until: Minute) -> Minute? {
@@ -40,13 +45,18 @@ pub fn Lot.finished_by(self, until: Minute) -> Minute? {
 pub fn Lot.end_by(self, until: Minute) -> Minute { @finished_by(until) else until }
 
 pub spec fn Lot.has_leftover(self, name: Text, until: Int) -> Bool {
-  @leftovers.get(name) is some(since) and since <= until
+  @leftovers.get(name) is some(arrival) and arrival.minute <= until
+}
+
+// When a lot was returned directly to this one, or to an ancestor before this was split off.
+pub spec fn Lot.took_back(self, name: Text) -> Minute? {
+  if @leftovers.get(name) is some(arrival) and arrival.is_direct { arrival.minute } else { none }
 }
 
 pub fn Lot.leftovers_by(self, until: Minute) -> List<Text> {
   claim every name: Text { result.has(name) == @has_leftover(name, until) }
 
-  @leftovers.keys().filter(name => @leftovers[name] <= until)
+  @leftovers.keys().filter(name => @leftovers[name].minute <= until)
 }
 
 // The last lot that was returned to this one, or to an ancestor before this was split off.
@@ -203,9 +213,12 @@ spec fn Packing.has_taken_back(self, before: Packing, parent: Text, event: Event
   was = before.lots.get(parent) else return false
   returned = before.lots.get(event.item) else return false
   identical(lot, Lot { ..was, leftovers: lot.leftovers }) and every name: Text {
-    is_brought = name == event.item or returned.leftovers.has(name)
     lot.leftovers.get(name)
-      == (was.leftovers.get(name) else if is_brought { some(event.minute) } else { none })
+      == if name == event.item or (returned.leftovers.has(name) and not was.leftovers.has(name)) {
+        some(Arrival { minute: event.minute, is_direct: name == event.item })
+      } else {
+        was.leftovers.get(name)
+      }
   }
 }
 
@@ -353,18 +366,19 @@ fn Packing.return_to_parent(edit self, name: Str, minute: Minute) {
   @lots[name].finished = minute
   @lots[name].is_returned = true
   @lots[name].returned_after = @lots[parent].last_taken_back()
-  brought = @lots[name].leftovers.keys() + [copy name]
-  add_leftovers(edit @lots[parent].leftovers, brought, minute)
+  brought = @lots[name].leftovers.keys()
+  add_leftovers(edit @lots[parent].leftovers, brought, Arrival { minute, is_direct: false })
+  @lots[parent].leftovers[name] = Arrival { minute, is_direct: true }
 }
 
-fn add_leftovers(edit leftovers: Map<Text, Minute>, names: [Text], minute: Minute) {
+fn add_leftovers(edit leftovers: Map<Text, Arrival>, names: [Text], arrival: Arrival) {
   claim every name: Text {
     leftovers.get(name)
-      == ((old leftovers).get(name) else if names.has(name) { some(minute) } else { none })
+      == ((old leftovers).get(name) else if names.has(name) { some(arrival) } else { none })
   }
 
   for name in names {
-    if not leftovers.has(name) { leftovers[name] = minute }
+    if not leftovers.has(name) { leftovers[name] = arrival }
   }
 }
 

@@ -78,6 +78,21 @@ test "a returned lot counts as finished, and its parent stays where it is" {
   expect after(returned + [(6, "B", :split("A", "box"))]) fails :name_taken("B")
 }
 
+test "a return stays direct for a later split, and isn't for a lot that came inside another" {
+  packing = after([
+    (5, "B", :split("A", "box")),
+    (5, "C", :split("B", "box")),
+    (6, "C", :return_to_parent),
+    (6, "B", :return_to_parent),
+    (7, "D", :split("A", "box")),
+    (8, "D", :return_to_parent),
+  ])
+
+  leftovers = packing.lots[each("A", "D")].leftovers
+  expect leftovers["B"] == Arrival { minute: 6, is_direct: true }
+  expect leftovers["C"] == Arrival { minute: 6, is_direct: false }
+}
+
 test "a lot can't be returned to a finished parent" {
   expect after([
     (5, "B", :split("A", "box")),

@@ -327,7 +327,7 @@ fn Mission.left_by_release(
 
   // The pharmacist didn't see what came back since, so its own release has to cover it too.
   spec own = later
-  late = lot.leftovers_by(until).filter(name => lot.leftovers[name] > minute)
+  late = lot.leftovers_by(until).filter(name => lot.leftovers[name].minute > minute)
   for index, name in late {
     invariant product.admits_all(later)
       == (product.admits_all(own)
