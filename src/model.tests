@@ -67,9 +67,12 @@ pub data ModelLot {
   decisions: List<ModelDecision> = [],  // those that it inherited, and then its own
   is_returned: Bool = false,
   vials: List<ModelVial>,  // every possible one, beginning with one that was never returned
-  // A review fills these in: the other vials' journeys, and each returned lot with when it came.
+  taken_back: List<(Int, Int)> = [],  // the minute and lot of each return to it, or inherited
+  // A review fills these in: the other vials' journeys, the returned lots that they were in, and
+  // the minute and name of each held lot in `taken_back`.
   others: List<ModelLot> = [],
-  leftovers: List<(Int, ModelLot)> = [],
+  leftovers: List<ModelLot> = [],
+  held_trays: List<(Int, Text)> = [],
 }
 
 pub data ModelReading { minute: Int, place: Text, thousandths: Int }
@@ -98,6 +101,31 @@ pub fn World.new(seed: Int, has_pharmacist: Bool, has_trays: Bool = false) -> Wo
 
   world.look_past_silent_loggers()
   if has_pharmacist { world.decide(edit rng) }
+  world
+}
+
+// One carton overheats and then goes unlogged, so that all its trays, and theirs, need a release.
+// Many go out and come back within a few minutes of each other, and of the pharmacist's decisions.
+pub fn World.with_hot_carton(seed: Int) -> World {
+  var world = World {}, rng = random.new(seed)
+  world.receive(:q, "cooler")
+  world.log("cooler", 5000)
+  for minute in 0..length {
+    if minute == 1 {
+      world.log("cooler", 50_010)
+      world.put("move", "L0", "bag", ",")
+    }
+
+    while 10 <= minute < 20 and rng.below(5) < 3 {
+      newest = world.lots.find_last_where(lot => lot.finished is none)
+      world.send_or_return_tray(edit rng, if rng.below(3) > 0 { newest } else { none })
+    }
+
+    world.tick()
+  }
+
+  reading_alone = ModelLimits { highest: 50_010 }
+  world.decide(edit rng, [reading_alone, ModelLimits { ..reading_alone, max_unknown: 60 }])
   world
 }
 
@@ -133,13 +161,17 @@ fn ModelLot.with_leftovers(self, lots: [ModelLot], until: Int) -> ModelLot {
   }
 
   for index, returned in lots {
-    since =
-      back.filter(vial => vial.returned_with.has(index)).map(vial => vial.since).min() else continue
-    lot.leftovers.push((since, returned))
+    if back.any(vial => vial.returned_with.has(index)) { lot.leftovers.push(returned) }
+  }
+
+  for (minute, index) in @taken_back {
+    if minute <= until and lots[index].with_leftovers(lots, until).status() == "hold" {
+      lot.held_trays.push((minute, lots[index].name))
+    }
   }
 
   rejections =
-    lot.leftovers.flat_map(each => each.1.decisions).filter(each => each.accepts == ModelLimits {})
+    lot.leftovers.flat_map(each => each.decisions).filter(each => each.accepts == ModelLimits {})
   if not @is_rejected()
       and rejections.sorted_by(each => (each.minute, each.lot)).first() is some(first) {
     lot.decisions.push(first)
@@ -247,8 +279,9 @@ pub fn duration(minutes: Int) -> Text {
 }
 
 // Lives through the mission again, with a pharmacist. A lot is often decided in the minute that it
-// appears or has a child split off, and may be decided once it's finished.
-fn World.decide(edit self, edit rng: Rng) {
+// appears or has a child split off, and may be decided once it's finished. Most decisions accept
+// one of the `usual` limits, if there are any.
+fn World.decide(edit self, edit rng: Rng, usual: [ModelLimits] = []) {
   for minute in 0..length {
     for index in 0..@lots.size {
       lot = @lots[index]
@@ -265,7 +298,9 @@ fn World.decide(edit self, edit rng: Rng) {
         continue
       }
 
-      accepts = if rng.below(10) == 0 {
+      accepts = if usual.size > 0 and rng.below(10) > 0 {
+        usual[rng.below(usual.size)]
+      } else if rng.below(10) == 0 {
         ModelLimits {}
       } else {
         lenient_limits(lot.product, edit rng)
@@ -317,7 +352,10 @@ fn World.take_reading(edit self, edit rng: Rng) {
     else => 3000 + rng.below(7000)
   }
 
-  place = ["room", "van", "cooler", "cooler"][rng.below(4)]
+  @log(["room", "van", "cooler", "cooler"][rng.below(4)], thousandths)
+}
+
+fn World.log(edit self, place: Str, thousandths: Int) {
   @readings.push(ModelReading { minute: @now, place, thousandths })
 
   // It bears on each lot that was there as this minute began, even one that has since left.
@@ -348,9 +386,9 @@ fn World.repack(edit self, edit rng: Rng) {
 // Each return can double a lot's possible vials, and the model follows every one.
 const max_vials = 24
 
-fn World.send_or_return_tray(edit self, edit rng: Rng) {
+fn World.send_or_return_tray(edit self, edit rng: Rng, preferred: Int? = none) {
   is_returning = rng.below(3) > 0
-  first = rng.below(@lots.size)
+  first = preferred else rng.below(@lots.size)
   for offset in 0..@lots.size {
     index = (first + offset) % @lots.size
     lot = @lots[index]
@@ -366,6 +404,7 @@ fn World.send_or_return_tray(edit self, edit rng: Rng) {
     if lot.vials.size + @lots[parent].vials.size > max_vials { continue }
     @lots[index].finished = @now
     @lots[index].is_returned = true
+    @lots[parent].taken_back.push((@now, index))
     for vial in lot.vials {
       @lots[parent].vials.push(ModelVial {
         ..vial,
@@ -516,19 +555,21 @@ pub fn ModelLot.without_covered_readings(self) -> ModelLot {
     minute.outer_readings.retain(each => not (lowest <= each.thousandths <= highest))
   }
 
-  // It covers any vial's readings, except those above, and those that a later return brings with no
-  // release of its own.
+  // It covers any vial's readings, except those above.
   lot.others = @others.map(
     each => ModelLot {
       ..each,
       decisions: [ModelDecision { ..release, minute: length }],
     }.without_covered_readings()
   )
-  for (since, returned) in @leftovers {
-    if since > release.minute { lot.others.push(returned.without_covered_readings()) }
-  }
 
   lot
+}
+
+// The held lots that came back after its release, earliest first and then by name.
+pub fn ModelLot.late_held_trays(self) -> List<Text> {
+  release = @decisions.last() else return []
+  @held_trays.sorted().filter(each => each.0 > release.minute).map(each => each.1)
 }
 
 pub fn ModelLot.is_unknown_too_long(self) -> Bool {
@@ -550,6 +591,7 @@ fn ModelLot.is_held(self) -> Bool {
     or @is_unknown_too_long()
     or @is_hot_too_long()
     or @is_mkt_too_high()
+    or @late_held_trays().size > 0
 }
 
 pub fn ModelLot.status(self) -> Str {

@@ -35,7 +35,7 @@ pub fn journey(world: World, until: Int, lot: ModelLot) -> Text {
 
   alone = ModelLot { ..lot.undecided(), others: [] }
   if cells(lot) != cells(alone) or reasons(lot.undecided()) != reasons(alone) {
-    names = lot.leftovers.map(each => each.1.name).sorted().join(", ")
+    names = lot.leftovers.map(each => each.name).sorted().join(", ")
     text += "Its exposure includes that of the leftovers from {names}, which these legs leave out.\n"
   }
 

@@ -437,3 +437,37 @@ test "the model's trays often change their cartons' figures, in every section" {
 
   expect ["unknown", "hot", "mkt", "range"].all(figure => effects[figure] > 100)
 }
+
+// How a lot's trays bear on its release, in the ways that are easy to get wrong.
+fn effects_of_trays(lot: ModelLot, lots: [ModelLot]) -> List<Text> {
+  late = lot.late_held_trays()
+  var effects = List<Text>()
+  if lot.status() == "hold" and ModelLot { ..lot, held_trays: [] }.status() == "released" {
+    effects.push(if late.size > 1 { "held by several" } else { "held by one" })
+    if lot.held_trays.all(each => each.0 < lot.created) { effects.push("inherited") }
+  }
+
+  held = lots.filter(each => each.status() == "hold").map(each => each.name)
+  if lot.status() == "released" and lot.leftovers.any(each => held.has(each.name)) {
+    effects.push(if lot.held_trays.is_empty() { "held inside a tray" } else { "released since" })
+  }
+
+  effects
+}
+
+test "a released carton has the model's verdict, whatever its trays' are" {
+  set_time_limit(120s)
+  var effects = Map<Text, Int>()
+  for seed in 0..400 {
+    world = World.with_hot_carton(seed)
+    until = 20 + seed % 5
+    expected = world.lots_at(until)
+    actual = records_of(world, seed).read().review(until)
+    expect_same(actual, expected)
+    for effect in expected.flat_map(lot => effects_of_trays(lot, expected)) {
+      effects.increment(effect)
+    }
+  }
+
+  expect effects.size == 5 and effects.all((_, count) => count > 10)
+}

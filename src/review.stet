@@ -428,6 +428,15 @@ pub fn Mission.review(self, until: Minute) -> List<Assessment> {
       )
   }
 
+  // Returning a held lot never leaves its carton offered on a release from an earlier minute.
+  claim every carton in result, tray in result {
+    if carton.status is :released
+        and tray.status is :hold
+        and carton.lot.took_back(tray.name) is some(returned) {
+      carton.decision is some(release) and release.minute >= returned
+    }
+  }
+
   claim every i in 0..result.size, j in 0..i {
     if result[j].lot.product == result[i].lot.product { result[j].may_precede(result[i]) }
   }
