@@ -22,6 +22,7 @@ The ticket on returns doesn't say what a return does to the lot that takes the v
 13. Once a lot is returned, USE FIRST never names it.
 14. The rules on returns change neither the report nor the exit code of a mission that has none.
 15. No report is made while a visible CSV file directly in the mission's folder goes unread.
+16. Returning a held lot never leaves its carton offered on a release from an earlier minute.
 
 ## Other rules
 - Seconds only order the packing rows, and are otherwise dropped, even from `--until`. A journey includes the minute in which it starts, and not the one in which it's finished or the one that `--until` names. The minute of a move belongs to the new place.

@@ -122,7 +122,9 @@ Nobody can tell a returned lot's vials, its leftovers, from the rest of the cart
 - Its hot time, its unknown time and its MKT are each the highest on any journey that one vial could have had. Trays that went out one after another add up, and trays that were out together don't. Logged is the rest of the journey, after that unknown time.
 - Its range and its absolute limits take in its leftovers' readings.
 - It's rejected if any of its leftovers is, even after the return.
-- A tray's release doesn't pass to the carton. The carton's own release has to accept its leftovers' readings. If they came back after that release's minute, any reading of theirs past the product's limits has to be covered by the tray's release too, which may be the same one, inherited.
+- A tray's release doesn't pass to the carton. The carton's release, its own or inherited, has to accept its figures and all its leftovers' readings.
+- Even then, the carton is held if a lot that was returned directly to it after that release's minute is held at the review, for any reason. Releasing that tray can end the hold, even afterward, and so can releasing the carton in the return's minute or later. A carton that's rejected, or within its allowances, stays so.
+- A lot that came back inside another gets no such check of its own: the verdict of the one that brought it counts. A lot that's split from the carton after a return is judged as if it had taken that return itself.
 - `--lot` shows the carton's own legs, and names its leftovers if they add to its figures or reasons.
 
 [NOTES.md](NOTES.md) has the finer rules.

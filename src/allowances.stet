@@ -101,7 +101,7 @@ pub fn Allowance.uncovered(
 
 // An earlier reading that's beyond what was accepted is judged along with the later ones, so that
 // each reason is given once, with its most extreme reading.
-pub fn Allowance.add_excess(self, accepted: Allowance, earlier: Exposure, edit later: Exposure) {
+fn Allowance.add_excess(self, accepted: Allowance, earlier: Exposure, edit later: Exposure) {
   require accepted.is_as_lenient_as(self)
   claim @admits_all(later) == (accepted.admits_all(earlier) and @admits_all(old later))
 

@@ -30,8 +30,11 @@ pub data Assessment {
   concerns: List<Concern>,
   uncovered: List<Concern>,  // those that no release covers
   decision: Decision?,       // the one that stands at the review
+  held_tray: Text?,          // the first held lot that it took back after its release
   status: Status,
 }
+
+type Verdicts = Map<Text, Status>
 
 // Whether the readings that count for a lot's minutes meet the limits that `decision` accepts, if
 // it's a release. From its minute on, or if it isn't one, they have to meet the product's.
@@ -62,21 +65,6 @@ spec fn Mission.admits_leftovers(self, limits: Allowance, lot: Lot, until: Minut
   @tracking.are_leftovers_between(lot, until, limits.absolute_min, limits.absolute_max)
 }
 
-// Whether a returned lot's readings are excused by its own decision. If it only inherited
-// `release`, that excuses nothing from the split on.
-spec fn Mission.came_excused(
-  self,
-  name: Text,
-  product: Allowance,
-  release: Decision?,
-  until: Minute,
-) -> Bool {
-  lot = @tracking.packing.lots.get(name) else return false
-  own = @decisions.at(name, until)
-  if own == release { return @is_excused(lot, lot.created, until, product, none) }
-  @is_excused(lot, lot.start, until, product, own)
-}
-
 // Whether `decision` is a release that covers the lot's totals, its readings and its leftovers'.
 spec fn Mission.is_covered(
   self,
@@ -86,16 +74,32 @@ spec fn Mission.is_covered(
   decision: Decision?,
 ) -> Bool {
   product = @allowances.get(lot.product) else return false
-  some(Decision { minute: released, ruling: :release(limits), .. }) = decision else return false
+  some(Decision { ruling: :release(limits), .. }) = decision else return false
   accepted = limits.applied_to(product)
   accepted.admits_totals(totals)
     and @is_excused(lot, lot.start, until, product, decision)
     and @admits_leftovers(accepted, lot, until)
-    and every name: Text {
-      if lot.has_leftover(name, until) and not lot.has_leftover(name, released) {
-        @came_excused(name, product, decision, until)
+}
+
+// Whether `decision` is a release, and the lot took `tray` back after its minute.
+spec fn is_late(tray: Text, lot: Lot, decision: Decision?, until: Minute) -> Bool {
+  decision is some(Decision { minute: released, ruling: :release(_), .. })
+    and lot.took_back(tray) is some(returned)
+    and released < returned <= until
+}
+
+// Whether it has a held tray exactly when `others` hold a lot that it took back after its release.
+spec fn Assessment.heeds_trays(self, others: [Assessment], until: Minute) -> Bool {
+  if @held_tray is some(held) {
+    is_late(held, @lot, @decision, until)
+      and any other in others { other.name == held and other.status is :hold }
+  } else {
+    every tray: Text {
+      if is_late(tray, @lot, @decision, until) {
+        any other in others { other.name == tray and other.status is not :hold }
       }
     }
+  }
 }
 
 // Whether `found` is the lot's own decision, unless only one of its leftovers' is a rejection.
@@ -124,7 +128,7 @@ spec fn Mission.is_right(self, found: Assessment, until: Minute) -> Bool {
     and allowance.admits_totals(found.worst)
     and @admits_leftovers(allowance, lot, until)
   is_rejected = found.decision?.ruling == :reject
-  is_covered = @is_covered(lot, until, found.worst, found.decision)
+  is_covered = @is_covered(lot, until, found.worst, found.decision) and found.held_tray is none
 
   identical(found.lot, lot)
     and found.allowance == allowance
@@ -147,9 +151,24 @@ spec fn Mission.is_right(self, found: Assessment, until: Minute) -> Bool {
       == (exists and not is_rejected and not is_finished and (is_met or is_covered))
 }
 
-pub fn Mission.assess(self, name: Str, until: Minute) -> Assessment {
+// Whether it's right, and its MKT and its vials' times come from the right minutes too.
+spec fn Mission.is_assessed(self, found: Assessment, until: Minute) -> Bool {
+  @is_right(found, until)
+    and was_averaged(found.total.counted, found.own.mkt)
+    and (found.lot.leftovers_by(until).is_empty()
+      or routes.hides_no_time(
+        found.worst,
+        routes.stages_of(@tracking.packing, found.name, until),
+        @tracking,
+        found.allowance.hot_above,
+      ))
+}
+
+// `verdicts` has to have each lot that this one took back after its release.
+fn Mission.judge(self, name: Str, until: Minute, verdicts: Verdicts) -> Assessment {
   claim result.name == name and @is_right(result, until)
   claim was_averaged(result.total.counted, result.own.mkt)
+  claim is_held_tray(result.held_tray, result.lot, result.decision, until, verdicts)
 
   // Whatever C answers, nobody is told to use a lot that's known to have frozen or overheated.
   claim if result.status is :usable {
@@ -277,7 +296,8 @@ pub fn Mission.assess(self, name: Str, until: Minute) -> Assessment {
     @left_by_release(decision, lot, until, readings, worst) else concerns
   }
 
-  status = status_of(lot, concerns, uncovered, decision, until)
+  held_tray = first_held_tray(lot, decision, until, verdicts)
+  status = status_of(lot, concerns, uncovered.is_empty() and held_tray is none, decision, until)
   Assessment {
     name,
     lot,
@@ -290,6 +310,7 @@ pub fn Mission.assess(self, name: Str, until: Minute) -> Assessment {
     concerns,
     uncovered,
     decision,
+    held_tray,
     status,
   }
 }
@@ -323,59 +344,59 @@ fn Mission.left_by_release(
   product = @allowances[lot.product]
   end = lot.end_by(until)
   released = min(minute, end)  // A lot may be released after it's finished.
-  var later = @tracking.measure_between(lot, released, end)
-
-  // The pharmacist didn't see what came back since, so its own release has to cover it too.
-  spec own = later
-  late = lot.leftovers_by(until).filter(name => lot.leftovers[name].minute > minute)
-  for index, name in late {
-    invariant product.admits_all(later)
-      == (product.admits_all(own)
-        and every done in late[..index] { @came_excused(done, product, decision, until) })
-
-    later.feel_extremes(@unreleased(name, product, decision, until))
-  }
-
+  later = @tracking.measure_between(lot, released, end)
   product.uncovered(limits.applied_to(product), readings, later, totals)
 }
 
-// The readings of a returned lot that its own decision doesn't cover. If that's the very `release`
-// of the lot that it's now in, they were one lot until it was split off, so that part is left out.
-fn Mission.unreleased(
-  self,
-  name: Str,
-  product: Allowance,
-  release: Decision?,
+// Whether `found` is a late tray that's held, or is none and no late tray is.
+spec fn is_held_tray(
+  found: Text?,
+  lot: Lot,
+  decision: Decision?,
   until: Minute,
-) -> Exposure {
-  claim product.admits_all(result) == @came_excused(name, product, release, until)
+  verdicts: Verdicts,
+) -> Bool {
+  if found is some(held) {
+    is_late(held, lot, decision, until) and verdicts.get(held) == :hold
+  } else {
+    every tray: Text {
+      if is_late(tray, lot, decision, until) {
+        verdicts.get(tray) is some(status) and status is not :hold
+      }
+    }
+  }
+}
 
-  lot = @tracking.packing.lots[name]
-  end = lot.end_by(until)
-  own = @decisions.at(name, until)
-  if own == release { return @tracking.measure_between(lot, lot.created, end) }
-  some(Decision { minute, ruling: :release(limits), .. }) =
-    own else return @tracking.measure_between(lot, lot.start, end)
+// A release can't speak for what came back after it, so each such tray's own verdict counts.
+fn first_held_tray(lot: Lot, decision: Decision?, until: Minute, verdicts: Verdicts) -> Text? {
+  claim is_held_tray(result, lot, decision, until, verdicts)
 
-  released = min(minute, end)
-  earlier = @tracking.measure_between(lot, lot.start, released)
-  var later = @tracking.measure_between(lot, released, end)
-  product.add_excess(limits.applied_to(product), earlier, edit later)
-  later
+  held = late_trays(lot, decision, until).filter(tray => verdicts[tray] is :hold)
+  held.min_by(tray => (lot.leftovers[tray].minute, tray))
+}
+
+fn late_trays(lot: Lot, decision: Decision?, until: Minute) -> List<Text> {
+  claim every tray: Text { result.has(tray) == is_late(tray, lot, decision, until) }
+
+  some(Decision { minute, ruling: :release(_), .. }) = decision else return []
+  lot.leftovers_by(until)
+    .filter(tray => lot.leftovers[tray].is_direct and lot.leftovers[tray].minute > minute)
 }
 
 // A finished lot can be held too, since it may have reached patients.
 fn status_of(
   lot: Lot,
   concerns: [Concern],
-  uncovered: [Concern],
+  is_covered: Bool,
   decision: Decision?,
   until: Minute,
 ) -> Status {
   if lot.created > until { return :upcoming }
   if decision?.ruling == :reject { return :rejected }
-  if not uncovered.is_empty() { return :hold }
-  if not concerns.is_empty() { return :released }
+  if not concerns.is_empty() {
+    return if is_covered { :released } else { :hold }
+  }
+
   if lot.finished_by(until) is none { :usable } else { :finished }
 }
 
@@ -413,40 +434,92 @@ spec fn Assessment.may_precede(self, other: Assessment) -> Bool {
   }
 }
 
-// Assesses every lot. They're grouped by product, each in the order that its lots should be used.
-pub fn Mission.review(self, until: Minute) -> List<Assessment> {
-  claim is_permutation(result.map(each => each.name), @tracking.packing.lots.keys())
-  claim every each in result { @is_right(each, until) }
-  claim every each in result { was_averaged(each.total.counted, each.own.mkt) }
-  claim every each in result {
-    each.lot.leftovers_by(until).is_empty()
-      or routes.hides_no_time(
-        each.worst,
-        routes.stages_of(@tracking.packing, each.name, until),
-        @tracking,
-        each.allowance.hot_above,
-      )
+// A lot's verdict can depend on its trays', so `names` has to list it after them.
+fn Mission.assess_in_order(self, names: [Text], until: Minute) -> List<Assessment> {
+  claim result.map(each => each.name) == names
+  claim every each in result { @is_assessed(each, until) }
+  claim every each in result { each.heeds_trays(result, until) }
+
+  var assessments = List<Assessment>(), verdicts: Verdicts = Map()
+  for index, name in names {
+    invariant assessments.map(each => each.name) == names[..index]
+    invariant every each in assessments { @is_assessed(each, until) }
+    invariant every each in assessments { each.heeds_trays(assessments, until) }
+    invariant every done, status in verdicts {
+      any each in assessments { each.name == done and each.status == status }
+    }
+
+    assessment = @judge(name, until, verdicts)
+    verdicts[name] = assessment.status
+    assessments.push(assessment)
   }
 
-  // Returning a held lot never leaves its carton offered on a release from an earlier minute.
-  claim every carton in result, tray in result {
-    if carton.status is :released
-        and tray.status is :hold
-        and carton.lot.took_back(tray.name) is some(returned) {
-      carton.decision is some(release) and release.minute >= returned
+  assessments
+}
+
+// Assesses one lot, and no others unless its verdict depends on them.
+pub fn Mission.assess(self, name: Str, until: Minute) -> Assessment {
+  claim result.name == name and @is_assessed(result, until)
+  claim any Mission.assess_in_order(_, _, _) returned others {
+    result.heeds_trays(others, until) and every each in others {
+      @is_assessed(each, until) and each.heeds_trays(others, until)
     }
   }
 
+  lot = @tracking.packing.lots[name]
+  has_late_trays = not late_trays(lot, @decisions.at(name, until), until).is_empty()
+  trays: List<Text> = if has_late_trays { lot.leftovers_by(until) } else { [] }
+  @assess_in_order(trays + [copy name], until)[trays.size]
+}
+
+// Returning a held lot never leaves its carton offered on a release from an earlier minute.
+spec fn clears_no_held_tray(all: [Assessment], until: Minute) -> Bool {
+  every carton in all, tray in all {
+    if carton.status is :released
+        and tray.status is :hold
+        and carton.lot.took_back(tray.name) is some(returned)
+        and returned <= until {
+      carton.decision is some(release) and release.minute >= returned
+    }
+  }
+}
+
+proof fn one_verdict_each(all: [Assessment], lots: Map<Text, Lot>, until: Minute) {
+  require is_permutation(all.map(each => each.name), lots.keys())
+  require every each in all { each.heeds_trays(all, until) }
+  require every each in all {
+    if each.status is :released {
+      each.held_tray is none and each.decision?.ruling is some(:release(_))
+    }
+  }
+
+  claim clears_no_held_tray(all, until)
+
+  prove every i in 0..all.size, j in 0..i {
+    all.map(each => each.name)[i] != all.map(each => each.name)[j]
+  }
+}
+
+// Assesses every lot. They're grouped by product, each in the order that its lots should be used.
+pub fn Mission.review(self, until: Minute) -> List<Assessment> {
+  claim is_permutation(result.map(each => each.name), @tracking.packing.lots.keys())
+  claim every each in result { @is_assessed(each, until) }
+  claim every each in result { each.heeds_trays(result, until) }
+  claim clears_no_held_tray(result, until)
   claim every i in 0..result.size, j in 0..i {
     if result[j].lot.product == result[i].lot.product { result[j].may_precede(result[i]) }
   }
 
-  var assessments = @tracking.packing.lots.keys().map(name => @assess(name, until))
+  // A lot has all of its trays' leftovers and the trays too, so this puts it after them.
+  lots = @tracking.packing.lots
+  names = lots.keys().sorted_by(name => lots[name].leftovers.size)
+  var assessments = @assess_in_order(names, until)
   assessments.sort_by(each => {
     // With no log, assume the worst.
     warmth = each.worst.mkt.map(mkt => mkt.units) else Int.max_value()
     (each.lot.product, each.status is not :released, -each.worst_case(), -warmth, each.name)
   })
 
+  proof one_verdict_each(assessments, lots, until)
   assessments
 }
