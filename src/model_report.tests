@@ -34,7 +34,9 @@ pub fn journey(world: World, until: Int, lot: ModelLot) -> Text {
   }
 
   alone = ModelLot { ..lot.undecided(), others: [] }
-  if cells(lot) != cells(alone) or reasons(lot.undecided()) != reasons(alone) {
+  if cells(lot) != cells(alone)
+      or reasons(lot.undecided()) != reasons(alone)
+      or remarks(lot).contains("has leftovers from") {
     names = lot.leftovers.map(each => each.name).sorted().join(", ")
     text += "Its exposure includes that of the leftovers from {names}, which these legs leave out.\n"
   }
@@ -216,6 +218,10 @@ fn reasons(lot: ModelLot) -> Text {
 
   if lot.mkt_in_hundredths() is some(mkt) and lot.is_mkt_too_high() {
     text += "  - MKT of {degrees(mkt)}, over the {degrees(limits.max_mkt / 10)} allowed\n"
+  }
+
+  if lot.late_held_trays().first() is some(tray) {
+    text += "  - has leftovers from {tray}, which is held\n"
   }
 
   text

@@ -455,15 +455,22 @@ fn effects_of_trays(lot: ModelLot, lots: [ModelLot]) -> List<Text> {
   effects
 }
 
-test "a released carton has the model's verdict, whatever its trays' are" {
+test "a released carton has the model's verdict and reasons, whatever its trays' are" {
   set_time_limit(120s)
   var effects = Map<Text, Int>()
   for seed in 0..400 {
     world = World.with_hot_carton(seed)
     until = 20 + seed % 5
     expected = world.lots_at(until)
-    actual = records_of(world, seed).read().review(until)
+    mission = records_of(world, seed).read()
+    actual = mission.review(until)
     expect_same(actual, expected)
+    expect model_report.summary(world, until).ends_with(report.summary(actual))
+    for lot in expected {
+      expect model_report.journey(world, until, lot)
+        .ends_with(report.journey(mission, mission.assess(lot.name, until), until))
+    }
+
     for effect in expected.flat_map(lot => effects_of_trays(lot, expected)) {
       effects.increment(effect)
     }
