@@ -125,7 +125,8 @@ Nobody can tell a returned lot's vials, its leftovers, from the rest of the cart
 - A tray's release doesn't pass to the carton. The carton's release, its own or inherited, has to accept its figures and all its leftovers' readings.
 - Even then, the carton is held if a lot that was returned directly to it after that release's minute is held at the review, for any reason. Releasing that tray can end the hold, even afterward, and so can releasing the carton in the return's minute or later. A carton that's rejected, or within its allowances, stays so.
 - A lot that came back inside another gets no such check of its own: the verdict of the one that brought it counts. A lot that's split from the carton after a return is judged as if it had taken that return itself.
-- `--lot` shows the carton's own legs, and names its leftovers if they add to its figures or reasons.
+- A carton that's held for such a tray says `has leftovers from B, which is held`, after any other reasons. If there are several, it names the one with the earliest minute of return, and then the first by name.
+- `--lot` shows the carton's own legs, and names its leftovers if they add to its figures or reasons, or one of them holds it.
 
 [NOTES.md](NOTES.md) has the finer rules.
 

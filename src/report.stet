@@ -130,12 +130,21 @@ fn totals(listed: [Assessment]) -> Body {
 fn reasons(assessment: Assessment) -> Text {
   listed = if assessment.status is :hold { assessment.uncovered } else { assessment.concerns }
   var lines = listed.map(concern => explain(concern, assessment.allowance))
+  if holding_tray(assessment) is some(tray) {
+    lines.push("has leftovers from {tray}, which is held")
+  }
+
   if assessment.status is :hold | :rejected | :released and assessment.decision is some(decision) {
     lines.push(describe(decision, assessment.status))
   }
 
   if ending(assessment) is some(line) { lines.push(line) }
   lines.map(line => "\n  - {line}").join("")
+}
+
+// A held tray doesn't hold a carton that's within its allowances.
+fn holding_tray(assessment: Assessment) -> Text? {
+  if assessment.status is :hold { assessment.held_tray } else { none }
 }
 
 // How a lot's journey ended, unless it was simply finished within its allowances.
@@ -262,7 +271,8 @@ fn leftovers(assessment: Assessment, until: Minute) -> Text {
   Assessment { lot, allowance, total, own, worst, readings, concerns, .. } = assessment
   if worst == own
       and readings.extremes == total.extremes
-      and concerns == allowance.concerns(total, own) {
+      and concerns == allowance.concerns(total, own)
+      and holding_tray(assessment) is none {
     return ""
   }
 
