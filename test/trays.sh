@@ -34,7 +34,7 @@ plan() {
   }
   {
     for (n = 0; n < cartons; n++) {
-      carton = "A" n
+      carton = n in name ? name[n] : "A" n
       tray = "B" n "-" NR
       if (NR == 1) pack("00:00", "receive," carton "," (released ? "sun" : "store") ",drug,")
       if (NR == 1 && released) { pack("00:10", "move," carton ",store,,"); release("01:00", carton) }
@@ -42,7 +42,20 @@ plan() {
 
       pack("08:00", "split," tray ",theatre,," carton)
       if (released && NR % 2 == 0) release("10:00", tray)
-      pack("18:00", ending "," tray ",,,")
+      if (habit == "moved") pack("07:00", "move," carton "," (NR % 2 ? "store" : "theatre") ",,")
+      if (habit == "rereleased") release("19:00", carton)
+      if (habit == "nested" && NR % 3 == 0) {
+        pack("11:00", "split," tray "x,store,," tray)
+        pack("12:00", "return," tray "x,,,")
+      }
+
+      if (habit != "overnight" || NR == 84) pack("18:00", ending "," tray ",,,")
+      if (habit == "overnight" && NR > 1) pack("18:00", ending ",B" n "-" NR - 1 ",,,")
+      if (habit == "relabeled") {
+        name[n] = "A" n "-" NR
+        pack("20:00", "split," name[n] ",store,," carton)
+        pack("20:00", "finish," carton ",,,")
+      }
     }
   }' "$@" ../days
 }
@@ -69,3 +82,11 @@ is_quick cartons=24 ending=return released=1
 has_lines 2040 ' 0m of 2h +10m of 2h +[0-9.]+ +20.00 to 43.00$'
 has_lines 1032 '^  - covered by the release of A'
 has_lines 1008 '^  - covered by the release of B'
+
+# However lots come to share a past, it costs about as little.
+for habit in moved rereleased nested overnight relabeled; do
+  for size in "cartons=80 ending=finish" "cartons=24 ending=return"; do
+    is_quick $size released=1 habit=$habit
+    has_lines "$(grep -cE ',(receive|split),' packing.csv)" '^  - covered by the release of '
+  done
+done
