@@ -212,19 +212,76 @@ pub spec fn Tracking.minutes_between(self, lot: Lot, from: Int, until: Int) -> [
   range_list(from, until).map(minute => @temperature(@packing.whereabouts(lot, minute), minute))
 }
 
-// Measures a part of a lot's journey, as if the journey began at `from`.
-pub fn Tracking.measure_between(self, lot: Lot, from: Minute, until: Minute) -> Exposure {
-  require lot.start <= from <= until
-  claim result.counted == @minutes_between(lot, from, until)
+// Whether `total` has just the minutes and readings of a part of a lot's journey.
+pub spec fn Tracking.is_measured(self, total: Exposure, lot: Lot, from: Int, until: Int) -> Bool {
+  total.counted == @minutes_between(lot, from, until)
+    and (every reading: Extremes {
+      total.felt.has(reading)
+        == any minute in from..until { @shows(@packing.whereabouts(lot, minute), minute, reading) }
+    })
+    and every outer: OuterReading {
+      total.outside.readings.has(outer) == any minute in from..until {
+        @shows_outside(@packing.whereabouts(lot, minute), minute, outer)
+      }
+    }
+}
+
+// Adds a lot's minutes from `from` to `until` to what has been measured before them.
+pub fn Tracking.carry_on(self, lot: Lot, from: Minute, until: Minute, edit total: Exposure) {
+  require from <= until
+  claim every first: Minute {
+    if first <= from and @is_measured(old total, lot, first, from) {
+      @is_measured(total, lot, first, until)
+    }
+  }
+
+  var minute = from
+  while minute < until {
+    invariant from <= minute <= until
+    invariant every first: Minute {
+      if first <= from and @is_measured(old total, lot, first, from) {
+        @is_measured(total, lot, first, minute)
+      }
+    }
+
+    leg = @packing.leg(lot, minute, until)
+    @count_leg(leg, edit total)
+    minute = leg.until
+  }
+}
+
+pub proof fn measured_before_split(
+  tracking: Tracking,
+  total: Exposure,
+  lot: Lot,
+  source: Lot,
+  from: Int,
+  until: Int,
+) {
+  require lot.began_as(source), until <= lot.created
+  require tracking.is_measured(total, source, from, until)
+  claim tracking.is_measured(total, lot, from, until)
+
+  prove every minute in from..until {
+    tracking.packing.whereabouts(lot, minute) == tracking.packing.whereabouts(source, minute)
+  }
+}
+
+pub proof fn measured_extremes(
+  tracking: Tracking,
+  total: Exposure,
+  lot: Lot,
+  from: Int,
+  until: Int,
+) {
+  require tracking.is_measured(total, lot, from, until)
   claim every reading: Extremes {
-    result.checks(reading) == any minute in from..until { @checks(lot, minute, reading) }
+    total.checks(reading) == any minute in from..until { tracking.checks(lot, minute, reading) }
   }
 
   claim every low: Celsius, high: Celsius {
-    result.is_between(low, high) == @stays_between(lot, from, until, low, high)
+    total.is_between(low, high) == tracking.stays_between(lot, from, until, low, high)
   }
-
-  @measure(@legs(Lot { ..lot, start: from, leftovers: Map() }, until))
 }
 
 // Whether the readings that count for some of a lot's minutes all lie from `low` to `high`.
@@ -276,33 +333,6 @@ pub spec fn Tracking.has_extremes(self, found: Exposure, lot: Lot, until: Minute
   }
 }
 
-// The extremes of a lot's own journey, `total`, and of its leftovers' while they were away.
-pub fn Tracking.readings(self, lot: Lot, total: Exposure, until: Minute) -> Exposure {
-  proved require @is_all_felt(total.felt, lot, lot.end_by(until)),
-    @is_all_outside(total.outside.readings, lot, lot.end_by(until))
-  claim @has_extremes(result, lot, until)
-  claim every low: Celsius, high: Celsius {
-    result.is_between(low, high)
-      == (total.is_between(low, high) and @are_leftovers_between(lot, until, low, high))
-  }
-
-  var found = Exposure.new()
-  found.feel_extremes(total)
-  leftovers = lot.leftovers_by(until)
-  for index, name in leftovers {
-    invariant every low: Celsius, high: Celsius {
-      found.is_between(low, high)
-        == (total.is_between(low, high)
-          and every done in leftovers[..index] { @was_away_between(done, until, low, high) })
-    }
-
-    returned = @packing.lots[name]
-    found.feel_extremes(@measure_between(returned, returned.created, returned.end_by(until)))
-  }
-
-  found
-}
-
 // Whether `after` has the outer readings of `before`, and just those of these minutes as well.
 spec fn Tracking.adds_outside(
   self,
@@ -339,7 +369,7 @@ fn Tracking.count_leg(self, leg: Leg, edit total: Exposure) {
   }
 
   log = @logs[logger]
-  var minute = leg.from
+  var minute = leg.from, next: Size = 0
   while minute < leg.until {
     invariant total.counted
       == old total.counted
@@ -353,7 +383,7 @@ fn Tracking.count_leg(self, leg: Leg, edit total: Exposure) {
 
     invariant @adds_outside(old total, total, leg.places, leg.from, minute)
 
-    (temperature, until) = log.stretch(minute, leg.until)
+    (temperature, until) = log.next_stretch(minute, leg.until, edit next)
     total.add(temperature, until - minute)
     if temperature is none {
       // The following minute counts too, unless the logger has resumed by then.

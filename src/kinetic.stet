@@ -57,7 +57,7 @@ pub fn mean(minutes_at: MinutesByTemperature) -> Celsius? {
 
 // How much each part of a journey ages a product, in minutes at the hottest temperature of them
 // all. The more that some parts age it for each of their minutes, the higher their mean.
-pub fn aging(parts: [MinutesByTemperature]) -> List<F64> {
+pub fn aging(parts: [read MinutesByTemperature]) -> List<F64> {
   var seen = Set<Celsius>()
   for part in parts { seen.extend(part.keys()) }
   temperatures = seen.keys()

@@ -28,6 +28,7 @@ pub data Arrival {
 pub data Lot {
   product: Text,
   parent: Text?,
+  family: Size,     // shared by a received lot and all that descend from it
   start: Minute,    // when its journey began, which for a split lot is when its parent's did
   created: Minute,  // when it was received or split off
   finished: Minute?,
@@ -74,6 +75,17 @@ pub type Packing {
   pub readonly latest: Minute?,
 }
   claim every name, lot in @lots { lot.parent != name }
+  claim every _, lot in @lots { @latest is some(latest) and lot.created <= latest }
+  claim every _, lot in @lots {
+    if lot.parent is some(parent) { @lots.get(parent) is some(source) and lot.began_as(source) }
+  }
+
+// Whether a lot was wherever `source` was, until it was split off.
+pub spec fn Lot.began_as(self, source: Lot) -> Bool {
+  every past: Int {
+    past >= @created or @inside.at(past) == source.inside.at(past)
+  }
+}
 
 pub type Conflict =
   | name_taken(Text)
@@ -278,6 +290,7 @@ pub fn Packing.apply(edit self, event: Event) {
   claim if succeeds and event.action is :receive(_, _) { @lots[event.item].start == event.minute }
 
   Event { minute, item, action } = event
+  @latest = minute
   match action {
     :receive(product, into) => @receive(item, product, into, minute)
     :split(parent, into) => @split(item, parent, into, minute)
@@ -287,24 +300,38 @@ pub fn Packing.apply(edit self, event: Event) {
     :finish => @finish(item, minute)
     :return_to_parent => @return_to_parent(item, minute)
   }
-
-  @latest = minute
 }
 
 fn Packing.receive(edit self, name: Str, product: Str, into: Str, minute: Minute) {
+  proved require @latest == minute
+
   inside = timeline.empty<Text>()
-  lot = Lot { product, parent: none, start: minute, created: minute, finished: none, inside }
+  lot = Lot {
+    product,
+    parent: none,
+    family: @lots.size,
+    start: minute,
+    created: minute,
+    finished: none,
+    inside,
+  }
+
   @add_lot(name, lot, into)
 }
 
 // The new lot starts as a copy of its parent, and so has all of its history.
 fn Packing.split(edit self, name: Str, parent: Str, into: Str, minute: Minute) {
+  proved require @latest == minute
+
   @check_in_stock(parent)
   @add_lot(name, Lot { ..@lots[parent], parent, created: minute }, into)
 }
 
 fn Packing.add_lot(edit self, name: Str, take lot: Lot, into: Str) {
-  proved require if lot.parent is some(parent) { @lots.has(parent) }
+  proved require @latest == lot.created
+  proved require if lot.parent is some(parent) {
+    @lots.get(parent) is some(source) and lot.began_as(source)
+  }
 
   if @lots.has(name) or @places.has(name) { fail Conflict.name_taken(name) }
   @check_place(into)
@@ -313,6 +340,8 @@ fn Packing.add_lot(edit self, name: Str, take lot: Lot, into: Str) {
 }
 
 fn Packing.move_lot(edit self, name: Str, into: Str, minute: Minute) {
+  proved require @latest == minute
+
   @check_in_stock(name)
   @check_place(into)
   record_move(edit @lots[name].inside, name, into, minute)

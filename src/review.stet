@@ -8,6 +8,7 @@ import ./journey { Tracking }
 import ./minutes { Minute, Minutes }
 import ./packing { Lot }
 import ./routes
+import ./survey { Survey }
 import ./temperatures { Celsius, Extremes }
 
 pub data Mission {
@@ -165,7 +166,15 @@ spec fn Mission.is_assessed(self, found: Assessment, until: Minute) -> Bool {
 }
 
 // `verdicts` has to have each lot that this one took back after its release.
-fn Mission.judge(self, name: Str, until: Minute, verdicts: Verdicts) -> Assessment {
+fn Mission.judge(
+  self,
+  name: Str,
+  until: Minute,
+  verdicts: Verdicts,
+  edit survey: Survey,
+) -> Assessment {
+  proved require identical(survey.tracking, @tracking)
+  claim identical(survey.tracking, @tracking)
   claim result.name == name and @is_right(result, until)
   claim was_averaged(result.total.counted, result.own.mkt)
   claim is_held_tray(result.held_tray, result.lot, result.decision, until, verdicts)
@@ -265,7 +274,7 @@ fn Mission.judge(self, name: Str, until: Minute, verdicts: Verdicts) -> Assessme
   allowance = @allowances[lot.product]
   finished = lot.finished_by(until)
   end = finished else until
-  total = @tracking.measure(@tracking.legs(lot, end))
+  total = survey.measure(name, lot.start, max(lot.start, end))
   prove every minute in lot.start..end { @tracking.is_nearest_checked(total, lot, minute) } by {
     journey.nearest_is_checked(@tracking, total, lot, end, minute)
   }
@@ -279,8 +288,8 @@ fn Mission.judge(self, name: Str, until: Minute, verdicts: Verdicts) -> Assessme
   }
 
   own = total.totals(allowance.hot_above)
-  worst = routes.worst(@tracking, name, until, allowance.hot_above, own)
-  readings = @tracking.readings(lot, total, until)
+  worst = routes.worst(edit survey, name, until, allowance.hot_above, own)
+  readings = survey.readings(lot, total, until)
   concerns = allowance.concerns(readings, worst)
   prove allowance.admits_all(readings)
     == (allowance.admits_all(total) and @admits_leftovers(allowance, lot, until))
@@ -293,7 +302,7 @@ fn Mission.judge(self, name: Str, until: Minute, verdicts: Verdicts) -> Assessme
   uncovered = if concerns.is_empty() {
     concerns
   } else {
-    @left_by_release(decision, lot, until, readings, worst) else concerns
+    @left_by_release(decision, name, until, readings, worst, edit survey) else concerns
   }
 
   held_tray = first_held_tray(lot, decision, until, verdicts)
@@ -332,20 +341,30 @@ fn Mission.decision_for(self, name: Str, lot: Lot, until: Minute) -> Decision? {
 fn Mission.left_by_release(
   self,
   decision: Decision?,
-  lot: Lot,
+  name: Str,
   until: Minute,
   readings: Exposure,
   totals: Totals,
+  edit survey: Survey,
 ) -> List<Concern>? {
-  proved require @tracking.has_extremes(readings, lot, until)
-  claim (result is some(left) and left.is_empty()) == @is_covered(lot, until, totals, decision)
+  proved require identical(survey.tracking, @tracking), @tracking.packing.lots.has(name)
+  proved require @tracking.has_extremes(readings, @tracking.packing.lots[name], until)
+  claim identical(survey.tracking, @tracking)
+  claim (result is some(left) and left.is_empty())
+    == @is_covered(@tracking.packing.lots[name], until, totals, decision)
 
   some(Decision { minute, ruling: :release(limits), .. }) = decision else return none
+  lot = @tracking.packing.lots[name]
   product = @allowances[lot.product]
   end = lot.end_by(until)
   released = min(minute, end)  // A lot may be released after it's finished.
-  later = @tracking.measure_between(lot, released, end)
-  product.uncovered(limits.applied_to(product), readings, later, totals)
+  later = survey.measure(name, released, end)
+  accepted = limits.applied_to(product)
+  proof journey.measured_extremes(@tracking, later, lot, released, end)
+  prove accepted.admits_all(readings)
+    == (@tracking.stays_between(lot, lot.start, end, accepted.absolute_min, accepted.absolute_max)
+      and @admits_leftovers(accepted, lot, until))
+  product.uncovered(accepted, readings, later, totals)
 }
 
 // Whether `found` is a late tray that's held, or is none and no late tray is.
@@ -440,8 +459,9 @@ fn Mission.assess_in_order(self, names: [Text], until: Minute) -> List<Assessmen
   claim every each in result { @is_assessed(each, until) }
   claim every each in result { each.heeds_trays(result, until) }
 
-  var assessments = List<Assessment>(), verdicts: Verdicts = Map()
+  var assessments = List<Assessment>(), verdicts: Verdicts = Map(), survey = Survey.new(@tracking)
   for index, name in names {
+    invariant identical(survey.tracking, @tracking)
     invariant assessments.map(each => each.name) == names[..index]
     invariant every each in assessments { @is_assessed(each, until) }
     invariant every each in assessments { each.heeds_trays(assessments, until) }
@@ -449,7 +469,12 @@ fn Mission.assess_in_order(self, names: [Text], until: Minute) -> List<Assessmen
       any each in assessments { each.name == done and each.status == status }
     }
 
-    assessment = @judge(name, until, verdicts)
+    // Families share nothing, so only one at a time is kept in memory.
+    if assessments.last()?.lot.family != @tracking.packing.lots[name].family {
+      survey = Survey.new(@tracking)
+    }
+
+    assessment = @judge(name, until, verdicts, edit survey)
     verdicts[name] = assessment.status
     assessments.push(assessment)
   }
@@ -512,7 +537,7 @@ pub fn Mission.review(self, until: Minute) -> List<Assessment> {
 
   // A lot has all of its trays' leftovers and the trays too, so this puts it after them.
   lots = @tracking.packing.lots
-  names = lots.keys().sorted_by(name => lots[name].leftovers.size)
+  names = lots.keys().sorted_by(name => (lots[name].family, lots[name].leftovers.size))
   var assessments = @assess_in_order(names, until)
   assessments.sort_by(each => {
     // With no log, assume the worst.

@@ -6,6 +6,7 @@ import ./journey { Tracking }
 import ./kinetic { MinutesByTemperature }
 import ./minutes { Minute, Minutes }
 import ./packing { Lot, Packing }
+import ./survey { Survey }
 import ./temperatures { Celsius, Extremes }
 
 // A part of one lot's journey in which it takes nothing back.
@@ -126,7 +127,7 @@ const weight_per_minute = 1_000_000_000.0
 // Routes differ in how many of their minutes are logged, so the one that ages a product most
 // needn't have the highest mean. Each round finds the route that's furthest ahead of the best rate
 // so far, until none is ahead. This is Dinkelbach's method, and takes a few rounds.
-fn highest_mkt(stages: [Stage], parts: [Exposure]) -> Celsius? {
+fn highest_mkt(stages: [Stage], parts: [Frozen<Exposure>]) -> Celsius? {
   aging = kinetic.aging(parts.map(part => part.minutes_at))
   logged = parts.map(part => F64(part.logged()))
   var warmest = List<Size>(), best_rate = 0.0
@@ -173,23 +174,35 @@ pub spec fn hides_no_time(
 
 // Raises each total of a lot's `own` journey to that of the route on which it's highest.
 pub fn worst(
-  tracking: Tracking,
+  edit survey: Survey,
   name: Str,
   until: Minute,
   hot_above: Celsius,
   own: Totals,
 ) -> Totals {
   claim result.is_at_least(own)
-  claim result == own or any each: Text { tracking.packing.lots[name].has_leftover(each, until) }
-  claim tracking.packing.lots[name].leftovers_by(until).is_empty()
-    or hides_no_time(result, stages_of(tracking.packing, name, until), tracking, hot_above)
+  claim identical(survey.tracking, old survey.tracking)
+  claim result == own
+    or any each: Text { survey.tracking.packing.lots[name].has_leftover(each, until) }
+  claim survey.tracking.packing.lots[name].leftovers_by(until).is_empty()
+    or hides_no_time(
+      result,
+      stages_of(survey.tracking.packing, name, until),
+      survey.tracking,
+      hot_above,
+    )
 
+  tracking = survey.tracking
   if tracking.packing.lots[name].leftovers_by(until).is_empty() { return own }
 
   stages = stages_of(tracking.packing, name, until)
-  parts = stages.map(
-    stage => tracking.measure_between(tracking.packing.lots[stage.lot], stage.from, stage.until)
-  )
+  var parts = List<Frozen<Exposure>>()
+  for index, stage in stages {
+    invariant identical(survey.tracking, tracking) and parts.size == index
+    invariant every done in 0..index { parts[done].counted == stages[done].minutes(tracking) }
+
+    parts.push(survey.measure_shared(stage.lot, stage.from, stage.until))
+  }
 
   unknown = parts.map(part => Int(part.unknown))
   hot = parts.map(part => Int(part.minutes_above(hot_above)))

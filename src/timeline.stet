@@ -37,7 +37,28 @@ pub fn Timeline.stretch<T: Copy>(self, from: Minute, limit: Minute) -> (T?, Minu
   claim identical(@at(from), result.0)
   claim every minute in from..result.1 { identical(@at(minute), result.0) }
 
-  next = @changes.partition_point(change => change.from <= from)
+  var next: Size = 0
+  @next_stretch(from, limit, edit next)
+}
+
+// The same, for a walk through time. `next` keeps the walk's place, which saves a search.
+pub fn Timeline.next_stretch<T: Copy>(
+  self,
+  from: Minute,
+  limit: Minute,
+  edit next: Size,
+) -> (T?, Minute) {
+  require from <= limit
+  claim min(from + 1, limit) <= result.1 <= limit
+  claim identical(@at(from), result.0)
+  claim every minute in from..result.1 { identical(@at(minute), result.0) }
+
+  if next + 1 < @changes.size and @changes[next].from <= from < @changes[next + 1].from {
+    next += 1
+  } else {
+    next = @changes.partition_point(change => change.from <= from)
+  }
+
   value = if next > 0 { @changes[next - 1].value } else { none }
   until = if next < @changes.size { min(@changes[next].from, limit) } else { limit }
   (value, until)

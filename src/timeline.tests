@@ -19,3 +19,13 @@ test "setting a value replaces what followed, and keeps what came before" {
   expect line.stretch(10, 99) == (some(1), 20)
   expect line.stretch(20, 99) == (some(4), 99)
 }
+
+test "a walk finds the same stretch, wherever it had got to" {
+  var line = empty<Int>()
+  for value in 1..=3 { line.set(10 * value, value) }
+
+  from: Minute = each(9, 10, 19, 20, 29, 30)
+  var next: Size = each(0..5)
+  expect line.next_stretch(from, 99, edit next).0 == line.value_at(from)
+  expect next == from / 10
+}
