@@ -1,10 +1,7 @@
 # Notes
 
 ## Open questions
-The ticket on returns doesn't say what a return does to the lot that takes the vials back. Leaving that lot as it was would offer overheated or rejected vials under its name, against rules 2, 4 and 11. So:
-- Is it right to assume that the same vials went out on every tray? Nothing records which did, so a carton is held after two trays in a row that each had 90 hot minutes, if it's allowed 2h.
-- Should a rejected tray make the whole carton rejected, as it does now, even if it's rejected after its return? If its vials can be told apart, record a `move` and not a `return`.
-- Should a tray's release pass to the carton? It doesn't now, so the carton needs its own.
+None.
 
 ## Rules that must always hold
 1. Every minute of a lot's journey is counted exactly once, as logged or unknown. A reading from further out never turns an unknown minute into a logged one.
@@ -37,10 +34,11 @@ The ticket on returns doesn't say what a return does to the lot that takes the v
 - Rows dated after `--until` are checked but not counted. The report says so if the packing history or the decisions have any. A lot that doesn't exist yet is listed as such, whatever it's going to inherit.
 - A quoted cell may have line breaks, unless its row also has enough quoted commas to hide another row. That's refused, since two stray quotes look the same.
 - A packing history with no lots is refused.
+- Stray CSV files are refused before any file is read, and all are named at once. A folder or a link with such a name counts too, and a mission's folder that can't be listed is refused.
 - Anything in logs/ that's neither hidden nor a log, such as a folder, is refused.
 - A lot can be decided in the very minute that it's received or split off, whatever the seconds. That replaces a release that it inherits in that minute, and is refused if it inherits a rejection.
 - A release's limit may equal the product's, and its `max_mkt` needn't lie within the absolute limits.
-- A held lot that has a release lists its uncovered reasons, and then the release. A rejected or released lot lists all its reasons, and then the decision. Either way, the line names the lot in the decision's row, which may be an ancestor, or a rejected lot whose leftovers it has. Its own or inherited rejection comes first, then the earliest, and then the first by name.
+- A held lot that has a release lists its uncovered reasons, then any held tray that it took back after the release, and then the release. One that has no release names no tray. A rejected or released lot lists all its reasons, and then the decision. Either way, the line names the lot in the decision's row, which may be an ancestor, or a rejected lot whose leftovers it has. Its own or inherited rejection comes first, then the earliest, and then the first by name.
 - A finished lot that's held, rejected or released ends with when it was finished. It "may have been used" if it's held, or was finished in a minute before its rejection. A returned lot ends with its return instead, in every section, and never with that warning.
 - A return is never refused for the lot's exposure, or for a decision. A lot that's rejected only for its leftovers can still be decided, though no release helps it.
 - A lot can be returned in the minute that it's split off or moved.

@@ -107,7 +107,7 @@ A lot can be decided from the minute that it's received or split off, even once 
 ## How it decides
 
 - Each minute, a lot has the temperature of the innermost place around it that has a logger. The minute is unknown if there's no such place, or no reading there covers it. Where readings overlap, the minute counts once, at the hottest, and the coldest is still checked against the minimum.
-- A reading in the very minute that a lot leaves a place, is finished or is reviewed adds no time, but counts for its absolute limits and its range.
+- A reading in the very minute that a lot leaves a place, is finished or is reviewed adds no time, but counts for its absolute limits and its range, if it's from where the lot was in the minute before.
 - In an unknown minute, the innermost place around the lot that does have a reading is checked against its absolute limits. So is the following minute, with the same places, unless the silent logger has resumed by then. The minute stays unknown, and these readings change no figure. The reason, such as `was unlogged while room reached 60.00, above the absolute maximum of 40.00`, gives the most extreme one, and the first place by name if they tie. While the lot's own logger covers a minute, places further out count for nothing.
 - Mean kinetic temperature (MKT) is `10000 / -log(mean of exp(-10000 / T))` over the logged minutes, in kelvins, which is the customary activation energy of 83.144 kJ/mol. `exp` and `log` are the GNU C library's, called in a sandbox from [src/glibc.c](src/glibc.c).
 - A decision applies from its minute. Lots that are split off in that minute or later inherit it, through any number of splits. A lot's own latest decision wholly replaces any earlier or inherited one.
@@ -134,9 +134,16 @@ Nobody can tell a returned lot's vials, its leftovers, from the rest of the cart
 
 - Unknown time and hot time have separate allowances. A lot with 2h of each passes a 2h allowance for hot time, if it's allowed 2h unknown.
 - A reading stands for the interval after it. A lot that left in an earlier minute isn't charged with it, since an emptied box often sits open in the sun.
+- A lot can be offered in the very minute that it's put somewhere too hot or too cold. The new place counts only in a review from the next minute on.
+- A logger that drifts by a second can lose a whole minute, since seconds are dropped. With a `logs_every` of `5m`, readings at 00:04:59 and 00:10:00 leave 00:09 unknown. Give such a logger a `logs_every` that's a minute longer.
+- A log that's cut short isn't noticed if its last row still reads, even with no line break after it. A last reading of `45` that's cut to `4` counts as 4 °C.
+- Nor is a packing.csv that's cut short. A last row that splits a lot from `A12`, cut to `A1`, gives it A1's history.
 - MKT is over the whole journey so far, so cool storage can end a hold that was for MKT alone. Holding whenever it was once over would hold any lot that began warm.
 - A lot that stays where a reading is past its product's absolute limit is held again a minute after its release, even if that reading was taken earlier. Move it first.
 - A carton's figures may each come from different vials, and assume that the same vials can go out day after day. To keep a doubtful tray from holding its carton, keep it apart, and record a `move`.
+- A lot that's finished once it's rejected is taken to be discarded, even a tray that was drawn from a rejected carton. It gets no `may have been used`, and doesn't make the exit code 1. A returned tray never gets that warning either, though part of it may have been used.
+- A tray that was split off between its carton's release and its rejection is still offered on that release, with no mention of the rejection. Reject the tray too.
+- A released carton names only its own or inherited release. It doesn't name a tray's release that it depends on, so it can show a reading that its own pharmacist never saw.
 - A returned lot's own verdict stays that of a finished lot. It can still be listed as held once its carton is released, or once cool storage has brought its vials' MKT back within the limit.
 - MKT is rounded to the nearest hundredth before it's compared, so 25.003 passes a limit of 25.
 - Any printable name is allowed, and look-alike letters aren't noticed. A Latin A and a Cyrillic А are different lots. Nothing stops a lot's name from ending in `(released)`.
@@ -152,11 +159,12 @@ The proofs hold for every mission. They start from the rows as the CSV library d
 
 **Records**
 - Every file in logs/ that isn't hidden is read to its end, and so are the other three files and any decisions.csv, each as its own sheet. Only blank rows are skipped.
+- No report is printed unless every visible name directly in the mission's folder that ends in `.csv`, in any mix of capitals, was read.
 - Each product has the limits that its row gives, and each place has its row's interval. There's no place without a row.
 - Every reading counts in its own place's log, for each minute that it covers, whichever file it's in. A minute has exactly the hottest and coldest of the readings that cover it, and is unknown if none does.
 - Packing rows are replayed in the order of their whole times, and those with the very same time keep the order in which they were given to the replay.
 - Every packing row takes effect: a lot is received, split off, finished or returned at the row's minute, and an item stays where it's put until it's next moved. A row changes nothing but its own item and, for a return, which leftovers the parent has. No lot appears, is finished or is returned without one.
-- A returned lot becomes one of its parent's leftovers, and so do any that it had itself. A split lot starts with the leftovers that its parent had then.
+- A returned lot becomes one of its parent's leftovers, and so do any that it had itself, but only it counts as returned directly. A split lot starts with the leftovers and the direct returns that its parent had then.
 - No split, move or return changes a lot's earlier minutes, and a split lot has all of its parent's minutes from before the split.
 - Replaying the packing history refuses a row exactly when it reuses a name, names a lot or place that doesn't exist by then, uses a finished lot, puts an item somewhere twice in a minute, puts a box inside itself, or returns anything but a split lot whose parent is unfinished. No report is printed from records that were refused.
 
@@ -178,7 +186,8 @@ The proofs hold for every mission. They start from the rows as the CSV library d
 - Its own journey is counted and checked in the same way, and its hot time, unknown time and MKT are never below that journey's. That these three figures are those of its worst-off vials is only tested.
 - It's rejected exactly when it or one of its leftovers is, so returning a rejected lot never gets its vials offered.
 - Otherwise it's within its allowances exactly when its product allows those three figures, its own readings, and the readings that its leftovers met while they were away. So without a release, it's never offered if any of them passed an absolute limit.
-- Failing that, it's released exactly when its release covers those figures and readings, and each leftover that reached it after the release is covered too. That leftover's own or inherited release has to cover any of its readings that passed the product's limits. A release of a tray that it came back in doesn't count, which is bug 1 in [REVIEWS.md](REVIEWS.md).
+- Failing that, it's released exactly when its release covers those figures and readings, and no lot that was returned directly to it after the release's minute is held at the review.
+- So returning a held lot never leaves its carton offered on a release from an earlier minute.
 
 **The report**
 - Every lot gets exactly one verdict.
@@ -188,7 +197,7 @@ The proofs hold for every mission. They start from the rows as the CSV library d
 
 ## What's checked at run time
 
-Nothing is proved about C, so each MKT is checked: it can't be above the hottest minute, or below the plain average rounded down to a hundredth. So a lot whose plain average is a hundredth or more over `max_mkt` is never listed as within its allowances. It's also checked that arithmetic doesn't overflow, that packing rows are replayed in order of time, that a lot's product has allowances, that a lot's decisions are worked out after its parent's, that a release which is applied is no stricter than the product's limits and no earlier than the journey, that the parts of a vial's journey are added up in order, and that following boxes outward comes to an end. If a check failed, the program would stop with no report.
+Nothing is proved about C, so each MKT is checked: it can't be above the hottest minute, or below the plain average rounded down to a hundredth. So a lot whose plain average is a hundredth or more over `max_mkt` is never listed as within its allowances. It's also checked that arithmetic doesn't overflow, that packing rows are replayed in order of time, that a lot's product has allowances, that a lot's decisions are worked out after its parent's, that a carton is judged after the trays that it depends on, that a release which is applied is no stricter than the product's limits and no earlier than the journey, that the parts of a vial's journey are added up in order, and that following boxes outward comes to an end. If a check failed, the program would stop with no report.
 
 ## What's only tested
 
@@ -198,8 +207,10 @@ Nothing is proved about C, so each MKT is checked: it can't be above the hottest
 - The MKT's formula and the weight that it gives each minute, within the bounds above.
 - That a lot with leftovers has exactly the highest hot time, unknown time and MKT that any one vial could have. It's proved that none of the journeys that the program considers has more hot or unknown time than the lot is given. Finding those journeys is only tested.
 - Ties in the order of use.
-- The report's headings, its figures, its notes, which reasons it lists and the readings and places that they name, its lines about decisions, leftovers and finished or returned lots, the journey that `--lot` prints, and the exit codes 2 and 3.
+- The report's headings, its figures, its notes, which reasons it lists and the readings and places that they name, which of several held trays it names, its lines about decisions, leftovers and finished or returned lots, the journey that `--lot` prints, and the exit codes 2 and 3.
 
-A separate minute-by-minute model makes random missions with three products, nested boxes whose loggers fall silent, readings at and around the limits, shuffled packing rows that are seconds or less apart, and logs that are shuffled over several files. Each is run with and without a pharmacist's shuffled decisions. Some have trays that go out and come back, and the model then follows every possible vial. The tests compare their reviews at every minute, and the whole printed report, each lot's journey and the exit code at a few. One more mission has 2,000 lots and 1.2 million readings, and takes about 4 seconds and 110 MB. With 167,000 releases it takes about 5 seconds and 150 MB. With 24 cartons that each take back a tray on all 84 days, it takes about 7 seconds and 120 MB.
+A separate minute-by-minute model makes random missions with three products, nested boxes whose loggers fall silent, readings at and around the limits, shuffled packing rows that are seconds or less apart, and logs that are shuffled over several files. Each is run with and without a pharmacist's shuffled decisions. Some have trays that go out and come back, and the model then follows every possible vial. The tests compare their reviews at every minute, and the whole printed report, each lot's journey and the exit code at a few. Other random missions have one overheated carton, with trays within trays and many releases, and are compared at one minute each.
 
-Three unlikely inputs cost far more than their size. Readings that overlap by months are slow: one a minute for 83 days, with a `logs_every` of `90d`, takes 23 seconds. Each split copies its parent's moves, so a chain of 2,000 splits takes 235 MB. And each tray is judged with all that came back before it, so 2,000 trays from a single carton take 10 seconds and 420 MB, or 83 seconds and 490 MB if 24 are out at a time.
+One more mission has 2,000 lots and 1.2 million readings, and takes about 2 seconds and 110 MB. With 167,000 releases it takes about 5 seconds and 150 MB. With 24 cartons that each take back a tray on all 84 days, it takes about 2 seconds and 110 MB. So do 80 such cartons with two loggers that read every minute, or about 8 seconds and 340 MB if the readings are in hundredths of a degree and not tenths.
+
+Three unlikely inputs cost far more than their size. Readings that overlap by months are slow: one a minute for 83 days, with a `logs_every` of `90d`, takes 23 seconds. Each split copies its parent's moves, so a chain of 2,000 splits takes 235 MB. And each tray is judged with all that came back before it, so 2,000 trays from a single carton take 5 to 15 seconds and 400 MB.

@@ -1,5 +1,7 @@
 # Reviews
 
+The three bugs below are fixed, and so are questions 1, 3 and 4. The owner has closed the other questions as built, and README.md gives 2, 5, 7, 8, 10 and 11 among its limits.
+
 ## 2027-01-08, at f98fbac
 
 Three bugs, all with returns. None of them offers a lot that should be held.
