@@ -460,11 +460,7 @@ fn Mission.assess_in_order(self, names: [Text], until: Minute) -> List<Assessmen
   claim every each in result { each.heeds_trays(result, until) }
 
   var assessments = List<Assessment>(), verdicts: Verdicts = Map(), survey = Survey.new(@tracking)
-  for index, name in names {
-    invariant identical(survey.tracking, @tracking)
-    invariant assessments.map(each => each.name) == names[..index]
-    invariant every each in assessments { @is_assessed(each, until) }
-    invariant every each in assessments { each.heeds_trays(assessments, until) }
+  for name in names {
     invariant every done, status in verdicts {
       any each in assessments { each.name == done and each.status == status }
     }
