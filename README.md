@@ -211,6 +211,6 @@ Nothing is proved about C, so each MKT is checked: it can't be above the hottest
 
 A separate minute-by-minute model makes random missions with three products, nested boxes whose loggers fall silent, readings at and around the limits, shuffled packing rows that are seconds or less apart, and logs that are shuffled over several files. Each is run with and without a pharmacist's shuffled decisions. Some have trays that go out and come back, and the model then follows every possible vial. The tests compare their reviews at every minute, and the whole printed report, each lot's journey and the exit code at a few. Other random missions have one overheated carton, with trays within trays and many releases, and are compared at one minute each.
 
-One more mission has 2,000 lots and 1.2 million readings, and takes about 2 seconds and 110 MB. With 167,000 releases it takes about 5 seconds and 150 MB. With 24 cartons that each take back a tray on all 84 days, it takes about 2 seconds and 110 MB. So do 80 such cartons with two loggers that read every minute, or about 8 seconds and 340 MB if the readings are in hundredths of a degree and not tenths.
+One more mission has 2,000 lots and 1.2 million readings, and takes about 2 seconds and 110 MB. With 167,000 releases it takes about 5 seconds and 150 MB. With 24 cartons that each take back a tray on all 84 days, it takes about 2 seconds and 110 MB. So do 80 such cartons with two loggers that read every minute, or 8 to 18 seconds and 340 MB if the readings are in hundredths of a degree and not tenths.
 
 Three unlikely inputs cost far more than their size. Readings that overlap by months are slow: one a minute for 83 days, with a `logs_every` of `90d`, takes 23 seconds. Each split copies its parent's moves, so a chain of 2,000 splits takes 235 MB. And each tray is judged with all that came back before it, so 2,000 trays from a single carton take 5 to 15 seconds and 400 MB.
