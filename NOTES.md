@@ -1,25 +1,15 @@
 # Notes
 
-## Open questions
-None.
-
 ## Rules that must always hold
 1. Every minute of a lot's journey is counted exactly once, as logged or unknown. A reading from further out never turns an unknown minute into a logged one.
-2. Splitting, repacking or returning a lot never resets its exposure.
-3. A lot with too much unknown time or a broken absolute limit is held, whatever its average, unless a pharmacist has rejected it or a release covers that.
-4. A lot is listed as within its allowances exactly when it meets all of its product's and isn't rejected, and a held lot is never offered for use.
-5. A cooler reading never hides a hotter one.
-6. Mean kinetic temperature gives heat extra weight: it's never below the plain average, or above the hottest minute.
-7. No lot is left out of the report, and no report is made from records that contradict each other.
-8. A lot is held if, while its logger was silent, the nearest reading around it passed one of its absolute limits, unless it's rejected or a release covers that reading.
+2. No split, repacking, return or decision resets a lot's exposure, and no decision changes its figures.
+3. A cooler reading never hides a hotter one.
+4. Mean kinetic temperature gives heat extra weight: it's never below the plain average, or above the hottest minute.
+5. A lot is listed as within its allowances exactly when it meets all of its product's and isn't rejected. Whatever its average, it fails them if it has too much unknown time or passed an absolute limit, even if only the nearest reading around its silent logger did. A lot that fails them is held, unless it's rejected or a release covers that.
+6. A release excuses only what it states. Exposure beyond that holds the lot, even from a log that's added later, and returning a held lot never leaves its carton offered on a release from an earlier minute.
+7. A held, returned or rejected lot is never offered for use. Nor is anything that's split from a rejected lot from then on, and nor are their vials once they've been returned to another lot.
+8. No lot is left out of the report, and no report is made from records that contradict each other, or while a visible CSV file directly in the mission's folder goes unread.
 9. Except between rows with the very same time, the packing rows' order never changes the report, or whether it's refused.
-10. A release excuses only what it states. Exposure beyond that holds the lot, even from a log that's added later.
-11. A rejected lot, and anything split from it from then on, is never offered for use, even as part of a lot that it was returned to.
-12. No decision resets exposure or changes a lot's figures, and a lot that passed a product's limit is never listed as within its allowances.
-13. Once a lot is returned, USE FIRST never names it.
-14. The rules on returns change neither the report nor the exit code of a mission that has none.
-15. No report is made while a visible CSV file directly in the mission's folder goes unread.
-16. Returning a held lot never leaves its carton offered on a release from an earlier minute.
 
 ## Other rules
 - Seconds only order the packing rows, and are otherwise dropped, even from `--until`. A journey includes the minute in which it starts, and not the one in which it's finished or the one that `--until` names. The minute of a move belongs to the new place.
