@@ -3,27 +3,12 @@ import random
 import server/scenarios { CommandResult, read_file, run_command, start_command, write_file }
 import ./model { World }
 import ./model_report { stamp }
+import ./scenes/helpers {
+  Day, add_row, at_nine, expected_summary, figures, hourly, offered, on_arrival, operating_day,
+  refusal, verdict, with_example,
+}
 
-const example = embed "../example/"
-const expected_summary: Str = embed "../test/expected/summary.txt"
 const expected_journey: Str = embed "../test/expected/journey.txt"
-const on_arrival = "m --until 2027-01-06T15:00+03:00"
-
-fn with_example(scene: fn()) {
-  scenarios.run(main, autostart: false, () => {
-    for (name, contents) in example { write_file("m/{name}", contents) }
-    scene()
-  })
-}
-
-fn add_row(path: Str, row: Str) {
-  before = read_file(path) else panic("the example has that file")
-  write_file(path, "{before}{row}\n")
-}
-
-fn refusal(message: Str) -> CommandResult {
-  CommandResult { exit_code: 2, stderr: "heat-budget: {message}\n" }
-}
 
 test "the example's review" with scenarios {
   with_example(() => {
@@ -231,42 +216,6 @@ test "with --lot, each lot has the model's journey and exit code" (seed: Int) wi
       expect result.exit_code == lot.exit_code()
     }
   })
-}
-
-// A mission that carries propofol on 2027-01-04. Its rows leave out the date.
-data Day {
-  places: List<Text>,
-  packing: List<Text>,
-  readings: List<Text>,
-  limits: Text = "2,40,25,2h,25,4h",
-  decisions: List<Text> = [],
-}
-
-// A place's readings on the hour, from the hour `first` on.
-fn hourly(place: Str, first: Int, celsius: Str) -> List<Text> {
-  values = celsius.words().list()
-  List.filled_by(values.size, index => "{(first + index).zero_pad(2)}:00Z,{place},{values[index]}")
-}
-
-fn dated(rows: [Text]) -> Text { rows.map(row => "2027-01-04T{row}\n").join("") }
-
-fn Day.play(self, scene: fn()) {
-  columns = "product,absolute_min,absolute_max,hot_above,max_hot_time,max_mkt,max_unknown_time"
-  scenarios.run(main, autostart: false, () => {
-    write_file("m/allowances.csv", "{columns}\npropofol,{@limits}\n")
-    write_file("m/places.csv", "place,logs_every\n{@places.join("\n")}\n")
-    write_file("m/packing.csv", "time,action,item,into,product,from\n{dated(@packing)}")
-    write_file("m/logs/all.csv", "time,place,celsius\n{dated(@readings)}")
-    if @decisions.size > 0 {
-      write_file("m/decisions.csv", "{model.decision_columns}\n{dated(@decisions)}")
-    }
-
-    scene()
-  })
-}
-
-fn verdict(exit_code: u8, printed: Str) -> CommandResult {
-  CommandResult { exit_code, stdout: "{printed}\n" }
 }
 
 test "a lot is held if its room passes a limit while its logger is silent" with scenarios {
@@ -1081,25 +1030,6 @@ test "a returned lot can't be moved" with scenarios {
   })
 }
 
-// The carton A is in a store that stays at 20 °C. The theatre's readings begin at 01:00.
-fn operating_day(theatre: Str, packing: [Text], decisions: [Text] = []) -> Day {
-  Day {
-    limits: "2,40,25,2h,35,1h",
-    places: ["store,1h", "theatre,1h", "bag,1h", "cart,"],
-    packing: [copy "00:00Z,receive,A,store,propofol,", "00:00Z,move,bag,theatre,,"] + packing,
-    readings: hourly("store", 0, "20 ".repeat(10)) + hourly("theatre", 1, theatre),
-    decisions,
-  }
-}
-
-const at_nine = "m --until 2027-01-04T09:00Z"
-
-// The last line of the review at 09:00.
-fn offered() -> Text {
-  lines = run_command(at_nine).stdout.lines().map(line => copy line)
-  lines[lines.size - 1]
-}
-
 test "a rejected tray rejects its carton, even if it's rejected after the return" with scenarios {
   time = each("01:30Z", "04:00Z")
   day = operating_day(
@@ -1177,12 +1107,6 @@ test "a held tray can't pass under a release that its carton got while it was ou
     add_row("m/decisions.csv", "2027-01-04T05:00Z,{each("A", "B")},release,Ann,,41,,,")
     expect offered() == "propofol: A (released)"
   })
-}
-
-// The figures in a lot's row at 09:00.
-fn figures(lot: Str) -> Text {
-  printed = run_command("{at_nine} --lot {lot}").stdout
-  printed.lines()[5].words().list()[2..].join(" ")
 }
 
 test "the times of trays add up if the same vials may have been on both" with scenarios {
