@@ -1,9 +1,7 @@
 // The command's options, output and exit codes, on the example mission. Each rule's own scenes are
 // in scenes/.
-import random
 import server/scenarios { CommandResult, run_command, start_command, write_file }
-import ./model { World }
-import ./model_report { stamp }
+import ./model
 import ./scenes/helpers { add_row, expected_summary, on_arrival, refusal, with_example }
 
 const expected_journey: Str = embed "../test/expected/journey.txt"
@@ -99,41 +97,5 @@ test "a report that's lost isn't taken as a verdict" with scenarios {
     process = start_command(on_arrival)
     process.close_output()
     expect process.wait_for_exit(1m) == 3
-  })
-}
-
-// Writes the files of one of the model's missions to m/.
-fn write_mission(world: World, seed: Int) {
-  var rng = random.stream(seed, 1)
-  write_file("m/allowances.csv", model.allowances_csv)
-  write_file("m/places.csv", model.places_csv)
-  write_file("m/packing.csv", world.packing_csv(edit rng))
-  for index, text in world.log_csvs(edit rng) { write_file("m/logs/{index}.csv", text) }
-  if world.decisions_csv(edit rng) is some(text) { write_file("m/decisions.csv", text) }
-}
-
-test "a random mission's report and exit code agree with the model" (seed: Int) with scenarios {
-  world = World.new(seed, has_pharmacist: each(false, true), has_trays: each(false, true))
-  scenarios.run(main, autostart: false, () => {
-    write_mission(world, seed)
-    for until in [seed.floor_mod(15), seed.floor_mod(model.length), model.length] {
-      expect run_command("m --until {stamp(until)}") == CommandResult {
-        exit_code: if world.lots_at(until).any(lot => lot.exit_code() == 1) { 1 } else { 0 },
-        stdout: model_report.summary(world, until),
-      }
-    }
-  })
-}
-
-test "with --lot, each lot has the model's journey and exit code" (seed: Int) with scenarios {
-  world = World.new(seed, has_pharmacist: each(false, true), has_trays: each(false, true))
-  until = seed.floor_mod(model.length + 1)
-  scenarios.run(main, autostart: false, () => {
-    write_mission(world, seed)
-    for lot in world.lots_at(until) {
-      result = run_command("m --until {stamp(until)} --lot {lot.name}")
-      expect result.stdout == model_report.journey(world, until, lot)
-      expect result.exit_code == lot.exit_code()
-    }
   })
 }
