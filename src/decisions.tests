@@ -1,10 +1,10 @@
-import ./packing { Action, Event, Packing }
+import ./samples { Step, replayed }
 
 const release = Ruling.release(Accepted { absolute_max: 45 })
 
 // A is received at minute 10. B and C are split from it at 20 and 30, and D from C at 40.
 fn after(rows: [(Minute, Text, Ruling)]) -> Decisions {
-  events: List<(Minute, Text, Action)> = [
+  events: List<Step> = [
     (10, "A", :receive("p", "box")),
     (20, "B", :split("A", "box")),
     (30, "C", :split("A", "box")),
@@ -12,9 +12,7 @@ fn after(rows: [(Minute, Text, Ruling)]) -> Decisions {
     (50, "A", :finish),
   ]
 
-  var history = Packing.new(["box"])
-  for (minute, item, action) in events { history.apply(Event { minute, item, action }) }
-
+  history = replayed(["box"], events)
   var entries = List<Entry>()
   for index, (minute, lot, ruling) in rows {
     entries.push(Entry {

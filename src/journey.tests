@@ -1,12 +1,9 @@
-import ./packing { Action, Event }
-import ./samples { every_ten_minutes }
+import ./samples { Step, every_ten_minutes, replayed }
 import ./temperatures { Extremes }
 
 // The carton has no logger, and the cooler's is silent from minute 10 to minute 30.
-fn first_40_minutes(name: Str, events: [(Minute, Text, Action)]) -> Exposure {
-  var history = Packing.new(["carton", "cooler", "hangar"])
-  for (minute, item, action) in events { history.apply(Event { minute, item, action }) }
-
+fn first_40_minutes(name: Str, events: [Step]) -> Exposure {
+  history = replayed(["carton", "cooler", "hangar"], events)
   var logged: Logs = Map()
   logged["cooler"] = every_ten_minutes([(0, 5), (30, 7)])
   logged["hangar"] = every_ten_minutes([(0, 30), (10, 35), (20, 45), (30, 25)])

@@ -1,9 +1,9 @@
+import ./samples { Step, replayed }
+
 // Lot A is received into the box at minute 0, and then these events follow.
-fn after(events: [(Minute, Text, Action)]) -> Packing {
-  var packing = Packing.new(["box", "crate", "depot", "truck"])
-  packing.apply(Event { minute: 0, item: "A", action: :receive("oxytocin", "box") })
-  for (minute, item, action) in events { packing.apply(Event { minute, item, action }) }
-  packing
+fn after(events: [Step]) -> Packing {
+  received: Step = (0, "A", :receive("oxytocin", "box"))
+  replayed(["box", "crate", "depot", "truck"], [received] + events)
 }
 
 fn Packing.route(self, name: Str) -> Text {
@@ -66,10 +66,7 @@ test "nothing happens to a finished lot" {
 }
 
 test "a returned lot counts as finished, and its parent stays where it is" {
-  returned: List<(Minute, Text, Action)> = [
-    (5, "B", :split("A", "crate")),
-    (5, "B", :return_to_parent),
-  ]
+  returned: List<Step> = [(5, "B", :split("A", "crate")), (5, "B", :return_to_parent)]
   expect after(returned).route("A") == "0 box"
   expect after(
     returned + [(6, "B", each(Action.move("box"), Action.finish, Action.return_to_parent))]

@@ -1,13 +1,10 @@
 import random
 import tasks
 import ./journey { Logs }
-import ./packing { Action, Event, Packing }
-import ./samples { chilled, every_ten_minutes }
+import ./samples { Step, chilled, every_ten_minutes, replayed }
 
-fn review_at_30(events: [(Minute, Text, Action)]) -> Text {
-  var history = Packing.new(["fridge", "cooler", "ward", "tarmac", "road"])
-  for (minute, item, action) in events { history.apply(Event { minute, item, action }) }
-
+fn review_at_30(events: [Step]) -> Text {
+  history = replayed(["fridge", "cooler", "ward", "tarmac", "road"], events)
   var logged: Logs = Map()
   logged["fridge"] = every_ten_minutes([(0, 4), (10, 4), (20, 4)])
   logged["cooler"] = every_ten_minutes([(0, 7), (10, 7), (20, 7)])
@@ -57,10 +54,8 @@ test "what's dated after the review hasn't happened yet" {
 }
 
 // Returns how many lots were reviewed. Fails if that takes more than 4 KB for each packing row.
-fn review_in_small_memory(events: [(Minute, Text, Action)]) -> Int {
-  var history = Packing.new(["bag", "van", "fridge", "ward"])
-  for (minute, item, action) in events { history.apply(Event { minute, item, action }) }
-
+fn review_in_small_memory(events: [Step]) -> Int {
+  history = replayed(["bag", "van", "fridge", "ward"], events)
   tracking = Tracking { packing: history, logs: Map() }
   mission = Mission { allowances: Map.of_pairs([("p", chilled)]), tracking }
   tasks.isolated(
@@ -70,7 +65,7 @@ fn review_in_small_memory(events: [(Minute, Text, Action)]) -> Int {
 }
 
 test "many lots in a bag that's often moved don't fill memory" {
-  var events = List<(Minute, Text, Action)>()
+  var events = List<Step>()
   for lot in 0..300 { events.push((0, "L{lot}", :receive("p", "bag"))) }
   for minute in 0..300 {
     events.push((minute, "bag", :move(["fridge", "ward"][minute % 2])))
@@ -81,7 +76,7 @@ test "many lots in a bag that's often moved don't fill memory" {
 
 test "however boxes are nested and moved, a review's memory follows its rows" {
   var rng = random.new(each(0..5))
-  var events: List<(Minute, Text, Action)> = [(0, "L0", :receive("p", "bag"))]
+  var events: List<Step> = [(0, "L0", :receive("p", "bag"))]
   for minute in 1..800 {
     box = ["bag", "van"][rng.below(2)]
     events.push(match rng.below(4) {

@@ -2,7 +2,17 @@
 import ./allowances { Allowance }
 import ./logs { Reading, TemperatureLog }
 import ./minutes { Minute }
+import ./packing { Action, Event, Packing }
 import ./temperatures { Celsius, Extremes }
+
+// An event's minute, item and action.
+pub type Step = (Minute, Text, Action)
+
+pub fn replayed(places: [Text], steps: [Step]) -> Packing {
+  var history = Packing.new(places)
+  for (minute, item, action) in steps { history.apply(Event { minute, item, action }) }
+  history
+}
 
 pub fn every_ten_minutes(readings: [(Minute, Celsius)]) -> TemperatureLog {
   logs.merge(
