@@ -2,7 +2,7 @@
 import server/scenarios { CommandResult, run_command, write_file }
 import ../main
 import ../model
-import ./helpers { Day, add_row, expected_summary, on_arrival, refusal, with_example }
+import ./helpers { Day, add_row, expected_summary, on_arrival, refusal, verdict, with_example }
 
 fn unread(names: Str) -> CommandResult {
   wanted = "allowances.csv, places.csv, packing.csv, decisions.csv and logs/"
@@ -60,5 +60,36 @@ test "hidden files, other endings and other folders are passed over" with scenar
     }
 
     expect run_command(on_arrival) == CommandResult { exit_code: 1, stdout: expected_summary }
+  })
+}
+
+test "a second logger's file counts, whatever its ending, columns and zones" with scenarios {
+  day = Day {
+    limits: "2,40,25,2h,35,2h",
+    places: ["box,1h", "bin,1h"],
+    packing: ["00:00Z,receive,A,box,propofol,", "00:00Z,receive,B,bin,propofol,"],
+    readings: ["01:00Z,box,20", "00:00Z,box,20", "00:00Z,bin,20", "01:00Z,bin,20"],
+  }
+
+  day.play(() => {
+    write_file("m/logs/spare.txt", "place,celsius,time,note\n")
+    add_row("m/logs/spare.txt", "box,26,2027-01-04T03:30:45+03:00,spare")
+    add_row("m/logs/spare.txt", "bin,1.999,2027-01-03T20:00-05:00,")
+    expect run_command("m --until 2027-01-04T02:00Z") == verdict(1, """
+      Heat exposure until 2027-01-04T02:00Z
+      Temperatures are in °C. MKT is mean kinetic temperature.
+
+      HOLD FOR A PHARMACIST'S REVIEW
+      Lot  Product   Logged  Unknown   Hot       MKT    Range
+      B    propofol  2h      0m of 2h  0m of 2h  20.00  1.99 to 20.00
+        - fell to 1.99, below the absolute minimum of 2.00
+
+      WITHIN ALLOWANCES
+      Lot  Product   Logged  Unknown   Hot       MKT    Range
+      A    propofol  2h      0m of 2h  1h of 2h  23.47  20.00 to 26.00
+
+      USE FIRST
+      propofol: A
+      """)
   })
 }

@@ -174,3 +174,44 @@ test "of several held trays, the first by minute and then name follows the other
     )
   })
 }
+
+test "a carton lists what its release doesn't cover, and then its first held tray" with scenarios {
+  day = Day {
+    limits: "2,40,25,2h,35,2h",
+    places: ["store,1d", "sun,1d", "bag,1h", "ice,1d"],
+    packing: [
+      "00:00Z,move,bag,ice,,", "00:00Z,receive,A,store,propofol,", "01:00Z,split,B,bag,,A",
+      "01:00Z,split,C,sun,,A", "01:10Z,return,C,,,", "01:20Z,return,B,,,",
+    ],
+    readings: ["00:00Z,store,20", "00:00Z,sun,43", "00:00Z,ice,-4"],
+    decisions: ["00:30Z,A,release,Pharmacy,-3.00,45.00,,,"],
+  }
+
+  day.play(() => {
+    expect run_command("m --until 2027-01-04T03:00Z") == verdict(1, """
+      Heat exposure until 2027-01-04T03:00Z
+      Temperatures are in °C. MKT is mean kinetic temperature.
+
+      HOLD FOR A PHARMACIST'S REVIEW
+      Lot  Product   Logged  Unknown    Hot        MKT    Range
+      A    propofol  2h 40m  20m of 2h  10m of 2h  24.14  20.00 to 43.00
+        - was unlogged while ice fell to -4.00, below the absolute minimum of 2.00
+        - has leftovers from C, which is held
+        - not covered by the release of A by Pharmacy at 2027-01-04T00:30Z, which accepts absolute_min -3.00, absolute_max 45.00
+      B    propofol  1h      20m of 2h  0m of 2h   20.00  20.00 to 20.00
+        - was unlogged while ice fell to -4.00, below the absolute minimum of 2.00
+        - not covered by the release of A by Pharmacy at 2027-01-04T00:30Z, which accepts absolute_min -3.00, absolute_max 45.00
+        - was returned to A at 2027-01-04T01:20Z
+      C    propofol  1h 10m  0m of 2h   10m of 2h  28.33  20.00 to 43.00
+        - reached 43.00, above the absolute maximum of 40.00
+        - not covered by the release of A by Pharmacy at 2027-01-04T00:30Z, which accepts absolute_min -3.00, absolute_max 45.00
+        - was returned to A at 2027-01-04T01:10Z
+
+      WITHIN ALLOWANCES
+      none
+
+      USE FIRST
+      none
+      """)
+  })
+}

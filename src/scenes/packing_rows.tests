@@ -1,4 +1,4 @@
-// Packing rows apply in the order of their times, wherever they are in the file.
+// The order in which packing rows apply, and which rows are refused.
 import server/scenarios { run_command }
 import ./helpers { Day, refusal, verdict }
 
@@ -51,5 +51,22 @@ test "a split that's seconds after its parent's finish is refused" with scenario
   day.play(() => {
     expect run_command("m --until 2027-01-04T02:00Z")
       == refusal("packing.csv, line 2: A is already finished by then")
+  })
+}
+
+test "a lot whose name differs from another's only in its dash is refused" with scenarios {
+  day = Day {
+    limits: "2,40,25,2h,35,2h",
+    places: ["store,1d"],
+    packing: [
+      "00:00Z,receive,PRO-1,store,propofol,",
+      "01:00Z,receive,PRO\u{2011}1,store,propofol,",
+    ],
+    readings: ["00:00Z,store,20"],
+  }
+
+  day.play(() => {
+    expect run_command("m --until 2027-01-04T02:00Z")
+      == refusal("packing.csv, line 3: PRO\u{2011}1 is written in two ways that look the same")
   })
 }
