@@ -137,7 +137,7 @@ test "with trays too, a review at any minute agrees with the model" {
 // What returns did to a lot, in the ways that are easy to get wrong.
 fn effects_of_returns(found: Assessment) -> List<Text> {
   var effects = List<Text>()
-  if found.lot.is_returned { effects.push("returned {found.status.name}") }
+  if found.lot.ending is some(:returned(_)) { effects.push("returned {found.status.name}") }
   if not found.lot.leftovers.is_empty() { effects.push("mixed {found.status.name}") }
   if found.worst.unknown > found.own.unknown { effects.push("unknown") }
   if found.worst.hot > found.own.hot { effects.push("hot") }

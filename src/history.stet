@@ -44,11 +44,11 @@ spec fn is_recorded(packing: Packing, event: Event) -> Bool {
         past >= minute or lot.inside.at(past) == source.inside.at(past)
       }
     :move(_) => true
-    :finish => lot.finished == minute and not lot.is_returned
-    :return_to_parent => lot.finished == minute
-      and lot.is_returned
-      and lot.parent is some(parent)
-      and packing.lots.get(parent) is some(taker)
+    :finish => lot.finished() == minute and lot.ending is some(:finished(_))
+    :return_to_parent => lot.finished() == minute
+      and lot.ending is some(:returned(back))
+      and lot.parent == back.carton.lot
+      and packing.lots.get(back.carton.lot) is some(taker)
       and taker.took_back(item) == minute
       and every name, _ in lot.leftovers { taker.has_leftover(name, minute) }
   }
@@ -56,7 +56,7 @@ spec fn is_recorded(packing: Packing, event: Event) -> Bool {
 
 spec fn exists_at(packing: Packing, name: Text, minute: Int) -> Bool {
   lot = packing.lots.get(name) else return packing.places.has(name)
-  lot.created <= minute <= (lot.finished else minute)
+  lot.created <= minute <= (lot.finished() else minute)
 }
 
 // Nothing happens to a lot before it exists or after it's finished, and nothing goes nowhere.
@@ -75,7 +75,7 @@ spec fn adds_nothing(packing: Packing, entries: [Entry]) -> Bool {
     }
   })
     and (every name, lot in packing.lots {
-      (lot.finished is none and not lot.is_returned) or any each in entries {
+      (lot.finished() is none and lot.ending is none) or any each in entries {
         each.event.item == name and each.event.action is :finish | :return_to_parent
       }
     })

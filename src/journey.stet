@@ -309,7 +309,7 @@ pub spec fn Tracking.was_away_between(
   high: Celsius,
 ) -> Bool {
   lot = @packing.lots.get(name) else return false
-  @stays_between(lot, lot.created, min(until, lot.finished else until), low, high)
+  @stays_between(lot, lot.created, min(until, lot.finished() else until), low, high)
 }
 
 pub spec fn Tracking.are_leftovers_between(
@@ -328,7 +328,7 @@ pub spec fn Tracking.are_leftovers_between(
 pub spec fn Tracking.has_extremes(self, found: Exposure, lot: Lot, until: Minute) -> Bool {
   every low: Celsius, high: Celsius {
     found.is_between(low, high)
-      == (@stays_between(lot, lot.start, min(until, lot.finished else until), low, high)
+      == (@stays_between(lot, lot.start, min(until, lot.finished() else until), low, high)
         and @are_leftovers_between(lot, until, low, high))
   }
 }

@@ -25,22 +25,43 @@ pub data Arrival {
   is_direct: Bool,  // false if they came back inside another lot
 }
 
+// A tray going back into its carton. In the code, a tray is any lot that was split off, and its
+// carton is the lot that it was split from.
+pub data Return {
+  number: Size,  // how many returns came before it, which orders those that share a minute
+  minute: Minute,
+  carton: Branch,
+  tray: Branch,
+}
+
+// A lot, and the number of the last return that it had taken by then.
+pub data Branch { lot: Text, last_return: Size? }
+
+pub type Ending = finished(Minute) | returned(Return)
+
 pub data Lot {
   product: Text,
   parent: Text?,
   family: Size,     // shared by a received lot and all that descend from it
   start: Minute,    // when its journey began, which for a split lot is when its parent's did
   created: Minute,  // when it was received or split off
-  finished: Minute?,
   inside: Timeline<Text>,
-  is_returned: Bool = false,     // whether it was finished by going back into its parent
-  returned_after: Text? = none,  // if so, the lot that its parent had last taken back
-  // Each returned lot that some of this one may have been part of, in the order that they came.
-  leftovers: Map<Text, Arrival> = Map(),
+  ending: Ending? = none,
+  // A split lot starts with its parent's of both of these, as it does with its moves.
+  last_return: Size? = none,              // the number of the last return that it took
+  leftovers: Map<Text, Arrival> = Map(),  // each returned lot whose vials may be in this one
+}
+
+// When its journey ends. A returned lot counts as finished too.
+pub fn Lot.finished(self) -> Minute? {
+  match try @ending {
+    :finished(minute) => minute
+    :returned(back) => back.minute
+  }
 }
 
 pub fn Lot.finished_by(self, until: Minute) -> Minute? {
-  if @finished is some(minute) and minute <= until { minute } else { none }
+  if @finished() is some(minute) and minute <= until { minute } else { none }
 }
 
 pub fn Lot.end_by(self, until: Minute) -> Minute { @finished_by(until) else until }
@@ -60,11 +81,6 @@ pub fn Lot.leftovers_by(self, until: Minute) -> List<Text> {
   @leftovers.keys().filter(name => @leftovers[name].minute <= until)
 }
 
-// The last lot that was returned to this one, or to an ancestor before this was split off.
-pub fn Lot.last_taken_back(self) -> Text? {
-  if @leftovers.is_empty() { none } else { @leftovers.key_at(@leftovers.size - 1) }
-}
-
 // A place is anything that can hold a lot, such as a box, a truck or a storeroom. Each has a
 // timeline of the place that it's inside.
 pub type Places = Map<Text, Timeline<Text>>
@@ -73,6 +89,7 @@ pub type Packing {
   pub readonly lots: Map<Text, Lot>,
   pub readonly places: Places,
   pub readonly latest: Minute?,
+  return_count: Size = 0,
 }
   claim every name, lot in @lots { lot.parent != name }
   claim every _, lot in @lots { @latest is some(latest) and lot.created <= latest }
@@ -160,7 +177,7 @@ pub spec fn Packing.inside(self, item: Text) -> Timeline<Text>? {
 }
 
 pub spec fn Packing.is_in_stock(self, name: Text) -> Bool {
-  @lots.get(name) is some(lot) and lot.finished is none
+  @lots.get(name) is some(lot) and lot.ending is none
 }
 
 // Whether an event agrees with the history so far.
@@ -192,7 +209,7 @@ spec fn is_put(after: Timeline<Text>, before: Timeline<Text>?, into: Text, minut
 }
 
 // Whether this is `before`, with the event's item changed as the event says, and nothing else but
-// the leftovers of a lot that it's returned to.
+// what's been taken back by a lot that it's returned to.
 pub spec fn Packing.is_after(self, before: Packing, event: Event) -> Bool {
   Event { minute, item, action } = event
   is_place_moved = action is :move(_) and before.places.has(item)
@@ -224,14 +241,15 @@ spec fn Packing.has_taken_back(self, before: Packing, parent: Text, event: Event
   lot = @lots.get(parent) else return false
   was = before.lots.get(parent) else return false
   returned = before.lots.get(event.item) else return false
-  identical(lot, Lot { ..was, leftovers: lot.leftovers }) and every name: Text {
-    lot.leftovers.get(name)
-      == if name == event.item or (returned.leftovers.has(name) and not was.leftovers.has(name)) {
-        some(Arrival { minute: event.minute, is_direct: name == event.item })
-      } else {
-        was.leftovers.get(name)
-      }
-  }
+  identical(lot, Lot { ..was, last_return: lot.last_return, leftovers: lot.leftovers })
+    and every name: Text {
+      lot.leftovers.get(name)
+        == if name == event.item or (returned.leftovers.has(name) and not was.leftovers.has(name)) {
+          some(Arrival { minute: event.minute, is_direct: name == event.item })
+        } else {
+          was.leftovers.get(name)
+        }
+    }
 }
 
 spec fn Lot.is_after(self, before: Packing, event: Event) -> Bool {
@@ -241,8 +259,7 @@ spec fn Lot.is_after(self, before: Packing, event: Event) -> Bool {
       and @parent is none
       and @start == minute
       and @created == minute
-      and @finished is none
-      and not @is_returned
+      and @ending is none
       and @leftovers.is_empty()
       and is_put(@inside, none, into, minute)
     :split(parent, into) => before.lots.get(parent) is some(source)
@@ -250,21 +267,20 @@ spec fn Lot.is_after(self, before: Packing, event: Event) -> Bool {
       and @parent == parent
       and @start == source.start
       and @created == minute
-      and @finished is none
-      and @is_returned == source.is_returned
+      and @ending is none
+      and @last_return == source.last_return
       and identical(@leftovers, source.leftovers)
       and is_put(@inside, source.inside, into, minute)
     :move(into) => before.lots.get(item) is some(was)
       and identical(self, Lot { ..was, inside: @inside })
       and is_put(@inside, was.inside, into, minute)
-    :finish =>
-      before.lots.get(item) is some(was) and identical(self, Lot { ..was, finished: minute })
-    :return_to_parent => before.lots.get(item) is some(was) and identical(self, Lot {
-      ..was,
-      finished: minute,
-      is_returned: true,
-      returned_after: @returned_after,
-    })
+    :finish => before.lots.get(item) is some(was)
+      and identical(self, Lot { ..was, ending: :finished(minute) })
+    :return_to_parent => before.lots.get(item) is some(was)
+      and identical(self, Lot { ..was, ending: @ending })
+      and @ending is some(:returned(back))
+      and back.minute == minute
+      and back.carton.lot == was.parent
   }
 }
 
@@ -306,15 +322,7 @@ fn Packing.receive(edit self, name: Str, product: Str, into: Str, minute: Minute
   proved require @latest == minute
 
   inside = timeline.empty<Text>()
-  lot = Lot {
-    product,
-    parent: none,
-    family: @lots.size,
-    start: minute,
-    created: minute,
-    finished: none,
-    inside,
-  }
+  lot = Lot { product, parent: none, family: @lots.size, start: minute, created: minute, inside }
 
   @add_lot(name, lot, into)
 }
@@ -385,16 +393,24 @@ fn record_move(edit inside: Timeline<Text>, name: Str, into: Str, minute: Minute
 
 fn Packing.finish(edit self, name: Str, minute: Minute) {
   @check_in_stock(name)
-  @lots[name].finished = minute
+  @lots[name].ending = :finished(minute)
 }
 
 fn Packing.return_to_parent(edit self, name: Str, minute: Minute) {
   @check_in_stock(name)
   parent = @lots[name].parent else fail Conflict.never_split(name)
   @check_in_stock(parent)
-  @lots[name].finished = minute
-  @lots[name].is_returned = true
-  @lots[name].returned_after = @lots[parent].last_taken_back()
+
+  number = @return_count
+  @return_count += 1
+  @lots[name].ending = :returned(Return {
+    number,
+    minute,
+    carton: Branch { lot: parent, last_return: @lots[parent].last_return },
+    tray: Branch { lot: name, last_return: @lots[name].last_return },
+  })
+
+  @lots[parent].last_return = number
   brought = @lots[name].leftovers.keys()
   add_leftovers(edit @lots[parent].leftovers, brought, Arrival { minute, is_direct: false })
   @lots[parent].leftovers[name] = Arrival { minute, is_direct: true }
@@ -413,7 +429,7 @@ fn add_leftovers(edit leftovers: Map<Text, Arrival>, names: [Text], arrival: Arr
 
 fn Packing.check_in_stock(self, name: Str) {
   lot = @lots.get(name) else fail Conflict.no_such_lot(name)
-  if lot.finished is not none { fail Conflict.finished(name) }
+  if lot.ending is not none { fail Conflict.finished(name) }
 }
 
 fn Packing.check_place(self, name: Str) {

@@ -40,7 +40,7 @@ test "a split lot has its ancestors' history up to the split, and none of it aft
 
   expect packing.route("A") == "0 box, 20 depot"
   expect packing.route("C") == "0 box, 10 crate, 30 truck"
-  expect packing.lots["C"].product == "oxytocin" and packing.lots["C"].finished is none
+  expect packing.lots["C"].product == "oxytocin" and packing.lots["C"].ending is none
 }
 
 test "a lot can't start afresh under its old name" {

@@ -150,8 +150,8 @@ fn holding_tray(assessment: Assessment) -> Text? {
 // How a lot's journey ended, unless it was simply finished within its allowances.
 fn ending(assessment: Assessment) -> Text? {
   minute = try assessment.finished
-  if assessment.lot.is_returned and assessment.lot.parent is some(parent) {
-    return "was returned to {parent} at {format_time(minute)}"
+  if assessment.lot.ending is some(:returned(back)) {
+    return "was returned to {back.carton.lot} at {format_time(minute)}"
   }
 
   if assessment.status is :finished { return none }

@@ -47,7 +47,7 @@ spec fn Mission.is_excused(
   product: Allowance,
   decision: Decision?,
 ) -> Bool {
-  every minute in from..min(until, lot.finished else until) {
+  every minute in from..min(until, lot.finished() else until) {
     every reading: Extremes {
       if @tracking.checks(lot, minute, reading) {
         if decision is some(Decision { minute: released, ruling: :release(limits), .. })
@@ -121,10 +121,10 @@ spec fn Mission.stands(self, found: Decision?, name: Text, lot: Lot, until: Minu
 spec fn Mission.is_right(self, found: Assessment, until: Minute) -> Bool {
   lot = @tracking.packing.lots.get(found.name) else return false
   allowance = @allowances.get(lot.product) else return false
-  end = min(until, lot.finished else until)
+  end = min(until, lot.finished() else until)
   minutes = @tracking.every_minute(lot, end)
   exists = lot.created <= until
-  is_finished = lot.finished is some(minute) and minute <= until
+  is_finished = lot.finished() is some(minute) and minute <= until
   is_met = allowance.is_met(minutes, found.total.felt, found.total.outside.readings, found.own.mkt)
     and allowance.admits_totals(found.worst)
     and @admits_leftovers(allowance, lot, until)
@@ -141,7 +141,7 @@ spec fn Mission.is_right(self, found: Assessment, until: Minute) -> Bool {
     and found.own.hot == count_above(minutes, allowance.hot_above)
     and found.worst.is_at_least(found.own)
     and (found.worst == found.own or any name: Text { lot.has_leftover(name, until) })
-    and found.finished == (if is_finished { lot.finished } else { none })
+    and found.finished == (if is_finished { lot.finished() } else { none })
     and @stands(found.decision, found.name, lot, until)
     and (found.status is :rejected) == (exists and is_rejected)
     and (found.status is :hold) == (exists and not is_rejected and not is_met and not is_covered)
@@ -192,7 +192,11 @@ fn Mission.judge(
   // That holds up to the moment that it leaves each place, and for a finished lot too.
   claim if result.status is :usable | :finished {
     every reading: Extremes {
-      if @tracking.may_have_felt(result.lot, min(until, result.lot.finished else until), reading) {
+      if @tracking.may_have_felt(
+        result.lot,
+        min(until, result.lot.finished() else until),
+        reading,
+      ) {
         @allowances[result.lot.product].absolute_min <= reading.coldest
           and reading.hottest <= @allowances[result.lot.product].absolute_max
       }
@@ -201,7 +205,7 @@ fn Mission.judge(
 
   // Whichever loggers failed, the nearest reading around such a lot was always within its limits.
   claim if result.status is :usable | :finished {
-    every minute in result.lot.start..min(until, result.lot.finished else until) {
+    every minute in result.lot.start..min(until, result.lot.finished() else until) {
       every reading: Extremes {
         if @tracking.is_nearest(reading, result.lot, minute) {
           @allowances[result.lot.product].absolute_min <= reading.coldest
@@ -215,7 +219,7 @@ fn Mission.judge(
   // always within what the pharmacist accepted, and since then within the product's own limits.
   claim if result.status is :released {
     result.decision is some(Decision { minute: released, ruling: :release(limits), .. })
-      and every minute in result.lot.start..min(until, result.lot.finished else until) {
+      and every minute in result.lot.start..min(until, result.lot.finished() else until) {
         every reading: Extremes {
           if @tracking.is_nearest(reading, result.lot, minute) {
             (result.allowance.absolute_min <= reading.coldest
@@ -236,7 +240,7 @@ fn Mission.judge(
     @decisions.at(name, until)?.ruling != :reject
       and result.status is not :hold
       and result.lot.created <= until
-      and not (result.lot.finished is some(minute) and minute <= until)
+      and not (result.lot.finished() is some(minute) and minute <= until)
   }
 
   // Going back in the carton clears nothing. Nobody is told to use the vials of a rejected lot, or,
@@ -248,7 +252,7 @@ fn Mission.judge(
           or @tracking.stays_between(
             tray,
             tray.created,
-            min(until, tray.finished else until),
+            min(until, tray.finished() else until),
             result.allowance.absolute_min,
             result.allowance.absolute_max,
           ))

@@ -5,7 +5,7 @@ import ./exposure { Exposure, Totals, count_above }
 import ./journey { Tracking }
 import ./kinetic { MinutesByTemperature }
 import ./minutes { Minute, Minutes }
-import ./packing { Lot, Packing }
+import ./packing { Branch, Lot, Packing, Return }
 import ./survey { Survey }
 import ./temperatures { Celsius, Extremes }
 
@@ -18,29 +18,38 @@ pub data Stage {
 }
 
 // A lot's stages, each after those that it follows. Every route ends with the last.
+//
+// A return ends two stages, the carton's and the tray's, and the stage that begins then follows
+// both. So the list has a pair for each of the lot's returns in turn, and then its current stage.
 pub fn stages_of(packing: Packing, name: Str, until: Minute) -> List<Stage> {
   lot = packing.lots[name]
-  leftovers = lot.leftovers_by(until)
-  var stages = List<Stage>(), meetings = Map<Text?, Meeting>()
-  meetings[none] = Meeting { minute: lot.start, stages: [] }
-  for each in leftovers {
-    returned = packing.lots[each]
-    parent = returned.parent else panic("only a lot that was split off can be returned")
-    minute = returned.end_by(until)
-    meetings[each] = Meeting { minute, stages: [stages.size, stages.size + 1] }
-    stages.push(meetings[returned.returned_after].onward(parent, minute))
-    stages.push(meetings[returned.last_taken_back()].onward(each, minute))
+  returns = lot.leftovers_by(until)
+    .map(tray => return_of(packing.lots[tray]))
+    .sorted_by(back => back.number)
+
+  var stages = List<Stage>()
+  for back in returns {
+    stages.push(stage_of(back.carton, back.minute, returns, lot.start))
+    stages.push(stage_of(back.tray, back.minute, returns, lot.start))
   }
 
-  stages.push(meetings[leftovers.last()].onward(name, lot.end_by(until)))
+  current = Branch { lot: name, last_return: returns.last()?.number }
+  stages.push(stage_of(current, lot.end_by(until), returns, lot.start))
   stages
 }
 
-// When a lot was returned, and the two stages that ended then. The journey's start has no stages.
-data Meeting { minute: Minute, stages: List<Size> }
+fn return_of(tray: Lot) -> read Return {
+  some(:returned(back)) = tray.ending else panic("only a returned lot leaves leftovers")
+  back
+}
 
-fn Meeting.onward(self, lot: Str, until: Minute) -> Stage {
-  Stage { lot, from: @minute, until, follows: @stages }
+// A branch's stage runs from its last return, or from the `start` that its whole family shares.
+// That return is among `returns`, since a lot has all the leftovers of whatever it took back.
+fn stage_of(branch: Branch, until: Minute, returns: [read Return], start: Minute) -> Stage {
+  Branch { lot, last_return } = branch
+  number = last_return else return Stage { lot, from: start, until, follows: [] }
+  index = returns.partition_point(back => back.number < number)
+  Stage { lot, from: returns[index].minute, until, follows: [2 * index, 2 * index + 1] }
 }
 
 // Whether `route` leads back from the stage `last`, through stages that each follow the next.
