@@ -17,25 +17,15 @@ spec fn Tracking.temperature(self, places: [Text], minute: Int) -> Extremes? {
   @logs[logger].at(minute)
 }
 
-// One entry for each minute of a lot's journey up to `end`: its temperature, or none if unknown.
-pub spec fn Tracking.every_minute(self, lot: Lot, end: Int) -> [Extremes?] {
-  range_list(lot.start, end).map(minute => @temperature(@packing.whereabouts(lot, minute), minute))
+// One entry for each minute of a part of a lot's journey: its temperature, or none if unknown.
+pub spec fn Tracking.minutes_between(self, lot: Lot, from: Int, until: Int) -> [Extremes?] {
+  range_list(from, until).map(minute => @temperature(@packing.whereabouts(lot, minute), minute))
 }
 
-// Whether the logger that speaks for one of a lot's minutes up to `end` showed `reading`, in that
-// minute or the next. Even if the lot leaves in the next, it may be there when the reading is
-// taken.
-pub spec fn Tracking.may_have_felt(self, lot: Lot, end: Int, reading: Extremes) -> Bool {
-  any minute in lot.start..end { @shows(@packing.whereabouts(lot, minute), minute, reading) }
-}
-
+// Whether the logger that speaks for a minute showed `reading`, in that minute or the next. Even if
+// the lot leaves in the next, it may be there when the reading is taken.
 spec fn Tracking.shows(self, places: [Text], minute: Int, reading: Extremes) -> Bool {
   @temperature(places, minute) == reading or @temperature(places, minute + 1) == reading
-}
-
-// Whether `felt` has every reading that a lot may have felt up to `end`, and no other.
-pub spec fn Tracking.is_all_felt(self, felt: [Extremes], lot: Lot, end: Int) -> Bool {
-  every reading: Extremes { felt.has(reading) == @may_have_felt(lot, end, reading) }
 }
 
 spec fn Tracking.reading(self, place: Text, minute: Int) -> Extremes? {
@@ -66,14 +56,18 @@ spec fn Tracking.shows_outside(self, places: [Text], minute: Int, outer: OuterRe
       or (@temperature(places, minute + 1) is none and @nearest(places, minute + 1) == outer))
 }
 
-// Whether `outside` has every reading from further out that counts for a lot up to `end`, and no
-// other.
-pub spec fn Tracking.is_all_outside(self, outside: [OuterReading], lot: Lot, end: Int) -> Bool {
-  every outer: OuterReading {
-    outside.has(outer) == any minute in lot.start..end {
-      @shows_outside(@packing.whereabouts(lot, minute), minute, outer)
+// Whether `total` has just the minutes and readings of a part of a lot's journey.
+pub spec fn Tracking.is_measured(self, total: Exposure, lot: Lot, from: Int, until: Int) -> Bool {
+  total.counted == @minutes_between(lot, from, until)
+    and (every reading: Extremes {
+      total.felt.has(reading)
+        == any minute in from..until { @shows(@packing.whereabouts(lot, minute), minute, reading) }
+    })
+    and every outer: OuterReading {
+      total.outside.readings.has(outer) == any minute in from..until {
+        @shows_outside(@packing.whereabouts(lot, minute), minute, outer)
+      }
     }
-  }
 }
 
 // Whether one of a lot's minutes makes the absolute limits apply to `reading`.
@@ -84,31 +78,8 @@ pub spec fn Tracking.checks(self, lot: Lot, minute: Int, reading: Extremes) -> B
   }
 }
 
-// Whether a minute's nearest reading is among those that the absolute limits apply to.
-pub spec fn Tracking.is_nearest_checked(self, total: Exposure, lot: Lot, minute: Int) -> Bool {
-  every reading: Extremes {
-    if @is_nearest(reading, lot, minute) {
-      total.felt.has(reading)
-        or any outer in total.outside.readings { outer.temperature == reading }
-    }
-  }
-}
-
-// It always is, since it's either the lot's own logger's, or an outer reading of an unknown minute.
-pub proof fn nearest_is_checked(
-  tracking: Tracking,
-  total: Exposure,
-  lot: Lot,
-  end: Int,
-  minute: Int,
-) {
-  require tracking.is_all_felt(total.felt, lot, end), lot.start <= minute < end
-  require tracking.is_all_outside(total.outside.readings, lot, end)
-  claim tracking.is_nearest_checked(total, lot, minute)
-
-  nearest_counts(tracking, lot, minute)
-}
-
+// A minute's nearest reading always counts, since it's either the lot's own logger's, or an outer
+// reading of an unknown minute.
 pub proof fn nearest_counts(tracking: Tracking, lot: Lot, minute: Int) {
   claim every reading: Extremes {
     if tracking.is_nearest(reading, lot, minute) { tracking.checks(lot, minute, reading) }
@@ -136,7 +107,8 @@ pub proof fn exposure_is_kept(
 ) {
   require after.packing.carries_on(lot, before.packing, source, at)
   require identical(after.logs, before.logs), source.start <= at <= end
-  claim after.every_minute(lot, end)[..at - source.start] == before.every_minute(source, at)
+  claim after.minutes_between(lot, lot.start, end)[..at - source.start]
+    == before.minutes_between(source, source.start, at)
 }
 
 spec fn reached(legs: [Leg], lot: Lot) -> Int { legs.last()?.until else lot.start }
@@ -169,64 +141,8 @@ pub fn Tracking.logger(self, leg: Leg) -> Text? {
   leg.places.first_where(place => @logs.has(place))
 }
 
-pub fn Tracking.measure(self, legs: [Leg]) -> Exposure {
-  claim every lot: Lot {
-    if @is_journey(legs, lot) { result.counted == @every_minute(lot, reached(legs, lot)) }
-  }
-
-  claim every lot: Lot {
-    if @is_journey(legs, lot) { @is_all_felt(result.felt, lot, reached(legs, lot)) }
-  }
-
-  claim every lot: Lot {
-    if @is_journey(legs, lot) {
-      @is_all_outside(result.outside.readings, lot, reached(legs, lot))
-    }
-  }
-
-  var total = Exposure.new()
-  for index, leg in legs {
-    invariant every lot: Lot {
-      if @is_journey(legs, lot) {
-        total.counted == @every_minute(lot, reached(legs[..index], lot))
-      }
-    }
-
-    invariant every lot: Lot {
-      if @is_journey(legs, lot) { @is_all_felt(total.felt, lot, reached(legs[..index], lot)) }
-    }
-
-    invariant every lot: Lot {
-      if @is_journey(legs, lot) {
-        @is_all_outside(total.outside.readings, lot, reached(legs[..index], lot))
-      }
-    }
-
-    @count_leg(leg, edit total)
-  }
-
-  total
-}
-
-pub spec fn Tracking.minutes_between(self, lot: Lot, from: Int, until: Int) -> [Extremes?] {
-  range_list(from, until).map(minute => @temperature(@packing.whereabouts(lot, minute), minute))
-}
-
-// Whether `total` has just the minutes and readings of a part of a lot's journey.
-pub spec fn Tracking.is_measured(self, total: Exposure, lot: Lot, from: Int, until: Int) -> Bool {
-  total.counted == @minutes_between(lot, from, until)
-    and (every reading: Extremes {
-      total.felt.has(reading)
-        == any minute in from..until { @shows(@packing.whereabouts(lot, minute), minute, reading) }
-    })
-    and every outer: OuterReading {
-      total.outside.readings.has(outer) == any minute in from..until {
-        @shows_outside(@packing.whereabouts(lot, minute), minute, outer)
-      }
-    }
-}
-
-// Adds a lot's minutes from `from` to `until` to what has been measured before them.
+// Adds a lot's minutes from `from` to `until` to what has been measured before them. Every figure
+// that's reported is measured here, be it for a verdict or for one leg.
 pub fn Tracking.carry_on(self, lot: Lot, from: Minute, until: Minute, edit total: Exposure) {
   require from <= until
   claim every first: Minute {

@@ -8,7 +8,10 @@ fn first_40_minutes(name: Str, events: [Step]) -> Exposure {
   logged["cooler"] = every_ten_minutes([(0, 5), (30, 7)])
   logged["hangar"] = every_ten_minutes([(0, 30), (10, 35), (20, 45), (30, 25)])
   tracking = Tracking { packing: history, logs: logged }
-  tracking.measure(tracking.legs(tracking.packing.lots[name], 40))
+  lot = history.lots[name]
+  var total = Exposure.new()
+  tracking.carry_on(lot, lot.start, 40, edit total)
+  total
 }
 
 test "a box with no logger is as hot as its surroundings, once those are known" {

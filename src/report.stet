@@ -282,7 +282,8 @@ fn leftovers(assessment: Assessment, until: Minute) -> Text {
 fn legs(mission: Mission, assessment: Assessment, until: Minute) -> Text {
   var rows: List<List<Text>> = [["From", "Where", "Logger", "Logged", "Unknown", "Hot", "Range"]]
   for leg in mission.tracking.legs(assessment.lot, assessment.finished else until) {
-    total = mission.tracking.measure([leg])
+    var total = Exposure.new()
+    mission.tracking.carry_on(assessment.lot, leg.from, leg.until, edit total)
     rows.push([
       format_time(leg.from),
       leg.places.join(" in "),

@@ -122,7 +122,7 @@ spec fn Mission.is_right(self, found: Assessment, until: Minute) -> Bool {
   lot = @tracking.packing.lots.get(found.name) else return false
   allowance = @allowances.get(lot.product) else return false
   end = min(until, lot.finished() else until)
-  minutes = @tracking.every_minute(lot, end)
+  minutes = @tracking.minutes_between(lot, lot.start, end)
   exists = lot.created <= until
   is_finished = lot.finished() is some(minute) and minute <= until
   is_met = allowance.is_met(minutes, found.total.felt, found.total.outside.readings, found.own.mkt)
@@ -133,9 +133,7 @@ spec fn Mission.is_right(self, found: Assessment, until: Minute) -> Bool {
 
   identical(found.lot, lot)
     and found.allowance == allowance
-    and found.total.counted == minutes
-    and @tracking.is_all_felt(found.total.felt, lot, end)
-    and @tracking.is_all_outside(found.total.outside.readings, lot, end)
+    and @tracking.is_measured(found.total, lot, lot.start, end)
     and could_be_mkt(found.own.mkt, minutes)
     and found.own.unknown == minutes.count(minute => minute is none)
     and found.own.hot == count_above(minutes, allowance.hot_above)
@@ -179,28 +177,16 @@ fn Mission.judge(
   claim was_averaged(result.total.counted, result.own.mkt)
   claim is_held_tray(result.held_tray, result.lot, result.decision, until, verdicts)
 
-  // Whatever C answers, nobody is told to use a lot that's known to have frozen or overheated.
-  claim if result.status is :usable {
-    every minute in @tracking.every_minute(result.lot, until) {
-      if minute is some(logged) {
-        @allowances[result.lot.product].absolute_min <= logged.coldest
-          and logged.hottest <= @allowances[result.lot.product].absolute_max
-      }
-    }
-  }
-
+  // Whatever C answers, no lot is within its allowances if it's known to have frozen or overheated.
   // That holds up to the moment that it leaves each place, and for a finished lot too.
   claim if result.status is :usable | :finished {
-    every reading: Extremes {
-      if @tracking.may_have_felt(
-        result.lot,
-        min(until, result.lot.finished() else until),
-        reading,
-      ) {
-        @allowances[result.lot.product].absolute_min <= reading.coldest
-          and reading.hottest <= @allowances[result.lot.product].absolute_max
-      }
-    }
+    @tracking.stays_between(
+      result.lot,
+      result.lot.start,
+      min(until, result.lot.finished() else until),
+      @allowances[result.lot.product].absolute_min,
+      @allowances[result.lot.product].absolute_max,
+    )
   }
 
   // Whichever loggers failed, the nearest reading around such a lot was always within its limits.
@@ -279,10 +265,7 @@ fn Mission.judge(
   finished = lot.finished_by(until)
   end = finished else until
   total = survey.measure(name, lot.start, max(lot.start, end))
-  prove every minute in lot.start..end { @tracking.is_nearest_checked(total, lot, minute) } by {
-    journey.nearest_is_checked(@tracking, total, lot, end, minute)
-  }
-
+  proof journey.measured_extremes(@tracking, total, lot, lot.start, end)
   prove every minute in lot.start..end {
     every reading: Extremes {
       if @tracking.is_nearest(reading, lot, minute) { @tracking.checks(lot, minute, reading) }

@@ -29,6 +29,10 @@ pub fn Survey.new(tracking: Tracking) -> Survey {
 }
 
 // Measures a part of a lot's journey, as if the journey began at `from`.
+//
+// This and `measure_shared` call each other. A lot's minutes before its split are its parent's, so
+// it asks for them as a shared part, which is kept for the parent's other splits. If that part
+// isn't kept yet, it's measured here in turn. Each round goes back a generation, so the calls end.
 pub fn Survey.measure(edit self, name: Str, from: Minute, until: Minute) -> Exposure {
   require @tracking.packing.lots[name].start <= from <= until
   claim identical(@tracking, old @tracking)
@@ -56,7 +60,7 @@ pub fn Survey.measure(edit self, name: Str, from: Minute, until: Minute) -> Expo
   total
 }
 
-// The same, for a part that other lots will need too.
+// The same, for a part that other lots will need too, and so is kept.
 pub fn Survey.measure_shared(
   edit self,
   name: Str,
@@ -75,6 +79,7 @@ pub fn Survey.measure_shared(
   total
 }
 
+// The longest part that's kept from `from` on, and doesn't go past `until`.
 fn Survey.furthest(self, name: Str, from: Minute, until: Minute) -> read Progress? {
   claim if result is some(found) { found.until <= until and is_of(found, @tracking, name, from) }
 
@@ -84,8 +89,7 @@ fn Survey.furthest(self, name: Str, from: Minute, until: Minute) -> read Progres
 
 // The extremes of a lot's own journey, `total`, and of its leftovers' while they were away.
 pub fn Survey.readings(edit self, lot: Lot, total: Exposure, until: Minute) -> Exposure {
-  proved require @tracking.is_all_felt(total.felt, lot, lot.end_by(until)),
-    @tracking.is_all_outside(total.outside.readings, lot, lot.end_by(until))
+  proved require @tracking.is_measured(total, lot, lot.start, lot.end_by(until))
   claim identical(@tracking, old @tracking)
   claim @tracking.has_extremes(result, lot, until)
   claim every low: Celsius, high: Celsius {
