@@ -35,9 +35,9 @@ fn expect_same(actual: [Assessment], expected: [ModelLot]) {
   for index, lot in expected {
     found = actual[index]
     expect found.lot.product == lot.product.name
-    expect found.logged() == lot.logged() and found.worst.unknown == lot.unknown()
-    expect found.worst.hot == lot.hot()
-    expect found.worst.mkt.map(mkt => mkt.units) == lot.mkt_in_hundredths()
+    expect found.logged() == lot.logged() and found.worst_totals.unknown == lot.unknown()
+    expect found.worst_totals.hot == lot.hot()
+    expect found.worst_totals.mkt.map(mkt => mkt.units) == lot.mkt_in_hundredths()
     expect found.status.name == lot.status()
   }
 }
@@ -139,10 +139,10 @@ fn effects_of_returns(found: Assessment) -> List<Text> {
   var effects = List<Text>()
   if found.lot.ending is some(:returned(_)) { effects.push("returned {found.status.name}") }
   if not found.lot.leftovers.is_empty() { effects.push("mixed {found.status.name}") }
-  if found.worst.unknown > found.own.unknown { effects.push("unknown") }
-  if found.worst.hot > found.own.hot { effects.push("hot") }
-  if found.worst.mkt != found.own.mkt { effects.push("mkt") }
-  if found.readings.extremes != found.total.extremes { effects.push("range") }
+  if found.worst_totals.unknown > found.own_totals.unknown { effects.push("unknown") }
+  if found.worst_totals.hot > found.own_totals.hot { effects.push("hot") }
+  if found.worst_totals.mkt != found.own_totals.mkt { effects.push("mkt") }
+  if found.worst_peaks.extremes != found.own_exposure.peaks.extremes { effects.push("range") }
   effects
 }
 

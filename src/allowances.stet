@@ -1,7 +1,7 @@
 // What a manufacturer allows, and whether an exposure is within that.
 import ./exposure { Exposure, Totals, count_above }
 import ./minutes { Minutes }
-import ./surroundings { OuterReading }
+import ./peaks { Peaks }
 import ./temperatures { Celsius, Extremes }
 
 pub data Allowance {
@@ -32,24 +32,11 @@ pub type Concern =
   | hot_too_long(Minutes)
   | mkt_too_high(Celsius)
 
-// Whether a journey calls for a hold, whatever their average.
-pub spec fn Allowance.rules_out(self, counted: [Extremes?], felt: [Extremes]) -> Bool {
-  counted.count(minute => minute is none) > @max_unknown_time or any reading in felt {
-    reading.coldest < @absolute_min or reading.hottest > @absolute_max
-  }
-}
-
-pub spec fn Allowance.is_met(
-  self,
-  counted: [Extremes?],
-  felt: [Extremes],
-  outside: [OuterReading],
-  mkt: Celsius?,
-) -> Bool {
-  not @rules_out(counted, felt)
-    and (every each in outside {
-      @absolute_min <= each.temperature.coldest and each.temperature.hottest <= @absolute_max
-    })
+// Whether a journey of these minutes and readings is within every limit.
+pub spec fn Allowance.is_met(self, counted: [Extremes?], peaks: Peaks, mkt: Celsius?) -> Bool {
+  (every reading in peaks.felt { @admits(reading) })
+    and (every outer in peaks.outside.readings { @admits(outer.temperature) })
+    and counted.count(minute => minute is none) <= @max_unknown_time
     and count_above(counted, @hot_above) <= @max_hot_time
     and not (mkt is some(mean) and mean > @max_mkt)
 }
@@ -58,8 +45,8 @@ pub spec fn Allowance.admits(self, reading: Extremes) -> Bool {
   @absolute_min <= reading.coldest and reading.hottest <= @absolute_max
 }
 
-pub spec fn Allowance.admits_all(self, total: Exposure) -> Bool {
-  total.is_between(@absolute_min, @absolute_max)
+pub spec fn Allowance.admits_all(self, peaks: Peaks) -> Bool {
+  peaks.is_between(@absolute_min, @absolute_max)
 }
 
 pub spec fn Allowance.admits_totals(self, totals: Totals) -> Bool {
@@ -71,79 +58,61 @@ pub spec fn Allowance.admits_totals(self, totals: Totals) -> Bool {
 pub proof fn met_in_two_parts(allowance: Allowance, total: Exposure, totals: Totals) {
   require totals.unknown == total.unknown,
     totals.hot == count_above(total.counted, allowance.hot_above)
-  claim allowance.is_met(total.counted, total.felt, total.outside.readings, totals.mkt)
-    == (allowance.admits_all(total) and allowance.admits_totals(totals))
+  claim allowance.is_met(total.counted, total.peaks, totals.mkt)
+    == (allowance.admits_all(total.peaks) and allowance.admits_totals(totals))
 }
+
+// The ways in which a reading can pass an absolute limit, in the order that they're reported.
+type Breach = hot | cold | hot_outside | cold_outside
 
 // Reaching a limit is allowed, and passing it isn't.
-pub fn Allowance.concerns(self, readings: Exposure, totals: Totals) -> List<Concern> {
-  claim result.is_empty() == (@admits_all(readings) and @admits_totals(totals))
+pub fn Allowance.concerns(self, peaks: Peaks, totals: Totals) -> List<Concern> {
+  claim result.is_empty() == (@admits_all(peaks) and @admits_totals(totals))
 
-  @broken_limits(readings) + @overruns(totals)
+  Breach.all.filter_map(kind => @breach(kind, peaks)) + @overruns(totals)
 }
 
-// The concerns that a release leaves, if it accepts the limits `accepted`. All the `readings` have
-// to meet those, and the `later` ones, which the release doesn't reach, have to meet the product's.
+// The concerns that a release leaves, if it accepts the limits `accepted`. The `overall` peaks have
+// to meet those, and the ones among them that came `since_release` have to meet the product's too.
 pub fn Allowance.uncovered(
   self,
   accepted: Allowance,
-  readings: Exposure,
-  take later: Exposure,
+  overall: Peaks,
+  since_release: Peaks,
   totals: Totals,
 ) -> List<Concern> {
   require accepted.is_as_lenient_as(self)
   claim result.is_empty()
-    == (accepted.admits_all(readings) and @admits_all(old later) and accepted.admits_totals(totals))
+    == (accepted.admits_all(overall)
+      and @admits_all(since_release)
+      and accepted.admits_totals(totals))
 
-  @add_excess(accepted, readings, edit later)
-  @broken_limits(later) + accepted.overruns(totals)
+  // Each reason is given once, with its most extreme reading, so the overall peak goes first.
+  Breach.all.filter_map(kind => accepted.breach(kind, overall) else @breach(kind, since_release))
+    + accepted.overruns(totals)
 }
 
-// An earlier reading that's beyond what was accepted is judged along with the later ones, so that
-// each reason is given once, with its most extreme reading.
-fn Allowance.add_excess(self, accepted: Allowance, earlier: Exposure, edit later: Exposure) {
-  require accepted.is_as_lenient_as(self)
-  claim @admits_all(later) == (accepted.admits_all(earlier) and @admits_all(old later))
-
-  if earlier.extremes is some(Extremes { coldest, hottest }) {
-    if hottest > accepted.absolute_max { later.feel(Extremes.exactly(hottest)) }
-    if coldest < accepted.absolute_min { later.feel(Extremes.exactly(coldest)) }
+fn Allowance.breach(self, kind: Breach, peaks: Peaks) -> Concern? {
+  match kind {
+    :hot => {
+      peak = try peaks.extremes?.hottest
+      if peak > @absolute_max { :too_hot(peak) } else { none }
+    }
+    :cold => {
+      low = try peaks.extremes?.coldest
+      if low < @absolute_min { :too_cold(low) } else { none }
+    }
+    :hot_outside => {
+      outer = try peaks.outside.hottest
+      peak = outer.temperature.hottest
+      if peak > @absolute_max { :too_hot_outside(outer.place, peak) } else { none }
+    }
+    :cold_outside => {
+      outer = try peaks.outside.coldest
+      low = outer.temperature.coldest
+      if low < @absolute_min { :too_cold_outside(outer.place, low) } else { none }
+    }
   }
-
-  if earlier.outside.hottest is some(outer) and outer.temperature.hottest > accepted.absolute_max {
-    later.add_outside(OuterReading {
-      ..outer,
-      temperature: Extremes.exactly(outer.temperature.hottest),
-    })
-  }
-
-  if earlier.outside.coldest is some(outer) and outer.temperature.coldest < accepted.absolute_min {
-    later.add_outside(OuterReading {
-      ..outer,
-      temperature: Extremes.exactly(outer.temperature.coldest),
-    })
-  }
-}
-
-// The concerns about single readings.
-fn Allowance.broken_limits(self, total: Exposure) -> List<Concern> {
-  claim result.is_empty() == @admits_all(total)
-
-  var found = List<Concern>()
-  if total.extremes is some(extremes) {
-    if extremes.hottest > @absolute_max { found.push(:too_hot(extremes.hottest)) }
-    if extremes.coldest < @absolute_min { found.push(:too_cold(extremes.coldest)) }
-  }
-
-  if total.outside.hottest is some(outer) and outer.temperature.hottest > @absolute_max {
-    found.push(:too_hot_outside(outer.place, outer.temperature.hottest))
-  }
-
-  if total.outside.coldest is some(outer) and outer.temperature.coldest < @absolute_min {
-    found.push(:too_cold_outside(outer.place, outer.temperature.coldest))
-  }
-
-  found
 }
 
 // The concerns about a whole journey's totals.

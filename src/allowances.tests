@@ -1,4 +1,5 @@
 import ./samples { chilled }
+import ./surroundings { OuterReading }
 import ./temperatures { Extremes }
 
 fn exposure_of(stays: [(Celsius?, Minutes)]) -> Exposure {
@@ -12,7 +13,7 @@ fn exposure_of(stays: [(Celsius?, Minutes)]) -> Exposure {
 
 fn concerns_after(stays: [(Celsius?, Minutes)]) -> List<Concern> {
   total = exposure_of(stays)
-  chilled.concerns(total, total.totals(chilled.hot_above))
+  chilled.concerns(total.peaks, total.totals(chilled.hot_above))
 }
 
 test "a lot may reach every limit" {
@@ -61,7 +62,7 @@ test "the reasons from further out follow a lot's own limits, and ties go by nam
     total.add_outside(OuterReading { place, temperature: Extremes.exactly(value) })
   }
 
-  expect chilled.concerns(total, total.totals(chilled.hot_above)) == [
+  expect chilled.concerns(total.peaks, total.totals(chilled.hot_above)) == [
     :too_hot(41),
     :too_cold(-1),
     :too_hot_outside("van", 50),
@@ -78,10 +79,9 @@ test "a lot with nothing logged is judged by its unknown time" {
 const lenient = Allowance { ..chilled, absolute_min: -5, absolute_max: 45, max_unknown_time: 60 }
 
 fn uncovered_after(earlier: [(Celsius?, Minutes)], later: [(Celsius?, Minutes)]) -> List<Concern> {
-  chilled.uncovered(lenient, exposure_of(earlier), exposure_of(later), Totals {
-    ..exposure_of(earlier + later).totals(chilled.hot_above),
-    mkt: none,
-  })
+  whole = exposure_of(earlier + later)
+  totals = Totals { ..whole.totals(chilled.hot_above), mkt: none }
+  chilled.uncovered(lenient, whole.peaks, exposure_of(later).peaks, totals)
 }
 
 test "accepted absolute limits cover earlier readings alone" {
@@ -100,8 +100,8 @@ test "each reason has its most extreme uncovered reading, whether it's earlier o
 
 test "uncovered readings from further out tie by name, across the release" {
   (first, second) = each(("van", "yard"), ("yard", "van"))
-  var earlier = Exposure.new(), later = Exposure.new()
-  earlier.add_outside(OuterReading {
+  var overall = Peaks.new(), later = Peaks.new()
+  overall.add_outside(OuterReading {
     place: first,
     temperature: Extremes { coldest: -9, hottest: 50 },
   })
@@ -111,7 +111,8 @@ test "uncovered readings from further out tie by name, across the release" {
     temperature: Extremes { coldest: -9, hottest: 50 },
   })
 
-  expect chilled.uncovered(lenient, earlier, later, Totals { unknown: 0, hot: 0, mkt: none })
+  overall.include(later)
+  expect chilled.uncovered(lenient, overall, later, Totals { unknown: 0, hot: 0, mkt: none })
     == [:too_hot_outside("van", 50), :too_cold_outside("van", -9)]
 }
 

@@ -1,7 +1,8 @@
 // The totals for a run of minutes.
 import ./kinetic { MinutesByTemperature }
 import ./minutes { Minutes }
-import ./surroundings { OuterReading, Surroundings }
+import ./peaks { Peaks }
+import ./surroundings { OuterReading }
 import ./temperatures { Celsius, Extremes }
 
 pub type Exposure {
@@ -9,11 +10,7 @@ pub type Exposure {
   pub readonly counted: ProofOnly<List<Extremes?>> = proof_only([]),
   pub readonly unknown: Minutes = 0,
   pub readonly minutes_at: MinutesByTemperature = Map(),  // by each minute's hottest reading
-  // The temperatures that the absolute limits apply to, and their extremes.
-  pub readonly felt: ProofOnly<List<Extremes>> = proof_only([]),
-  pub readonly extremes: Extremes? = none,
-  // The absolute limits apply to these too, but they're in none of the figures above.
-  pub readonly outside: Surroundings = Surroundings.new(),
+  pub readonly peaks: Peaks = Peaks.new(),
 }
   claim @unknown == @counted.count(minute => minute is none)
   claim @unknown + @minutes_at.values().sum() == @counted.size
@@ -27,12 +24,7 @@ pub type Exposure {
       == count_above(@counted, limit)
   }
   claim every minute in @counted {
-    if minute is some(logged) { @extremes is some(all) and all.includes(logged) }
-  }
-  claim every reading in @felt { @extremes is some(all) and all.includes(reading) }
-  claim if @extremes is some(all) {
-    (any reading in @felt { reading.hottest == all.hottest })
-      and (any reading in @felt { reading.coldest == all.coldest })
+    if minute is some(logged) { @peaks.extremes is some(all) and all.includes(logged) }
   }
 
 // The figures that a product's allowances limit over a whole journey.
@@ -42,18 +34,6 @@ pub spec fn Totals.is_at_least(self, other: Totals) -> Bool {
   @unknown >= other.unknown
     and @hot >= other.hot
     and if other.mkt is some(theirs) { @mkt is some(mine) and mine >= theirs }
-}
-
-// Whether the absolute limits apply to a temperature, as the lot's own or one from further out.
-pub spec fn Exposure.checks(self, reading: Extremes) -> Bool {
-  @felt.has(reading) or any outer in @outside.readings { outer.temperature == reading }
-}
-
-// Whether all that the absolute limits apply to lies from `low` to `high`.
-pub spec fn Exposure.is_between(self, low: Celsius, high: Celsius) -> Bool {
-  every reading: Extremes {
-    if @checks(reading) { low <= reading.coldest and reading.hottest <= high }
-  }
 }
 
 pub spec fn count_logged(counted: [Extremes?]) -> Int {
@@ -88,7 +68,7 @@ pub fn Exposure.add(edit self, temperature: Extremes?, length: Minutes) {
   require length > 0
   claim @counted == old @counted + steady(temperature, length)
   claim every reading: Extremes {
-    @felt.has(reading) == ((old @felt).has(reading) or temperature == reading)
+    @peaks.felt.has(reading) == ((old @peaks.felt).has(reading) or temperature == reading)
   }
 
   @counted = proof_only(@counted + steady(temperature, length))
@@ -109,8 +89,7 @@ pub fn Exposure.add(edit self, temperature: Extremes?, length: Minutes) {
           + if logged.hottest > limit { length } else { 0 }
     }
 
-    @felt = proof_only(@felt + [logged])
-    @extremes = logged.widened(@extremes)
+    @peaks.feel(logged)
   } else {
     @unknown += length
   }
@@ -118,28 +97,16 @@ pub fn Exposure.add(edit self, temperature: Extremes?, length: Minutes) {
 
 // Takes in a temperature for the absolute limits alone. It adds no time.
 pub fn Exposure.feel(edit self, reading: Extremes) {
-  claim @felt == old @felt + [reading] and @counted == old @counted
+  claim @peaks.felt == old @peaks.felt + [reading] and @counted == old @counted
 
-  @felt = proof_only(@felt + [reading])
-  @extremes = reading.widened(@extremes)
+  @peaks.feel(reading)
 }
 
 pub fn Exposure.add_outside(edit self, reading: OuterReading) {
-  claim @outside.readings == old @outside.readings + [reading]
-  claim identical(self, Exposure { ..old self, outside: @outside })
+  claim @peaks.outside.readings == old @peaks.outside.readings + [reading]
+  claim @peaks.felt == old @peaks.felt and identical(self, Exposure { ..old self, peaks: @peaks })
 
-  @outside.add(reading)
-}
-
-// Takes in the most extreme of another's readings, for the absolute limits alone.
-pub fn Exposure.feel_extremes(edit self, other: Exposure) {
-  claim every low: Celsius, high: Celsius {
-    @is_between(low, high) == ((old self).is_between(low, high) and other.is_between(low, high))
-  }
-
-  if other.extremes is some(extremes) { @feel(extremes) }
-  if other.outside.hottest is some(outer) { @add_outside(outer) }
-  if other.outside.coldest is some(outer) { @add_outside(outer) }
+  @peaks.add_outside(reading)
 }
 
 pub fn Exposure.logged(self) -> Minutes {

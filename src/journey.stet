@@ -3,6 +3,7 @@ import ./exposure { Exposure }
 import ./logs { TemperatureLog }
 import ./minutes { Minute }
 import ./packing { Leg, Lot, Packing }
+import ./peaks { Peaks }
 import ./surroundings { OuterReading }
 import ./temperatures { Celsius, Extremes }
 
@@ -60,11 +61,11 @@ spec fn Tracking.shows_outside(self, places: [Text], minute: Int, outer: OuterRe
 pub spec fn Tracking.is_measured(self, total: Exposure, lot: Lot, from: Int, until: Int) -> Bool {
   total.counted == @minutes_between(lot, from, until)
     and (every reading: Extremes {
-      total.felt.has(reading)
+      total.peaks.felt.has(reading)
         == any minute in from..until { @shows(@packing.whereabouts(lot, minute), minute, reading) }
     })
     and every outer: OuterReading {
-      total.outside.readings.has(outer) == any minute in from..until {
+      total.peaks.outside.readings.has(outer) == any minute in from..until {
         @shows_outside(@packing.whereabouts(lot, minute), minute, outer)
       }
     }
@@ -183,20 +184,15 @@ pub proof fn measured_before_split(
   }
 }
 
-pub proof fn measured_extremes(
-  tracking: Tracking,
-  total: Exposure,
-  lot: Lot,
-  from: Int,
-  until: Int,
-) {
+pub proof fn measured_peaks(tracking: Tracking, total: Exposure, lot: Lot, from: Int, until: Int) {
   require tracking.is_measured(total, lot, from, until)
   claim every reading: Extremes {
-    total.checks(reading) == any minute in from..until { tracking.checks(lot, minute, reading) }
+    total.peaks.checks(reading)
+      == any minute in from..until { tracking.checks(lot, minute, reading) }
   }
 
   claim every low: Celsius, high: Celsius {
-    total.is_between(low, high) == tracking.stays_between(lot, from, until, low, high)
+    total.peaks.is_between(low, high) == tracking.stays_between(lot, from, until, low, high)
   }
 }
 
@@ -241,7 +237,7 @@ pub spec fn Tracking.are_leftovers_between(
 }
 
 // Whether `found` passes a limit exactly when the lot's own readings or its leftovers' do.
-pub spec fn Tracking.has_extremes(self, found: Exposure, lot: Lot, until: Minute) -> Bool {
+pub spec fn Tracking.has_peaks(self, found: Peaks, lot: Lot, until: Minute) -> Bool {
   every low: Celsius, high: Celsius {
     found.is_between(low, high)
       == (@stays_between(lot, lot.start, min(until, lot.finished() else until), low, high)
@@ -259,8 +255,8 @@ spec fn Tracking.adds_outside(
   until: Int,
 ) -> Bool {
   every outer: OuterReading {
-    after.outside.readings.has(outer)
-      == (before.outside.readings.has(outer)
+    after.peaks.outside.readings.has(outer)
+      == (before.peaks.outside.readings.has(outer)
         or any each in from..until { @shows_outside(places, each, outer) })
   }
 }
@@ -272,8 +268,8 @@ fn Tracking.count_leg(self, leg: Leg, edit total: Exposure) {
       + range_list(leg.from, leg.until).map(each => @temperature(leg.places, each))
 
   claim every reading: Extremes {
-    total.felt.has(reading)
-      == ((old total.felt).has(reading)
+    total.peaks.felt.has(reading)
+      == ((old total.peaks.felt).has(reading)
         or any each in leg.from..leg.until { @shows(leg.places, each, reading) })
   }
 
@@ -292,8 +288,8 @@ fn Tracking.count_leg(self, leg: Leg, edit total: Exposure) {
         + range_list(leg.from, minute).map(each => @temperature(leg.places, each))
 
     invariant every reading: Extremes {
-      total.felt.has(reading)
-        == ((old total.felt).has(reading)
+      total.peaks.felt.has(reading)
+        == ((old total.peaks.felt).has(reading)
           or any each in leg.from..minute { log.at(each) == reading })
     }
 
@@ -317,10 +313,10 @@ fn Tracking.count_leg(self, leg: Leg, edit total: Exposure) {
 // Takes in the nearest reading for each minute from `first` to `last`, including both.
 fn Tracking.look_outside(self, places: [Text], first: Minute, last: Minute, edit total: Exposure) {
   require first <= last
-  claim total.counted == old total.counted and total.felt == old total.felt
+  claim total.counted == old total.counted and total.peaks.felt == old total.peaks.felt
   claim every outer: OuterReading {
-    total.outside.readings.has(outer)
-      == ((old total.outside.readings).has(outer)
+    total.peaks.outside.readings.has(outer)
+      == ((old total.peaks.outside.readings).has(outer)
         or any each in first..=last { @nearest(places, each) == outer })
   }
 
@@ -328,8 +324,8 @@ fn Tracking.look_outside(self, places: [Text], first: Minute, last: Minute, edit
   loop {
     invariant first <= minute <= last
     invariant every outer: OuterReading {
-      total.outside.readings.has(outer)
-        == ((old total.outside.readings).has(outer)
+      total.peaks.outside.readings.has(outer)
+        == ((old total.peaks.outside.readings).has(outer)
           or any each in first..minute { @nearest(places, each) == outer })
     }
 

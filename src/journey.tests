@@ -19,7 +19,7 @@ test "a box with no logger is as hot as its surroundings, once those are known" 
     first_40_minutes("A", [(0, "A", :receive("p", "carton")), (15, "carton", :move("hangar"))])
   expect total.unknown == 15 and total.logged() == 25
   expect total.minutes_above(25) == 15 and total.minutes_above(24.99) == 25
-  expect total.extremes == Extremes { coldest: 25, hottest: 45 }
+  expect total.peaks.extremes == Extremes { coldest: 25, hottest: 45 }
 }
 
 test "a gap in a box's own log is unknown, even in a room that's logged" {
@@ -35,10 +35,11 @@ test "the minute of a repacking is counted once, in the new place" {
 test "a lot that's split off into a cooler keeps the heat that it has had" {
   total =
     first_40_minutes("B", [(0, "A", :receive("p", "hangar")), (30, "B", :split("A", "cooler"))])
-  expect total.minutes_above(8) == 30 and total.extremes == Extremes { coldest: 7, hottest: 45 }
+  expect total.minutes_above(8) == 30
+    and total.peaks.extremes == Extremes { coldest: 7, hottest: 45 }
 }
 
 test "a journey that has only just begun has no minutes" {
   total = first_40_minutes("A", [(40, "A", :receive("p", "hangar"))])
-  expect total.unknown == 0 and total.logged() == 0 and total.extremes is none
+  expect total.unknown == 0 and total.logged() == 0 and total.peaks.extremes is none
 }

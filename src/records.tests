@@ -27,7 +27,7 @@ test "rows may come in any order of time" {
     reading: "1970-01-01T03:20+03:00,fridge,9.5\n1970-01-01T00:10:30Z,fridge,4",
   ).read()
 
-  total = mission.assess("A", 35).total
+  total = mission.assess("A", 35).own_exposure
   expect total.minutes_at == Map.of_pairs([(4, 10), (9.5, 10)]) and total.unknown == 5
 }
 
@@ -52,7 +52,7 @@ test "a limit that's broken just before a lot leaves a place holds it" {
   mission = with_last_reading(each("60", "-9"), "1970-01-01T00:20:50Z,{action}")
   found = mission.assess(lot, 30)
   expect found.status is :hold
-  expect found.total.minutes_at == Map.of_pairs([(4, 10)])
+  expect found.own_exposure.minutes_at == Map.of_pairs([(4, 10)])
 }
 
 test "a limit that's broken in the minute of the review holds a lot" {

@@ -4,6 +4,7 @@ import ./allowances { Allowance, Concern }
 import ./decisions { Accepted, Decision }
 import ./exposure { Exposure }
 import ./minutes { Minute, format_length, format_time }
+import ./peaks { Peaks }
 import ./review { Assessment, Mission, Status }
 import ./temperatures { Celsius }
 
@@ -109,10 +110,10 @@ fn totals(listed: [Assessment]) -> Body {
     rows.push([
       each.lot.product,
       format_length(each.logged()),
-      "{format_length(each.worst.unknown)} of {format_length(each.allowance.max_unknown_time)}",
-      "{format_length(each.worst.hot)} of {format_length(each.allowance.max_hot_time)}",
-      format_mkt(each.worst.mkt),
-      format_range(each.readings),
+      "{format_length(each.worst_totals.unknown)} of {format_length(each.allowance.max_unknown_time)}",
+      "{format_length(each.worst_totals.hot)} of {format_length(each.allowance.max_hot_time)}",
+      format_mkt(each.worst_totals.mkt),
+      format_range(each.worst_peaks),
     ])
   }
 
@@ -268,10 +269,10 @@ fn ancestry(mission: Mission, name: Str) -> Text {
 
 // Says why a lot's figures or reasons are more than its legs account for, if they are.
 fn leftovers(assessment: Assessment, until: Minute) -> Text {
-  Assessment { lot, allowance, total, own, worst, readings, concerns, .. } = assessment
-  if worst == own
-      and readings.extremes == total.extremes
-      and concerns == allowance.concerns(total, own)
+  Assessment { lot, allowance, own_exposure, own_totals, .. } = assessment
+  if assessment.worst_totals == own_totals
+      and assessment.worst_peaks.extremes == own_exposure.peaks.extremes
+      and assessment.concerns == allowance.concerns(own_exposure.peaks, own_totals)
       and holding_tray(assessment) is none {
     return ""
   }
@@ -291,7 +292,7 @@ fn legs(mission: Mission, assessment: Assessment, until: Minute) -> Text {
       format_length(total.logged()),
       format_length(total.unknown),
       format_length(total.minutes_above(assessment.allowance.hot_above)),
-      format_range(total),
+      format_range(total.peaks),
     ])
   }
 
@@ -300,6 +301,6 @@ fn legs(mission: Mission, assessment: Assessment, until: Minute) -> Text {
 
 fn format_mkt(mkt: Celsius?) -> Text { mkt.map(mean => "{mean}") else "-" }
 
-fn format_range(total: Exposure) -> Text {
-  total.extremes.map(extremes => "{extremes.coldest} to {extremes.hottest}") else "-"
+fn format_range(peaks: Peaks) -> Text {
+  peaks.extremes.map(extremes => "{extremes.coldest} to {extremes.hottest}") else "-"
 }

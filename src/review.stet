@@ -7,6 +7,7 @@ import ./exposure {
 import ./journey { Tracking }
 import ./minutes { Minute, Minutes }
 import ./packing { Lot }
+import ./peaks { Peaks }
 import ./routes
 import ./survey { Survey }
 import ./temperatures { Celsius, Extremes }
@@ -23,11 +24,11 @@ pub data Assessment {
   name: Text,
   lot: Lot,
   allowance: Allowance,
-  finished: Minute?,   // when it was finished, unless that's after the review
-  total: Exposure,     // of its own journey, as if it had taken nothing back
-  own: Totals,         // of that journey
-  worst: Totals,       // the highest that any of its vials may have
-  readings: Exposure,  // the extremes that it or any of its leftovers met
+  finished: Minute?,       // when it was finished, unless that's after the review
+  own_exposure: Exposure,  // of its own journey, as if it had taken nothing back
+  own_totals: Totals,
+  worst_totals: Totals,  // the highest that any of its vials may have
+  worst_peaks: Peaks,    // the most extreme that it or any of its leftovers met
   concerns: List<Concern>,
   uncovered: List<Concern>,  // those that no release covers
   decision: Decision?,       // the one that stands at the review
@@ -125,20 +126,21 @@ spec fn Mission.is_right(self, found: Assessment, until: Minute) -> Bool {
   minutes = @tracking.minutes_between(lot, lot.start, end)
   exists = lot.created <= until
   is_finished = lot.finished() is some(minute) and minute <= until
-  is_met = allowance.is_met(minutes, found.total.felt, found.total.outside.readings, found.own.mkt)
-    and allowance.admits_totals(found.worst)
+  is_met = allowance.is_met(minutes, found.own_exposure.peaks, found.own_totals.mkt)
+    and allowance.admits_totals(found.worst_totals)
     and @admits_leftovers(allowance, lot, until)
   is_rejected = found.decision?.ruling == :reject
-  is_covered = @is_covered(lot, until, found.worst, found.decision) and found.held_tray is none
+  is_covered =
+    @is_covered(lot, until, found.worst_totals, found.decision) and found.held_tray is none
 
   identical(found.lot, lot)
     and found.allowance == allowance
-    and @tracking.is_measured(found.total, lot, lot.start, end)
-    and could_be_mkt(found.own.mkt, minutes)
-    and found.own.unknown == minutes.count(minute => minute is none)
-    and found.own.hot == count_above(minutes, allowance.hot_above)
-    and found.worst.is_at_least(found.own)
-    and (found.worst == found.own or any name: Text { lot.has_leftover(name, until) })
+    and @tracking.is_measured(found.own_exposure, lot, lot.start, end)
+    and could_be_mkt(found.own_totals.mkt, minutes)
+    and found.own_totals.unknown == minutes.count(minute => minute is none)
+    and found.own_totals.hot == count_above(minutes, allowance.hot_above)
+    and found.worst_totals.is_at_least(found.own_totals)
+    and (found.worst_totals == found.own_totals or any name: Text { lot.has_leftover(name, until) })
     and found.finished == (if is_finished { lot.finished() } else { none })
     and @stands(found.decision, found.name, lot, until)
     and (found.status is :rejected) == (exists and is_rejected)
@@ -153,10 +155,10 @@ spec fn Mission.is_right(self, found: Assessment, until: Minute) -> Bool {
 // Whether it's right, and its MKT and its vials' times come from the right minutes too.
 spec fn Mission.is_assessed(self, found: Assessment, until: Minute) -> Bool {
   @is_right(found, until)
-    and was_averaged(found.total.counted, found.own.mkt)
+    and was_averaged(found.own_exposure.counted, found.own_totals.mkt)
     and (found.lot.leftovers_by(until).is_empty()
       or routes.hides_no_time(
-        found.worst,
+        found.worst_totals,
         routes.stages_of(@tracking.packing, found.name, until),
         @tracking,
         found.allowance.hot_above,
@@ -174,7 +176,7 @@ fn Mission.judge(
   proved require identical(survey.tracking, @tracking)
   claim identical(survey.tracking, @tracking)
   claim result.name == name and @is_right(result, until)
-  claim was_averaged(result.total.counted, result.own.mkt)
+  claim was_averaged(result.own_exposure.counted, result.own_totals.mkt)
   claim is_held_tray(result.held_tray, result.lot, result.decision, until, verdicts)
 
   // Whatever C answers, no lot is within its allowances if it's known to have frozen or overheated.
@@ -248,16 +250,16 @@ fn Mission.judge(
   // Nor does it reset the hot or unknown time of any vial, whichever trays it went out on.
   claim result.lot.leftovers_by(until).is_empty()
     or routes.hides_no_time(
-      result.worst,
+      result.worst_totals,
       routes.stages_of(@tracking.packing, name, until),
       @tracking,
       result.allowance.hot_above,
     )
 
   // Nobody is told to use a lot whose plain average, rounded down, is over the limit for its MKT.
-  claim if result.status is :usable and count_logged(result.total.counted) > 0 {
-    total_heat(result.total.counted)
-      < (result.allowance.max_mkt.units + 1) * count_logged(result.total.counted)
+  claim if result.status is :usable and count_logged(result.own_exposure.counted) > 0 {
+    total_heat(result.own_exposure.counted)
+      < (result.allowance.max_mkt.units + 1) * count_logged(result.own_exposure.counted)
   }
 
   lot = @tracking.packing.lots[name]
@@ -265,7 +267,7 @@ fn Mission.judge(
   finished = lot.finished_by(until)
   end = finished else until
   total = survey.measure(name, lot.start, max(lot.start, end))
-  proof journey.measured_extremes(@tracking, total, lot, lot.start, end)
+  proof journey.measured_peaks(@tracking, total, lot, lot.start, end)
   prove every minute in lot.start..end {
     every reading: Extremes {
       if @tracking.is_nearest(reading, lot, minute) { @tracking.checks(lot, minute, reading) }
@@ -276,13 +278,13 @@ fn Mission.judge(
 
   own = total.totals(allowance.hot_above)
   worst = routes.worst(edit survey, name, until, allowance.hot_above, own)
-  readings = survey.readings(lot, total, until)
+  readings = survey.worst_peaks(lot, total, until)
   concerns = allowance.concerns(readings, worst)
   prove allowance.admits_all(readings)
-    == (allowance.admits_all(total) and @admits_leftovers(allowance, lot, until))
+    == (allowance.admits_all(total.peaks) and @admits_leftovers(allowance, lot, until))
   proof allowances.met_in_two_parts(allowance, total, own)
   prove concerns.is_empty()
-    == (allowance.is_met(total.counted, total.felt, total.outside.readings, own.mkt)
+    == (allowance.is_met(total.counted, total.peaks, own.mkt)
       and allowance.admits_totals(worst)
       and @admits_leftovers(allowance, lot, until))
   decision = @decision_for(name, lot, until)
@@ -299,10 +301,10 @@ fn Mission.judge(
     lot,
     allowance,
     finished,
-    total,
-    own,
-    worst,
-    readings,
+    own_exposure: total,
+    own_totals: own,
+    worst_totals: worst,
+    worst_peaks: readings,
     concerns,
     uncovered,
     decision,
@@ -330,12 +332,12 @@ fn Mission.left_by_release(
   decision: Decision?,
   name: Str,
   until: Minute,
-  readings: Exposure,
+  readings: Peaks,
   totals: Totals,
   edit survey: Survey,
 ) -> List<Concern>? {
   proved require identical(survey.tracking, @tracking), @tracking.packing.lots.has(name)
-  proved require @tracking.has_extremes(readings, @tracking.packing.lots[name], until)
+  proved require @tracking.has_peaks(readings, @tracking.packing.lots[name], until)
   claim identical(survey.tracking, @tracking)
   claim (result is some(left) and left.is_empty())
     == @is_covered(@tracking.packing.lots[name], until, totals, decision)
@@ -347,11 +349,11 @@ fn Mission.left_by_release(
   released = min(minute, end)  // A lot may be released after it's finished.
   later = survey.measure(name, released, end)
   accepted = limits.applied_to(product)
-  proof journey.measured_extremes(@tracking, later, lot, released, end)
+  proof journey.measured_peaks(@tracking, later, lot, released, end)
   prove accepted.admits_all(readings)
     == (@tracking.stays_between(lot, lot.start, end, accepted.absolute_min, accepted.absolute_max)
       and @admits_leftovers(accepted, lot, until))
-  product.uncovered(accepted, readings, later, totals)
+  product.uncovered(accepted, readings, later.peaks, totals)
 }
 
 // Whether `found` is a late tray that's held, or is none and no late tray is.
@@ -420,16 +422,16 @@ pub fn Assessment.needs_action(self) -> Bool {
 pub fn Assessment.is_offered(self) -> Bool { @status is :released | :usable and @finished is none }
 
 pub fn Assessment.logged(self) -> Minutes {
-  claim result + @worst.unknown == @total.counted.size
+  claim result + @worst_totals.unknown == @own_exposure.counted.size
 
-  @total.logged() + @total.unknown - @worst.unknown
+  @own_exposure.logged() + @own_exposure.unknown - @worst_totals.unknown
 }
 
 // The most hot time that the lot can have had.
-fn Assessment.worst_case(self) -> Int { @worst.hot + @worst.unknown }
+fn Assessment.worst_case(self) -> Int { @worst_totals.hot + @worst_totals.unknown }
 
 // How many of the lot's minutes were hot or unknown.
-spec fn Assessment.at_risk(self) -> Int { @worst.hot + @worst.unknown }
+spec fn Assessment.at_risk(self) -> Int { @worst_totals.hot + @worst_totals.unknown }
 
 // Released lots come before the others, and in each group, those with most time at risk.
 spec fn Assessment.may_precede(self, other: Assessment) -> Bool {
@@ -524,7 +526,7 @@ pub fn Mission.review(self, until: Minute) -> List<Assessment> {
   var assessments = @assess_in_order(names, until)
   assessments.sort_by(each => {
     // With no log, assume the worst.
-    warmth = each.worst.mkt.map(mkt => mkt.units) else Int.max_value()
+    warmth = each.worst_totals.mkt.map(mkt => mkt.units) else Int.max_value()
     (each.lot.product, each.status is not :released, -each.worst_case(), -warmth, each.name)
   })
 

@@ -4,6 +4,7 @@ import ./exposure { Exposure }
 import ./journey { Tracking }
 import ./minutes { Minute }
 import ./packing { Lot }
+import ./peaks { Peaks }
 import ./temperatures { Celsius, Extremes }
 
 data Progress { until: Minute, total: Frozen<Exposure> }
@@ -87,38 +88,38 @@ fn Survey.furthest(self, name: Str, from: Minute, until: Minute) -> read Progres
   kept.last_where(each => each.until <= until)
 }
 
-// The extremes of a lot's own journey, `total`, and of its leftovers' while they were away.
-pub fn Survey.readings(edit self, lot: Lot, total: Exposure, until: Minute) -> Exposure {
+// The peaks of a lot's own journey, `total`, and of its leftovers' while they were away.
+pub fn Survey.worst_peaks(edit self, lot: Lot, total: Exposure, until: Minute) -> Peaks {
   proved require @tracking.is_measured(total, lot, lot.start, lot.end_by(until))
   claim identical(@tracking, old @tracking)
-  claim @tracking.has_extremes(result, lot, until)
+  claim @tracking.has_peaks(result, lot, until)
   claim every low: Celsius, high: Celsius {
     result.is_between(low, high)
-      == (total.is_between(low, high) and @tracking.are_leftovers_between(lot, until, low, high))
+      == (total.peaks.is_between(low, high)
+        and @tracking.are_leftovers_between(lot, until, low, high))
   }
 
-  var found = Exposure.new()
-  found.feel_extremes(total)
+  var found = total.peaks
   leftovers = lot.leftovers_by(until)
   for index, name in leftovers {
     invariant identical(@tracking, old @tracking)
     invariant every low: Celsius, high: Celsius {
       found.is_between(low, high)
-        == (total.is_between(low, high) and every done in leftovers[..index] {
+        == (total.peaks.is_between(low, high) and every done in leftovers[..index] {
           @tracking.was_away_between(done, until, low, high)
         })
     }
 
     returned = @tracking.packing.lots[name]
     away = @measure_shared(name, returned.created, returned.end_by(until))
-    proof journey.measured_extremes(
+    proof journey.measured_peaks(
       @tracking,
       away.value,
       returned,
       returned.created,
       returned.end_by(until),
     )
-    found.feel_extremes(away.value)
+    found.include(away.peaks)
   }
 
   found

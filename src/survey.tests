@@ -39,12 +39,12 @@ test "a part that's kept is carried on for a longer one, and adds nothing to a s
   expect survey.measure("A", 0, 5).minutes_at == Map.of_pairs([(30, 5)])
 }
 
-test "a carton's extremes take in its tray's, once that's back" {
+test "a carton's peaks take in its tray's, once that's back" {
   tracking = three_generations()
   (until, coldest): (Minute, Celsius) = each((29, 30), (30, 3))
   var survey = Survey.new(tracking)
   own = survey.measure("A", 0, until)
-  expect survey.readings(tracking.packing.lots["A"], own, until).extremes
+  expect survey.worst_peaks(tracking.packing.lots["A"], own, until).extremes
     == Extremes { coldest, hottest: 35 }
 }
 
@@ -67,8 +67,8 @@ test "whatever was measured before, a survey agrees with a plain walk" (seed: In
     }
 
     expect found.unknown == walked.unknown and found.minutes_at == walked.minutes_at
-    expect found.extremes == walked.extremes
-    expect found.outside.hottest?.place == walked.outside.hottest?.place
-    expect found.outside.coldest?.place == walked.outside.coldest?.place
+    expect found.peaks.extremes == walked.peaks.extremes
+    expect found.peaks.outside.hottest == walked.peaks.outside.hottest
+    expect found.peaks.outside.coldest == walked.peaks.outside.coldest
   }
 }
