@@ -1,12 +1,13 @@
 // Compares the program's verdicts and reports with the slow model's, on its random missions.
 import random
 import server/scenarios { CommandResult, run_command, write_file }
+import ./assessment { Assessment }
 import ./main
 import ./model { ModelLot, World }
 import ./model_report { stamp }
 import ./records { Records }
 import ./report
-import ./review { Assessment }
+import ./review
 import ./sheets { Sheet }
 
 // The sheets that the logistics lead would write for one of the model's missions.
@@ -71,7 +72,9 @@ test "with --lot, each lot has the model's journey and exit code" (seed: Int) wi
 test "a review at any minute agrees with the model" (seed: Int) {
   world = World.new(seed, has_pharmacist: each(false, true))
   mission = records_of(world, seed).read()
-  for until in -1..=model.length { expect_same(mission.review(until), world.lots_at(until)) }
+  for until in -1..=model.length {
+    expect_same(review.all_lots(mission, until), world.lots_at(until))
+  }
 }
 
 fn is_held_from_outside_alone(found: Assessment) -> Bool {
@@ -86,7 +89,7 @@ test "the model's missions often reach each status" {
     mission = records_of(world, seed).read()
     for until in [seed % model.length, model.length] {
       expected = world.lots_at(until)
-      actual = mission.review(until)
+      actual = review.all_lots(mission, until)
       expect_same(actual, expected)
       held_from_outside += actual.count(is_held_from_outside_alone)
       for lot in expected { statuses.increment(lot.status()) }
@@ -115,7 +118,7 @@ test "the model's pharmacist often releases, fails to release and rejects" {
   var effects = Map<Text, Int>()
   for seed in 0..600 {
     world = World.new(seed, has_pharmacist: true)
-    actual = records_of(world, seed).read().review(model.length)
+    actual = review.all_lots(records_of(world, seed).read(), model.length)
     expect model_report.summary(world, model.length).ends_with(report.summary(actual))
     for effect in actual.flat_map(effects_of_decision) { effects.increment(effect) }
   }
@@ -131,7 +134,9 @@ test "with trays too, a review at any minute agrees with the model" {
   seed = each(0..12)
   world = World.new(seed, has_pharmacist: true, has_trays: true)
   mission = records_of(world, seed).read()
-  for until in -1..=model.length { expect_same(mission.review(until), world.lots_at(until)) }
+  for until in -1..=model.length {
+    expect_same(review.all_lots(mission, until), world.lots_at(until))
+  }
 }
 
 // What returns did to a lot, in the ways that are easy to get wrong.
@@ -151,7 +156,7 @@ test "the model's trays often change their cartons' figures, in every section" {
   var effects = Map<Text, Int>()
   for seed in 0..300 {
     world = World.new(seed, has_pharmacist: true, has_trays: true)
-    actual = records_of(world, seed).read().review(model.length)
+    actual = review.all_lots(records_of(world, seed).read(), model.length)
     expect model_report.summary(world, model.length).ends_with(report.summary(actual))
     for effect in actual.flat_map(effects_of_returns) { effects.increment(effect) }
   }
@@ -188,12 +193,12 @@ test "a released carton has the model's verdict and reasons, whatever its trays'
     until = 20 + seed % 5
     expected = world.lots_at(until)
     mission = records_of(world, seed).read()
-    actual = mission.review(until)
+    actual = review.all_lots(mission, until)
     expect_same(actual, expected)
     expect model_report.summary(world, until).ends_with(report.summary(actual))
     for lot in expected {
       expect model_report.journey(world, until, lot)
-        .ends_with(report.journey(mission, mission.assess(lot.name, until), until))
+        .ends_with(report.journey(mission, review.one_lot(mission, lot.name, until), until))
     }
 
     for effect in expected.flat_map(lot => effects_of_trays(lot, expected)) {

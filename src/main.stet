@@ -3,10 +3,12 @@
 // Reads a mission's files and prints the review, or one lot's journey.
 import cli
 import io
+import ./assessment { Assessment }
 import ./minutes { Minute, WrittenTime }
+import ./mission { Mission }
 import ./records { Records }
 import ./report
-import ./review { Assessment, Mission }
+import ./review
 import ./sheets { Mistake, Sheet }
 
 const program = "heat-budget"
@@ -154,7 +156,7 @@ fn run(options: Options) -> Outcome {
 
   // A verdict comes with the whole report of the review that it's from.
   claim if succeeds and result is :all_clear | :needs_action and options.lot is none {
-    any Mission.review(mission, until) returned assessments {
+    any review.all_lots(mission, until) returned assessments {
       was_read(mission, options)
         and is_asked_for(until, options)
         and io.printed() == report.preamble(mission, until) + report.summary(assessments)
@@ -163,7 +165,7 @@ fn run(options: Options) -> Outcome {
   }
 
   claim if succeeds and result is :all_clear | :needs_action and options.lot is some(name) {
-    any Mission.assess(mission, _, until) returned assessment {
+    any review.one_lot(mission, _, until) returned assessment {
       assessment.name == name
         and was_read(mission, options)
         and is_asked_for(until, options)
@@ -184,11 +186,11 @@ fn run(options: Options) -> Outcome {
       return complain(:bad_input, "there's no lot named {name}")
     }
 
-    assessment = mission.assess(name, until)
+    assessment = review.one_lot(mission, name, until)
     return publish(preamble + report.journey(mission, assessment, until), [assessment])
   }
 
-  assessments = mission.review(until)
+  assessments = review.all_lots(mission, until)
   publish(preamble + report.summary(assessments), assessments)
 }
 

@@ -9,9 +9,9 @@ import ./history { Entry }
 import ./journey { Logs, Tracking }
 import ./logs { Interval, Reading }
 import ./minutes { ExactTime, Minute, WrittenLength, WrittenTime }
+import ./mission { Mission }
 import ./names { Name, Spellings }
 import ./packing { Action, Event, Packing }
-import ./review { Mission }
 import ./sheets { Rows, Sheet }
 import ./temperatures { Celsius, Extremes }
 

@@ -1,6 +1,7 @@
 import random { Rng }
 import ./model
 import ./report
+import ./review
 
 // A small valid mission, with extra rows at the end of any of its files.
 fn with_rows(allowance: Str = "", place: Str = "", event: Str = "", reading: Str = "") -> Records {
@@ -27,7 +28,7 @@ test "rows may come in any order of time" {
     reading: "1970-01-01T03:20+03:00,fridge,9.5\n1970-01-01T00:10:30Z,fridge,4",
   ).read()
 
-  total = mission.assess("A", 35).own_exposure
+  total = review.one_lot(mission, "A", 35).own_exposure
   expect total.minutes_at == Map.of_pairs([(4, 10), (9.5, 10)]) and total.unknown == 5
 }
 
@@ -50,15 +51,15 @@ test "a limit that's broken just before a lot leaves a place holds it" {
   )
 
   mission = with_last_reading(each("60", "-9"), "1970-01-01T00:20:50Z,{action}")
-  found = mission.assess(lot, 30)
+  found = review.one_lot(mission, lot, 30)
   expect found.status is :hold
   expect found.own_exposure.minutes_at == Map.of_pairs([(4, 10)])
 }
 
 test "a limit that's broken in the minute of the review holds a lot" {
   mission = with_last_reading(each("60", "-9"), "")
-  expect mission.assess("A", 19).status is :usable
-  expect mission.assess("A", 20).status is :hold
+  expect review.one_lot(mission, "A", 19).status is :usable
+  expect review.one_lot(mission, "A", 20).status is :hold
 }
 
 test "a silent logger is looked past, up to the calendar's last minute" {
@@ -68,7 +69,7 @@ test "a silent logger is looked past, up to the calendar's last minute" {
     reading: "9999-12-31T23:59Z,room,60",
   ).read()
 
-  expect mission.assess("B", 4_223_371_679).concerns == [:too_hot_outside("room", 60)]
+  expect review.one_lot(mission, "B", 4_223_371_679).concerns == [:too_hot_outside("room", 60)]
 }
 
 test "a spreadsheet's marks, spaces, empty rows and extra columns are accepted" {
@@ -135,7 +136,7 @@ test "mistakes in a return" {
 // The report for a mission with these packing rows, or why it's refused.
 fn outcome_of(rows: [Text]) -> Text {
   mission = with_rows(event: rows.join("\n")).read() catch e { return e.message }
-  report.summary(mission.review(30))
+  report.summary(review.all_lots(mission, 30))
 }
 
 test "a minute's rows, possible or not, are taken in the order of their times" (seed: Int) {

@@ -1,11 +1,12 @@
 // Writes a review out for people to read.
 import unicode
 import ./allowances { Allowance, Concern }
+import ./assessment { Assessment, Status }
 import ./decisions { Accepted, Decision }
 import ./exposure { Exposure }
 import ./minutes { Minute, format_length, format_time }
+import ./mission { Mission }
 import ./peaks { Peaks }
-import ./review { Assessment, Mission, Status }
 import ./temperatures { Celsius }
 
 pub fn preamble(mission: Mission, until: Minute) -> Text {

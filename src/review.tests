@@ -1,6 +1,6 @@
 import random
 import tasks
-import ./journey { Logs }
+import ./journey { Logs, Tracking }
 import ./samples { Step, chilled, every_ten_minutes, replayed }
 
 fn review_at_30(events: [Step]) -> Text {
@@ -12,7 +12,7 @@ fn review_at_30(events: [Step]) -> Text {
   logged["tarmac"] = every_ten_minutes([(0, 20), (10, 45), (20, 20)])
   tracking = Tracking { packing: history, logs: logged }
   mission = Mission { allowances: Map.of_pairs([("p", chilled), ("q", chilled)]), tracking }
-  mission.review(30).map(each => "{each.name} {each.status.name}").join(", ")
+  all_lots(mission, 30).map(each => "{each.name} {each.status.name}").join(", ")
 }
 
 test "the lot that may have had most hot time is first, then the warmer, then by name" {
@@ -60,7 +60,7 @@ fn review_in_small_memory(events: [Step]) -> Int {
   mission = Mission { allowances: Map.of_pairs([("p", chilled)]), tracking }
   tasks.isolated(
     limits: tasks.Limits { memory: 4096 * events.size },
-    () => mission.review(9999).size,
+    () => all_lots(mission, 9999).size,
   )
 }
 
