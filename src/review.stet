@@ -6,12 +6,12 @@ import ./packing { Lot }
 import ./survey { Survey }
 import ./use_order
 import ./verdict { Verdicts, assess, late_trays }
-import ./verdict_spec { heeds_trays, is_assessed }
+import ./verdict_spec { heeds_trays, is_mkt_calculated, meets_spec }
 
 // A lot's verdict can depend on its trays', so `names` has to list it after them.
 fn assess_in_order(mission: Mission, names: [Text], until: Minute) -> List<Assessment> {
   claim result.map(each => each.name) == names
-  claim every each in result { is_assessed(mission, each, until) }
+  claim every each in result { meets_spec(mission, each, until) and is_mkt_calculated(each) }
   claim every each in result { heeds_trays(each, result, until) }
 
   var assessments = List<Assessment>()
@@ -37,10 +37,12 @@ fn assess_in_order(mission: Mission, names: [Text], until: Minute) -> List<Asses
 
 // Assesses one lot, and no others unless its verdict depends on them.
 pub fn one_lot(mission: Mission, name: Str, until: Minute) -> Assessment {
-  claim result.name == name and is_assessed(mission, result, until)
+  claim result.name == name and meets_spec(mission, result, until) and is_mkt_calculated(result)
   claim any assess_in_order(_, _, _) returned others {
     heeds_trays(result, others, until) and every each in others {
-      is_assessed(mission, each, until) and heeds_trays(each, others, until)
+      meets_spec(mission, each, until)
+        and is_mkt_calculated(each)
+        and heeds_trays(each, others, until)
     }
   }
 
@@ -81,7 +83,7 @@ proof fn one_verdict_each(all: [Assessment], lots: Map<Text, Lot>, until: Minute
 // Assesses every lot. They're grouped by product, each in the order that its lots should be used.
 pub fn all_lots(mission: Mission, until: Minute) -> List<Assessment> {
   claim is_permutation(result.map(each => each.name), mission.tracking.packing.lots.keys())
-  claim every each in result { is_assessed(mission, each, until) }
+  claim every each in result { meets_spec(mission, each, until) and is_mkt_calculated(each) }
   claim every each in result { heeds_trays(each, result, until) }
   claim clears_no_held_tray(result, until)
   claim use_order.is_ranked(result)

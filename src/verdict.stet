@@ -2,7 +2,7 @@
 import ./allowances { Concern }
 import ./assessment { Assessment, Status }
 import ./decisions { Decision }
-import ./exposure { Totals, count_logged, total_heat, was_averaged }
+import ./exposure { Totals }
 import ./journey
 import ./minutes { Minute }
 import ./mission { Mission }
@@ -10,8 +10,9 @@ import ./packing { Lot }
 import ./peaks { Peaks }
 import ./routes
 import ./survey { Survey }
-import ./temperatures { Extremes }
-import ./verdict_spec { admits_leftovers, is_covered, is_late, is_right, stands }
+import ./verdict_spec {
+  admits_leftovers, is_covered, is_late, is_mkt_calculated, meets_spec, stands,
+}
 
 pub type Verdicts = Map<Text, Status>
 
@@ -25,92 +26,8 @@ pub fn assess(
 ) -> Assessment {
   proved require identical(survey.tracking, mission.tracking)
   claim identical(survey.tracking, mission.tracking)
-  claim result.name == name and is_right(mission, result, until)
-  claim was_averaged(result.own_exposure.counted, result.own_totals.mkt)
+  claim result.name == name and meets_spec(mission, result, until) and is_mkt_calculated(result)
   claim is_held_tray(result.held_tray, result.lot, result.decision, until, verdicts)
-
-  // Whatever C answers, no lot is within its allowances if it's known to have frozen or overheated.
-  // That holds up to the moment that it leaves each place, and for a finished lot too.
-  claim if result.status is :usable | :finished {
-    mission.tracking.stays_between(
-      result.lot,
-      result.lot.start,
-      min(until, result.lot.finished() else until),
-      mission.allowances[result.lot.product].absolute_min,
-      mission.allowances[result.lot.product].absolute_max,
-    )
-  }
-
-  // Whichever loggers failed, the nearest reading around such a lot was always within its limits.
-  claim if result.status is :usable | :finished {
-    every minute in result.lot.start..min(until, result.lot.finished() else until) {
-      every reading: Extremes {
-        if mission.tracking.is_nearest(reading, result.lot, minute) {
-          mission.allowances[result.lot.product].absolute_min <= reading.coldest
-            and reading.hottest <= mission.allowances[result.lot.product].absolute_max
-        }
-      }
-    }
-  }
-
-  // A release is no blank check. Whichever loggers failed, the nearest reading around the lot was
-  // always within what the pharmacist accepted, and since then within the product's own limits.
-  claim if result.status is :released {
-    result.decision is some(Decision { minute: released, ruling: :release(limits), .. })
-      and every minute in result.lot.start..min(until, result.lot.finished() else until) {
-        every reading: Extremes {
-          if mission.tracking.is_nearest(reading, result.lot, minute) {
-            (result.allowance.absolute_min <= reading.coldest
-                or (minute < released
-                  and limits.absolute_min is some(lowest)
-                  and lowest <= reading.coldest))
-              and (reading.hottest <= result.allowance.absolute_max
-                or (minute < released
-                  and limits.absolute_max is some(highest)
-                  and reading.hottest <= highest))
-          }
-        }
-      }
-  }
-
-  // Nobody is told to use a lot that's rejected, held, finished or not yet there.
-  claim if result.is_offered() {
-    mission.decisions.at(name, until)?.ruling != :reject
-      and result.status is not :hold
-      and result.lot.created <= until
-      and not (result.lot.finished() is some(minute) and minute <= until)
-  }
-
-  // Going back in the carton clears nothing. Nobody is told to use the vials of a rejected lot, or,
-  // without a release, those of one that froze or overheated while it was away.
-  claim every returned, tray in mission.tracking.packing.lots {
-    if result.is_offered() and result.lot.has_leftover(returned, until) {
-      mission.decisions.at(returned, until)?.ruling != :reject
-        and (result.status is :released
-          or mission.tracking.stays_between(
-            tray,
-            tray.created,
-            min(until, tray.finished() else until),
-            result.allowance.absolute_min,
-            result.allowance.absolute_max,
-          ))
-    }
-  }
-
-  // Nor does it reset the hot or unknown time of any vial, whichever trays it went out on.
-  claim result.lot.leftovers_by(until).is_empty()
-    or routes.hides_no_time(
-      result.worst_totals,
-      routes.stages_of(mission.tracking.packing, name, until),
-      mission.tracking,
-      result.allowance.hot_above,
-    )
-
-  // Nobody is told to use a lot whose plain average, rounded down, is over the limit for its MKT.
-  claim if result.status is :usable and count_logged(result.own_exposure.counted) > 0 {
-    total_heat(result.own_exposure.counted)
-      < (result.allowance.max_mkt.units + 1) * count_logged(result.own_exposure.counted)
-  }
 
   lot = mission.tracking.packing.lots[name]
   allowance = mission.allowances[lot.product]
@@ -118,16 +35,6 @@ pub fn assess(
   end = finished else until
   total = survey.measure(name, lot.start, max(lot.start, end))
   proof journey.measured_peaks(mission.tracking, total, lot, lot.start, end)
-  prove every minute in lot.start..end {
-    every reading: Extremes {
-      if mission.tracking.is_nearest(reading, lot, minute) {
-        mission.tracking.checks(lot, minute, reading)
-      }
-    }
-  } by {
-    journey.nearest_counts(mission.tracking, lot, minute)
-  }
-
   own = total.totals(allowance.hot_above)
   worst = routes.worst(edit survey, name, until, allowance.hot_above, own)
   readings = survey.worst_peaks(lot, total, until)

@@ -9,6 +9,74 @@ import ./packing { Lot }
 import ./routes
 import ./temperatures { Extremes }
 
+// What's asked of one assessment by itself. `heeds_trays` says how it depends on the others.
+pub spec fn meets_spec(mission: Mission, found: Assessment, until: Minute) -> Bool {
+  has_right_figures(mission, found, until)
+    and stands(mission, found.decision, found.name, found.lot, until)
+    and has_right_status(mission, found, until)
+}
+
+// Whether its MKT was calculated from just its own minutes. This is apart from `meets_spec` because
+// it asks about calls, which a lemma can't.
+pub spec fn is_mkt_calculated(found: Assessment) -> Bool {
+  was_averaged(found.own_exposure.counted, found.own_totals.mkt)
+}
+
+// Whether it's about its own lot and product, counts each minute of that lot's journey once, and
+// hides none of the time that any of its vials had.
+pub spec fn has_right_figures(mission: Mission, found: Assessment, until: Minute) -> Bool {
+  tracking = mission.tracking
+  lot = tracking.packing.lots.get(found.name) else return false
+  allowance = mission.allowances.get(lot.product) else return false
+  end = min(until, lot.finished() else until)
+  minutes = tracking.minutes_between(lot, lot.start, end)
+  is_finished = lot.finished() is some(minute) and minute <= until
+  (own, worst) = (found.own_totals, found.worst_totals)
+
+  identical(found.lot, lot)
+    and found.allowance == allowance
+    and found.finished == (if is_finished { lot.finished() } else { none })
+    and tracking.is_measured(found.own_exposure, lot, lot.start, end)
+    and own.unknown == minutes.count(minute => minute is none)
+    and own.hot == count_above(minutes, allowance.hot_above)
+    and could_be_mkt(own.mkt, minutes)
+    and worst.is_at_least(own)
+    and (worst == own or any name: Text { lot.has_leftover(name, until) })
+    and (lot.leftovers_by(until).is_empty()
+      or routes.hides_no_time(
+        worst,
+        routes.stages_of(tracking.packing, found.name, until),
+        tracking,
+        allowance.hot_above,
+      ))
+}
+
+// Whether it has the status that its figures and its decision call for.
+pub spec fn has_right_status(mission: Mission, found: Assessment, until: Minute) -> Bool {
+  exists = found.lot.created <= until
+  is_finished = found.finished is not none
+  is_rejected = found.decision?.ruling == :reject
+  is_met = meets_allowances(mission, found, until)
+  is_cleared = is_covered(mission, found.lot, until, found.worst_totals, found.decision)
+    and found.held_tray is none
+
+  (found.status is :rejected) == (exists and is_rejected)
+    and (found.status is :hold) == (exists and not is_rejected and not is_met and not is_cleared)
+    and (found.status is :released) == (exists and not is_met and is_cleared)
+    and (found.status is :usable) == (exists and not is_rejected and is_met and not is_finished)
+    and (found.status is :finished) == (exists and not is_rejected and is_met and is_finished)
+    and found.is_offered()
+      == (exists and not is_rejected and not is_finished and (is_met or is_cleared))
+}
+
+// Whether its product allows its own journey, its worst totals and its leftovers' readings.
+pub spec fn meets_allowances(mission: Mission, found: Assessment, until: Minute) -> Bool {
+  Assessment { lot, allowance, own_exposure, own_totals, worst_totals, .. } = found
+  allowance.is_met(own_exposure.counted, own_exposure.peaks, own_totals.mkt)
+    and allowance.admits_totals(worst_totals)
+    and admits_leftovers(mission, allowance, lot, until)
+}
+
 // Whether the readings that count for a lot's minutes meet the limits that `decision` accepts, if
 // it's a release. From its minute on, or if it isn't one, they have to meet the product's.
 spec fn is_excused(
@@ -92,52 +160,4 @@ pub spec fn stands(
   found?.ruling == :reject and any each: Text {
     lot.has_leftover(each, until) and mission.decisions.at(each, until) == found
   }
-}
-
-// Whether an assessment counts each minute of its lot's journey once, and has the verdict that
-// those minutes call for.
-pub spec fn is_right(mission: Mission, found: Assessment, until: Minute) -> Bool {
-  lot = mission.tracking.packing.lots.get(found.name) else return false
-  allowance = mission.allowances.get(lot.product) else return false
-  end = min(until, lot.finished() else until)
-  minutes = mission.tracking.minutes_between(lot, lot.start, end)
-  exists = lot.created <= until
-  is_finished = lot.finished() is some(minute) and minute <= until
-  is_met = allowance.is_met(minutes, found.own_exposure.peaks, found.own_totals.mkt)
-    and allowance.admits_totals(found.worst_totals)
-    and admits_leftovers(mission, allowance, lot, until)
-  is_rejected = found.decision?.ruling == :reject
-  is_cleared =
-    is_covered(mission, lot, until, found.worst_totals, found.decision) and found.held_tray is none
-
-  identical(found.lot, lot)
-    and found.allowance == allowance
-    and mission.tracking.is_measured(found.own_exposure, lot, lot.start, end)
-    and could_be_mkt(found.own_totals.mkt, minutes)
-    and found.own_totals.unknown == minutes.count(minute => minute is none)
-    and found.own_totals.hot == count_above(minutes, allowance.hot_above)
-    and found.worst_totals.is_at_least(found.own_totals)
-    and (found.worst_totals == found.own_totals or any name: Text { lot.has_leftover(name, until) })
-    and found.finished == (if is_finished { lot.finished() } else { none })
-    and stands(mission, found.decision, found.name, lot, until)
-    and (found.status is :rejected) == (exists and is_rejected)
-    and (found.status is :hold) == (exists and not is_rejected and not is_met and not is_cleared)
-    and (found.status is :released) == (exists and not is_met and is_cleared)
-    and (found.status is :usable) == (exists and not is_rejected and is_met and not is_finished)
-    and (found.status is :finished) == (exists and not is_rejected and is_met and is_finished)
-    and found.is_offered()
-      == (exists and not is_rejected and not is_finished and (is_met or is_cleared))
-}
-
-// Whether it's right, and its MKT and its vials' times come from the right minutes too.
-pub spec fn is_assessed(mission: Mission, found: Assessment, until: Minute) -> Bool {
-  is_right(mission, found, until)
-    and was_averaged(found.own_exposure.counted, found.own_totals.mkt)
-    and (found.lot.leftovers_by(until).is_empty()
-      or routes.hides_no_time(
-        found.worst_totals,
-        routes.stages_of(mission.tracking.packing, found.name, until),
-        mission.tracking,
-        found.allowance.hot_above,
-      ))
 }
