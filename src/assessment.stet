@@ -20,7 +20,7 @@ pub data Assessment {
   concerns: List<Concern>,
   uncovered: List<Concern>,  // those that no release covers
   decision: Decision?,       // the one that stands at the review
-  held_tray: Text?,          // the first held lot that it took back after its release
+  held_tray: Text?,          // if any late trays hold it despite its release, the first
   status: Status,
 }
 

@@ -132,9 +132,7 @@ fn totals(listed: [Assessment]) -> Body {
 fn reasons(assessment: Assessment) -> Text {
   listed = if assessment.status is :hold { assessment.uncovered } else { assessment.concerns }
   var lines = listed.map(concern => explain(concern, assessment.allowance))
-  if holding_tray(assessment) is some(tray) {
-    lines.push("has leftovers from {tray}, which is held")
-  }
+  if assessment.held_tray is some(tray) { lines.push("has leftovers from {tray}, which is held") }
 
   if assessment.status is :hold | :rejected | :released and assessment.decision is some(decision) {
     lines.push(describe(decision, assessment.status))
@@ -142,11 +140,6 @@ fn reasons(assessment: Assessment) -> Text {
 
   if ending(assessment) is some(line) { lines.push(line) }
   lines.map(line => "\n  - {line}").join("")
-}
-
-// A held tray doesn't hold a carton that's within its allowances.
-fn holding_tray(assessment: Assessment) -> Text? {
-  if assessment.status is :hold { assessment.held_tray } else { none }
 }
 
 // How a lot's journey ended, unless it was simply finished within its allowances.
@@ -274,7 +267,7 @@ fn leftovers(assessment: Assessment, until: Minute) -> Text {
   if assessment.worst_totals == own_totals
       and assessment.worst_peaks.extremes == own_exposure.peaks.extremes
       and assessment.concerns == allowance.concerns(own_exposure.peaks, own_totals)
-      and holding_tray(assessment) is none {
+      and assessment.held_tray is none {
     return ""
   }
 

@@ -14,25 +14,17 @@ fn assess_in_order(mission: Mission, names: [Text], until: Minute) -> List<Asses
   claim every each in result { meets_spec(mission, each, until) and is_mkt_calculated(each) }
   claim every each in result { heeds_trays(each, result, until) }
 
-  var assessments = List<Assessment>()
-  var verdicts: Verdicts = Map()
-  var survey = Survey.new(mission.tracking)
+  var verdicts = Verdicts.new(), survey = Survey.new(mission.tracking)
   for name in names {
-    invariant every done, status in verdicts {
-      any each in assessments { each.name == done and each.status == status }
-    }
-
     // Families share nothing, so only one at a time is kept in memory.
-    if assessments.last()?.lot.family != mission.tracking.packing.lots[name].family {
+    if verdicts.all.last()?.lot.family != mission.tracking.packing.lots[name].family {
       survey = Survey.new(mission.tracking)
     }
 
-    assessment = assess(mission, name, until, verdicts, edit survey)
-    verdicts[name] = assessment.status
-    assessments.push(assessment)
+    verdicts.add(assess(mission, name, until, verdicts, edit survey))
   }
 
-  assessments
+  verdicts.into_list()
 }
 
 // Assesses one lot, and no others unless its verdict depends on them.

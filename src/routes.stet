@@ -182,7 +182,7 @@ pub spec fn hides_no_time(
 }
 
 // Raises each total of a lot's `own` journey to that of the route on which it's highest.
-pub fn worst(
+pub fn worst_totals(
   edit survey: Survey,
   name: Str,
   until: Minute,

@@ -1,74 +1,107 @@
 // Reaches one lot's verdict.
 import ./allowances { Concern }
 import ./assessment { Assessment, Status }
-import ./decisions { Decision }
-import ./exposure { Totals }
+import ./decisions { Accepted, Decision }
 import ./journey
 import ./minutes { Minute }
 import ./mission { Mission }
 import ./packing { Lot }
-import ./peaks { Peaks }
 import ./routes
 import ./survey { Survey }
 import ./verdict_spec {
-  admits_leftovers, is_covered, is_late, is_mkt_calculated, meets_spec, stands,
+  admits_leftovers, has_right_figures, heeds_trays, is_covered, is_late, is_mkt_calculated,
+  meets_allowances, meets_spec, stands,
 }
 
-pub type Verdicts = Map<Text, Status>
+// The verdicts that have been reached so far.
+pub type Verdicts { pub readonly all: List<Assessment> = [], statuses: Map<Text, Status> = Map() }
+  claim every name, status in @statuses {
+    any each in @all { each.name == name and each.status == status }
+  }
 
-// `verdicts` has to have each lot that this one took back after its release.
+pub fn Verdicts.new() -> Verdicts { Verdicts {} }
+
+pub fn Verdicts.add(edit self, take found: Assessment) {
+  claim identical(@all, old @all + [old found])
+
+  @statuses[found.name] = found.status
+  @all.push(found)
+}
+
+pub fn Verdicts.into_list(take self) -> List<Assessment> { take @all }
+
+// The `earlier` verdicts have to include each tray that the lot took back after its release.
 pub fn assess(
   mission: Mission,
   name: Str,
   until: Minute,
-  verdicts: Verdicts,
+  earlier: Verdicts,
   edit survey: Survey,
 ) -> Assessment {
   proved require identical(survey.tracking, mission.tracking)
   claim identical(survey.tracking, mission.tracking)
   claim result.name == name and meets_spec(mission, result, until) and is_mkt_calculated(result)
-  claim is_held_tray(result.held_tray, result.lot, result.decision, until, verdicts)
+  claim heeds_trays(result, earlier.all, until)
+
+  var found = assess_without_release(mission, name, until, edit survey)
+
+  // A release matters only to a lot that would otherwise be held.
+  if found.status is :hold
+      and found.decision is some(Decision { minute, ruling: :release(limits), .. }) {
+    found.uncovered = left_by_release(mission, found, minute, limits, until, edit survey)
+    found.held_tray = late_trays(found.lot, found.decision, until)
+      .filter(tray => earlier.statuses[tray] is :hold)
+      .min_by(tray => (found.lot.leftovers[tray].minute, tray))
+    if found.uncovered.is_empty() and found.held_tray is none { found.status = :released }
+  }
+
+  found
+}
+
+// Measures a lot, and gives it the status that it has if no release counts.
+fn assess_without_release(
+  mission: Mission,
+  name: Str,
+  until: Minute,
+  edit survey: Survey,
+) -> Assessment {
+  proved require identical(survey.tracking, mission.tracking)
+  claim identical(survey.tracking, mission.tracking)
+  claim result.name == name
+    and has_right_figures(mission, result, until)
+    and is_mkt_calculated(result)
+  claim mission.tracking.has_peaks(result.worst_peaks, result.lot, until)
+  claim result.concerns.is_empty() == meets_allowances(mission, result, until)
+  claim stands(mission, result.decision, name, result.lot, until)
+  claim result.status == status_of(result.lot, result.concerns, result.decision, until)
+  claim result.held_tray is none
 
   lot = mission.tracking.packing.lots[name]
   allowance = mission.allowances[lot.product]
-  finished = lot.finished_by(until)
-  end = finished else until
-  total = survey.measure(name, lot.start, max(lot.start, end))
-  proof journey.measured_peaks(mission.tracking, total, lot, lot.start, end)
-  own = total.totals(allowance.hot_above)
-  worst = routes.worst(edit survey, name, until, allowance.hot_above, own)
-  readings = survey.worst_peaks(lot, total, until)
-  concerns = allowance.concerns(readings, worst)
-  prove allowance.admits_all(readings)
-    == (allowance.admits_all(total.peaks) and admits_leftovers(mission, allowance, lot, until))
-  proof allowances.met_in_two_parts(allowance, total, own)
-  prove concerns.is_empty()
-    == (allowance.is_met(total.counted, total.peaks, own.mkt)
-      and allowance.admits_totals(worst)
+  own_exposure = survey.measure(name, lot.start, max(lot.start, lot.end_by(until)))
+  own_totals = own_exposure.totals(allowance.hot_above)
+  worst_totals = routes.worst_totals(edit survey, name, until, allowance.hot_above, own_totals)
+  worst_peaks = survey.worst_peaks(lot, own_exposure, until)
+  concerns = allowance.concerns(worst_peaks, worst_totals)
+  prove allowance.admits_all(worst_peaks)
+    == (allowance.admits_all(own_exposure.peaks)
       and admits_leftovers(mission, allowance, lot, until))
+  proof allowances.met_in_two_parts(allowance, own_exposure, own_totals)
   decision = decision_for(mission, name, lot, until)
-  uncovered = if concerns.is_empty() {
-    concerns
-  } else {
-    left_by_release(mission, decision, name, until, readings, worst, edit survey) else concerns
-  }
-
-  held_tray = first_held_tray(lot, decision, until, verdicts)
-  status = status_of(lot, concerns, uncovered.is_empty() and held_tray is none, decision, until)
   Assessment {
     name,
     lot,
     allowance,
-    finished,
-    own_exposure: total,
-    own_totals: own,
-    worst_totals: worst,
-    worst_peaks: readings,
+    finished: lot.finished_by(until),
+    own_exposure,
+    own_totals,
+    worst_totals,
+    worst_peaks,
     concerns,
-    uncovered,
+    uncovered: concerns,
     decision,
-    held_tray,
-    status,
+    held_tray: none,
+    status: status_of(lot, concerns, decision, until),
   }
 }
 
@@ -85,86 +118,49 @@ fn decision_for(mission: Mission, name: Str, lot: Lot, until: Minute) -> Decisio
   earliest
 }
 
-// The reasons to hold a lot that `decision` doesn't cover, or none if it isn't a release.
+// A finished lot can be held too, since it may have reached patients.
+fn status_of(lot: Lot, concerns: [Concern], decision: Decision?, until: Minute) -> Status {
+  if lot.created > until { return :upcoming }
+  if decision?.ruling == :reject { return :rejected }
+  if not concerns.is_empty() { return :hold }
+  if lot.finished_by(until) is none { :usable } else { :finished }
+}
+
+// The lot's concerns that its release, at `minute` and with these `limits`, doesn't cover.
 fn left_by_release(
   mission: Mission,
-  decision: Decision?,
-  name: Str,
+  found: Assessment,
+  minute: Minute,
+  limits: Accepted,
   until: Minute,
-  readings: Peaks,
-  totals: Totals,
   edit survey: Survey,
-) -> List<Concern>? {
-  proved require identical(survey.tracking, mission.tracking),
-    mission.tracking.packing.lots.has(name)
-  proved require mission.tracking.has_peaks(readings, mission.tracking.packing.lots[name], until)
+) -> List<Concern> {
+  proved require identical(survey.tracking, mission.tracking)
+  proved require has_right_figures(mission, found, until),
+    mission.tracking.has_peaks(found.worst_peaks, found.lot, until)
+  proved require found.decision?.minute == minute, found.decision?.ruling == :release(limits)
   claim identical(survey.tracking, mission.tracking)
-  claim (result is some(left) and left.is_empty())
-    == is_covered(mission, mission.tracking.packing.lots[name], until, totals, decision)
+  claim result.is_empty()
+    == is_covered(mission, found.lot, until, found.worst_totals, found.decision)
 
-  some(Decision { minute, ruling: :release(limits), .. }) = decision else return none
-  lot = mission.tracking.packing.lots[name]
-  product = mission.allowances[lot.product]
+  Assessment { name, lot, allowance, worst_peaks, worst_totals, .. } = found
   end = lot.end_by(until)
   released = min(minute, end)  // A lot may be released after it's finished.
-  later = survey.measure(name, released, end)
-  accepted = limits.applied_to(product)
-  proof journey.measured_peaks(mission.tracking, later, lot, released, end)
-  prove accepted.admits_all(readings)
+  since_release = survey.measure(name, released, end)
+  accepted = limits.applied_to(allowance)
+  proof journey.measured_peaks(mission.tracking, since_release, lot, released, end)
+  prove accepted.admits_all(worst_peaks)
     == (mission.tracking.stays_between(
       lot, lot.start, end, accepted.absolute_min, accepted.absolute_max,
     ) and admits_leftovers(mission, accepted, lot, until))
-  product.uncovered(accepted, readings, later.peaks, totals)
+  allowance.uncovered(accepted, worst_peaks, since_release.peaks, worst_totals)
 }
 
-// Whether `found` is a late tray that's held, or is none and no late tray is.
-spec fn is_held_tray(
-  found: Text?,
-  lot: Lot,
-  decision: Decision?,
-  until: Minute,
-  verdicts: Verdicts,
-) -> Bool {
-  if found is some(held) {
-    is_late(held, lot, decision, until) and verdicts.get(held) == :hold
-  } else {
-    every tray: Text {
-      if is_late(tray, lot, decision, until) {
-        verdicts.get(tray) is some(status) and status is not :hold
-      }
-    }
-  }
-}
-
-// A release can't speak for what came back after it, so each such tray's own verdict counts.
-fn first_held_tray(lot: Lot, decision: Decision?, until: Minute, verdicts: Verdicts) -> Text? {
-  claim is_held_tray(result, lot, decision, until, verdicts)
-
-  held = late_trays(lot, decision, until).filter(tray => verdicts[tray] is :hold)
-  held.min_by(tray => (lot.leftovers[tray].minute, tray))
-}
-
+// A release can't speak for the trays that came back after it, so their own verdicts count.
 pub fn late_trays(lot: Lot, decision: Decision?, until: Minute) -> List<Text> {
   claim every tray: Text { result.has(tray) == is_late(tray, lot, decision, until) }
 
   some(Decision { minute, ruling: :release(_), .. }) = decision else return []
   lot.leftovers_by(until)
     .filter(tray => lot.leftovers[tray].is_direct and lot.leftovers[tray].minute > minute)
-}
-
-// A finished lot can be held too, since it may have reached patients.
-fn status_of(
-  lot: Lot,
-  concerns: [Concern],
-  is_cleared: Bool,
-  decision: Decision?,
-  until: Minute,
-) -> Status {
-  if lot.created > until { return :upcoming }
-  if decision?.ruling == :reject { return :rejected }
-  if not concerns.is_empty() {
-    return if is_cleared { :released } else { :hold }
-  }
-
-  if lot.finished_by(until) is none { :usable } else { :finished }
 }

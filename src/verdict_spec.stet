@@ -129,14 +129,16 @@ pub spec fn is_late(tray: Text, lot: Lot, decision: Decision?, until: Minute) ->
     and released < returned <= until
 }
 
-// Whether it has a held tray exactly when `others` hold a lot that it took back after its release.
+// Whether a lot that needs its release is held for a tray exactly when `others` hold one that it
+// took back after that release. No other lot names a tray.
 pub spec fn heeds_trays(found: Assessment, others: [Assessment], until: Minute) -> Bool {
   if found.held_tray is some(held) {
-    is_late(held, found.lot, found.decision, until)
+    found.status is :hold
+      and is_late(held, found.lot, found.decision, until)
       and any other in others { other.name == held and other.status is :hold }
   } else {
     every tray: Text {
-      if is_late(tray, found.lot, found.decision, until) {
+      if found.status is :hold | :released and is_late(tray, found.lot, found.decision, until) {
         any other in others { other.name == tray and other.status is not :hold }
       }
     }
