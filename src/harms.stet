@@ -6,8 +6,9 @@ import ./exposure { count_logged, total_heat }
 import ./journey
 import ./minutes { Minute }
 import ./mission { Mission }
+import ./packing { Lot }
 import ./temperatures { Extremes }
-import ./verdict_spec { meets_spec }
+import ./verdict_spec { heeds_trays, meets_spec }
 
 // Whatever C answers, no lot is within its allowances if it's known to have frozen or overheated.
 // That holds up to the moment that it leaves each place, and for a finished lot too.
@@ -106,4 +107,33 @@ pub proof fn no_warm_average_passes(mission: Mission, found: Assessment, until: 
   require count_logged(found.own_exposure.counted) > 0
   claim total_heat(found.own_exposure.counted)
     < (found.allowance.max_mkt.units + 1) * count_logged(found.own_exposure.counted)
+}
+
+// Returning a held lot never leaves its carton offered on a release from an earlier minute.
+pub spec fn clears_no_held_tray(all: [Assessment], until: Minute) -> Bool {
+  every carton in all, tray in all {
+    if carton.status is :released
+        and tray.status is :hold
+        and carton.lot.took_back(tray.name) is some(returned)
+        and returned <= until {
+      carton.decision is some(release) and release.minute >= returned
+    }
+  }
+}
+
+// That follows from the rule on trays, since each lot has just one verdict.
+pub proof fn no_held_tray_is_cleared(all: [Assessment], lots: Map<Text, Lot>, until: Minute) {
+  require is_permutation(all.map(each => each.name), lots.keys())
+  require every each in all { heeds_trays(each, all, until) }
+  require every each in all {
+    if each.status is :released {
+      each.held_tray is none and each.decision?.ruling is some(:release(_))
+    }
+  }
+
+  claim clears_no_held_tray(all, until)
+
+  prove every i in 0..all.size, j in 0..i {
+    all.map(each => each.name)[i] != all.map(each => each.name)[j]
+  }
 }

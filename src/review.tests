@@ -1,6 +1,8 @@
 import random
 import tasks
+import ./against_model { records_of }
 import ./journey { Logs, Tracking }
+import ./model { World }
 import ./samples { Step, chilled, every_ten_minutes, replayed }
 
 fn review_at_30(events: [Step]) -> Text {
@@ -51,6 +53,16 @@ test "what's dated after the review hasn't happened yet" {
     (31, "A", :finish),
     (99, "C", :receive("q", "ward")),
   ]) == "A usable, B upcoming, C upcoming"
+}
+
+test "each lot is judged after all its leftovers, in whatever order they're named" (seed: Int) {
+  lots = records_of(World.with_hot_carton(seed), seed).read().tracking.packing.lots
+  var names = lots.keys(), rng = random.new(seed)
+  rng.shuffle(edit names)
+  ordered = trays_first(names, lots)
+  for index, name in ordered {
+    expect lots[name].leftovers.all((tray, _) => ordered[..index].has(tray))
+  }
 }
 
 // Returns how many lots were reviewed. Fails if that takes more than 4 KB for each packing row.
