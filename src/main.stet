@@ -4,17 +4,15 @@
 import cli
 import io
 import ./assessment { Assessment }
+import ./folder { StrayFiles, has_read_each_csv, read_records }
 import ./minutes { Minute, WrittenTime }
 import ./mission { Mission }
 import ./records { Records }
 import ./report
 import ./review
-import ./sheets { Mistake, Sheet }
+import ./sheets { Mistake }
 
 const program = "heat-budget"
-const known_files: List<Text> = ["allowances.csv", "places.csv", "packing.csv", "decisions.csv"]
-
-data StrayFiles { names: List<Text> }
 
 table Outcome  | exit_code: u8 {
   all_clear    | 0
@@ -34,107 +32,10 @@ Options is cli.Cli {
   folder as "FOLDER", until as "--until TIME", lot as "--lot NAME"
 }
 
-fn path_in(folder: Path, name: Str) -> Path { "{folder}/{name}" }
-
-fn read_sheet(folder: Path, name: Str) -> Sheet {
-  claim if succeeds {
-    any io.read_text(path, _) returned text {
-      path == path_in(folder, name) and text == result.text
-    }
-  }
-
-  Sheet { name, text: io.read_text(path_in(folder, name)) }
-}
-
-spec fn is_file(sheet: Sheet, folder: Path, name: Text) -> Bool {
-  any read_sheet(from, file) returned read { from == folder and file == name and read == sheet }
-}
-
-// Whether each visible CSV file that's directly in the folder was read.
-spec fn has_read_each_csv(folder: Path) -> Bool {
-  any io.list_names(listed) returned names {
-    listed == folder and every name in names {
-      name.starts_with(".")
-        or not name.lower_ascii().ends_with(".csv")
-        or any read_sheet(from, file) returned _ { from == folder and file == name }
-    }
-  }
-}
-
-fn read_records(folder: Path) -> Records {
-  claim if succeeds { has_read_each_csv(folder) }
-  claim if succeeds { has_each_log(result.logs, path_in(folder, "logs")) }
-  claim if succeeds {
-    is_file(result.allowances, folder, "allowances.csv")
-      and is_file(result.places, folder, "places.csv")
-      and is_file(result.packing, folder, "packing.csv")
-  }
-
-  claim if succeeds {
-    if result.decisions is some(sheet) {
-      is_file(sheet, folder, "decisions.csv")
-    } else {
-      any io.list_names(listed) returned names {
-        listed == folder and not names.has("decisions.csv")
-      }
-    }
-  }
-
-  names = io.list_names(folder) catch e {
-    _ = read_sheet(folder, "allowances.csv")  // If that fails too, its message says what's wanted.
-    fail e
-  }
-
-  strays = names.filter(name => is_stray(name))
-  if not strays.is_empty() { fail StrayFiles { names: strays } }
-
-  Records {
-    allowances: read_sheet(folder, "allowances.csv"),
-    places: read_sheet(folder, "places.csv"),
-    packing: read_sheet(folder, "packing.csv"),
-    logs: read_logs(path_in(folder, "logs")),
-    // A broken link is listed, and so is refused. Passing over it could undo a rejection.
-    decisions: if names.has("decisions.csv") { read_sheet(folder, "decisions.csv") } else { none },
-  }
-}
-
-fn is_stray(name: Str) -> Bool {
-  name.lower_ascii().ends_with(".csv") and not name.starts_with(".") and not known_files.has(name)
-}
-
-// Whether a file is hidden, or else was read and has its text among the sheets that were found.
-spec fn has_log(found: [Sheet], folder: Path, name: Text) -> Bool {
-  name.starts_with(".") or any read_sheet(from, file) returned read {
-    from == folder and file == name and any sheet in found { sheet.text == read.text }
-  }
-}
-
-spec fn has_each_log(found: [Sheet], folder: Path) -> Bool {
-  any io.list_names(listed) returned names {
-    listed == folder and every name in names { has_log(found, folder, name) }
-  }
-}
-
-// Every file that isn't hidden is read, so that no log is passed over because of its extension.
-fn read_logs(folder: Path) -> List<Sheet> {
-  claim if succeeds { has_each_log(result, folder) }
-
-  names = io.list_names(folder)
-  var found = List<Sheet>()
-  for index, name in names {
-    invariant every done in names[..index] { has_log(found, folder, done) }
-
-    if name.starts_with(".") { continue }
-    found.push(Sheet { ..read_sheet(folder, name), name: "logs/{name}" })
-  }
-
-  found
-}
-
 // Whether `mission` was made from the files in the folder that the options name.
-spec fn was_read(mission: Mission, options: Options) -> Bool {
-  any read_records(folder) returned records {
-    folder == options.folder.path()
+spec fn is_from_folder(mission: Mission, options: Options) -> Bool {
+  any read_records(path) returned records {
+    path == options.folder.path()
       and any Records.read(given) returned made { given == records and identical(made, mission) }
   }
 }
@@ -157,7 +58,7 @@ fn run(options: Options) -> Outcome {
   // A verdict comes with the whole report of the review that it's from.
   claim if succeeds and result is :all_clear | :needs_action and options.lot is none {
     any review.all_lots(mission, until) returned assessments {
-      was_read(mission, options)
+      is_from_folder(mission, options)
         and is_asked_for(until, options)
         and io.printed() == report.preamble(mission, until) + report.summary(assessments)
         and (result is :all_clear) == every each in assessments { not each.needs_action() }
@@ -167,7 +68,7 @@ fn run(options: Options) -> Outcome {
   claim if succeeds and result is :all_clear | :needs_action and options.lot is some(name) {
     any review.one_lot(mission, _, until) returned assessment {
       assessment.name == name
-        and was_read(mission, options)
+        and is_from_folder(mission, options)
         and is_asked_for(until, options)
         and io.printed()
           == report.preamble(mission, until) + report.journey(mission, assessment, until)
@@ -218,10 +119,7 @@ fn main() -> u8 {
   outcome = run(options) catch e {
     complain(:bad_input, match e {
       Mistake(mistake) => "{mistake.sheet}, line {mistake.line}: {mistake.message}"
-      StrayFiles(strays) => {
-        wanted = "{known_files.join(", ")} and logs/"
-        "{strays.names.join(", ")} would go unread: a mission has only {wanted}"
-      }
+      StrayFiles(strays) => strays.message()
       io.Error(error) => "{error.unquoted()}"
     })
   }
