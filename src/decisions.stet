@@ -83,7 +83,7 @@ spec fn Decision.counts(self, name: Text, minute: Int) -> Bool {
 }
 
 // Whether a lot has its own latest decision at each minute, or else the one that it inherited.
-spec fn is_as_decided(
+spec fn keeps_latest(
   decided: Timeline<Decision>,
   name: Text,
   created: Int,
@@ -130,7 +130,7 @@ spec fn inheritance(standing: Standing, lot: Lot) -> Decision? {
 spec fn is_replayed(standing: Standing, name: Text, lot: Lot, entries: [Entry]) -> Bool {
   decided = standing.get(name) else return false
   (if lot.parent is some(parent) { standing.has(parent) })
-    and is_as_decided(decided, name, lot.created, inheritance(standing, lot), entries)
+    and keeps_latest(decided, name, lot.created, inheritance(standing, lot), entries)
     and keeps_rejections(decided, name, lot.created, inheritance(standing, lot), entries)
 }
 
@@ -234,9 +234,9 @@ proof fn others_change_nothing(
     own.has(each) == (entries.has(each) and each.decision.lot == name)
   }
 
-  require is_as_decided(decided, name, created, inherited, own),
+  require keeps_latest(decided, name, created, inherited, own),
     keeps_rejections(decided, name, created, inherited, own)
-  claim is_as_decided(decided, name, created, inherited, entries)
+  claim keeps_latest(decided, name, created, inherited, entries)
   claim keeps_rejections(decided, name, created, inherited, entries)
 }
 
@@ -264,7 +264,7 @@ fn replay_lot(
   }
 
   claim if succeeds {
-    is_as_decided(result, name, created, inherited, own)
+    keeps_latest(result, name, created, inherited, own)
       and keeps_rejections(result, name, created, inherited, own)
   }
 

@@ -1,13 +1,13 @@
 // Takes the rows of the log files to their places' logs. In the claims, a row is anything that the
-// CSV library has decoded as a ReadingRow.
+// CSV library has decoded as a LogRow.
 part of records
 
-data ReadingRow { time: WrittenTime, place: Name, celsius: F64 }
+data LogRow { time: WrittenTime, place: Name, celsius: F64 }
 
-ReadingRow is csv.Csv
+LogRow is csv.Csv
 
 // The temperature that a row gives for a place at one minute, if it covers that minute.
-spec fn ReadingRow.at(self, place: Text, minute: Int, places: Intervals) -> Extremes? {
+spec fn LogRow.at(self, place: Text, minute: Int, places: Intervals) -> Extremes? {
   some(some(interval)) = places.get(place) else return none
   if @place == place and @time.minute <= minute < @time.minute + interval {
     Extremes.around(@celsius)
@@ -18,7 +18,7 @@ spec fn ReadingRow.at(self, place: Text, minute: Int, places: Intervals) -> Extr
 
 // Every row that has been read is in its own place's log, at each minute that it covers.
 spec fn hides_no_row(merged: Logs, places: Intervals) -> Bool {
-  every csv.Reader.decode<ReadingRow>(_, _) returned row {
+  every csv.Reader.decode<LogRow>(_, _) returned row {
     merged.has(row.place) and Extremes.around(row.celsius) is not none and every minute: Minute {
       if row.at(row.place, minute, places) is some(read) {
         merged[row.place].at(minute) is some(found) and found.includes(read)
@@ -32,10 +32,10 @@ spec fn makes_nothing_up(merged: Logs, places: Intervals) -> Bool {
   every place, log in merged {
     every minute: Minute {
       if log.at(minute) is some(found) {
-        (any csv.Reader.decode<ReadingRow>(_, _) returned row {
+        (any csv.Reader.decode<LogRow>(_, _) returned row {
           row.at(place, minute, places)?.hottest == found.hottest
         })
-          and any csv.Reader.decode<ReadingRow>(_, _) returned row {
+          and any csv.Reader.decode<LogRow>(_, _) returned row {
             row.at(place, minute, places)?.coldest == found.coldest
           }
       }
@@ -53,13 +53,13 @@ spec fn is_as_logged(merged: Logs, places: Intervals) -> Bool {
     and makes_nothing_up(merged, places)
 }
 
-spec fn was_read(sheet: Sheet) -> Bool {
-  any Sheet.rows<ReadingRow>(read) returned _ { read == sheet }
+spec fn was_read_as_log(sheet: Sheet) -> Bool {
+  any Sheet.rows<LogRow>(read) returned _ { read == sheet }
 }
 
 fn read_logs(log_sheets: [Sheet], places: Intervals) -> Logs {
   claim if succeeds {
-    every sheet in log_sheets { was_read(sheet) }
+    every sheet in log_sheets { was_read_as_log(sheet) }
   }
 
   claim if succeeds { is_as_logged(result, places) }
@@ -69,7 +69,7 @@ fn read_logs(log_sheets: [Sheet], places: Intervals) -> Logs {
 
 type Readings = Map<Text, List<Reading>>
 
-spec fn ReadingRow.is_read_as(self, place: Text, reading: Reading) -> Bool {
+spec fn LogRow.is_read_as(self, place: Text, reading: Reading) -> Bool {
   @place == place
     and @time.minute == reading.minute
     and Extremes.around(@celsius) == reading.temperature
@@ -77,7 +77,7 @@ spec fn ReadingRow.is_read_as(self, place: Text, reading: Reading) -> Bool {
 
 // Whether these are the readings of all the rows decoded so far, each under its own place.
 spec fn has_each_row(readings: Readings, places: Intervals) -> Bool {
-  every csv.Reader.decode<ReadingRow>(_, _) returned row {
+  every csv.Reader.decode<LogRow>(_, _) returned row {
     places.get(row.place) is some(some(_))
       and readings.get(row.place) is some(found)
       and any reading in found { row.is_read_as(row.place, reading) }
@@ -87,7 +87,7 @@ spec fn has_each_row(readings: Readings, places: Intervals) -> Bool {
 spec fn has_only_rows(readings: Readings) -> Bool {
   every place, found in readings {
     every reading in found {
-      any csv.Reader.decode<ReadingRow>(_, _) returned row { row.is_read_as(place, reading) }
+      any csv.Reader.decode<LogRow>(_, _) returned row { row.is_read_as(place, reading) }
     }
   }
 }
@@ -95,19 +95,19 @@ spec fn has_only_rows(readings: Readings) -> Bool {
 fn gather_readings(log_sheets: [Sheet], places: Intervals) -> Readings {
   claim if succeeds { has_each_row(result, places) and has_only_rows(result) }
   claim if succeeds {
-    every sheet in log_sheets { was_read(sheet) }
+    every sheet in log_sheets { was_read_as_log(sheet) }
   }
 
   // Each sheet is read to its end.
-  claim before Sheet.rows<ReadingRow>(_) { Sheet.rows<ReadingRow> never called or has_ended() }
+  claim before Sheet.rows<LogRow>(_) { Sheet.rows<LogRow> never called or has_ended() }
   claim if succeeds and log_sheets.size > 0 { has_ended() }
 
   var readings: Readings = Map()
   for index, sheet in log_sheets {
-    invariant every done in log_sheets[..index] { was_read(done) }
+    invariant every done in log_sheets[..index] { was_read_as_log(done) }
     invariant has_each_row(readings, places) and has_only_rows(readings)
 
-    var rows = sheet.rows<ReadingRow>()
+    var rows = sheet.rows<LogRow>()
     while rows.next() is some((row, line)) {
       invariant has_each_row(readings, places) and has_only_rows(readings)
 
@@ -124,7 +124,7 @@ fn gather_readings(log_sheets: [Sheet], places: Intervals) -> Readings {
   readings
 }
 
-spec fn has_ended() -> Bool { last Rows<ReadingRow>.next(_) returned none }
+spec fn has_ended() -> Bool { last Rows<LogRow>.next(_) returned none }
 
 fn merge_logs(take readings: Readings, places: Intervals) -> Logs {
   claim has_each_logger(result, places)
