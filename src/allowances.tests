@@ -1,12 +1,10 @@
-import ./samples { chilled }
+import ./samples { chilled, exactly }
 import ./surroundings { OuterReading }
 import ./temperatures { Extremes }
 
 fn exposure_of(stays: [(Celsius?, Minutes)]) -> Exposure {
   var total = Exposure.new()
-  for (temperature, length) in stays {
-    total.add(temperature.map(value => Extremes.exactly(value)), length)
-  }
+  for (temperature, length) in stays { total.add(temperature.map(value => exactly(value)), length) }
 
   total
 }
@@ -59,7 +57,7 @@ test "the reasons from further out follow a lot's own limits, and ties go by nam
   ]
   if each(true, false) { outside.reverse() }
   for (place, value) in outside {
-    total.add_outside(OuterReading { place, temperature: Extremes.exactly(value) })
+    total.add_outside(OuterReading { place, temperature: exactly(value) })
   }
 
   expect chilled.concerns(total.peaks, total.totals(chilled.hot_above)) == [

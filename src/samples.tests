@@ -14,11 +14,12 @@ pub fn replayed(places: [Text], steps: [Step]) -> Packing {
   history
 }
 
+pub fn exactly(temperature: Celsius) -> Extremes {
+  Extremes { coldest: temperature, hottest: temperature }
+}
+
 pub fn every_ten_minutes(readings: [(Minute, Celsius)]) -> TemperatureLog {
-  logs.merge(
-    readings.map(((minute, value)) => Reading { minute, temperature: Extremes.exactly(value) }),
-    10,
-  )
+  logs.merge(readings.map(((minute, value)) => Reading { minute, temperature: exactly(value) }), 10)
 }
 
 pub const chilled = Allowance {

@@ -8,10 +8,6 @@ pub type Celsius = Degrees where -273.15 < it <= 1000, "must be above -273.15 an
 // The extremes of one or more readings.
 pub data Extremes { coldest: Celsius, hottest: Celsius } where coldest <= hottest
 
-pub fn Extremes.exactly(temperature: Celsius) -> Extremes {
-  Extremes { coldest: temperature, hottest: temperature }
-}
-
 pub spec fn Extremes.includes(self, other: Extremes) -> Bool {
   @coldest <= other.coldest and other.hottest <= @hottest
 }

@@ -1,6 +1,8 @@
+import ./samples { exactly }
+
 test "a reading with two decimals is kept exactly" (temperature: Celsius) {
   reading = temperature.text().to_float() else panic("that's a number")
-  expect Extremes.around(reading) == Extremes.exactly(temperature)
+  expect Extremes.around(reading) == exactly(temperature)
 }
 
 test "a finer reading is rounded outward" {
@@ -12,5 +14,5 @@ test "a number that can't be a temperature is refused" {
   expect Extremes.around(each(-273.15, -999.0, 1000.001, 1e300, F64.infinity())) is none
 }
 
-expect Extremes.exactly(5).widened(none) == Extremes.exactly(5)
-expect Extremes.exactly(5).widened(Extremes.exactly(-2)) == Extremes { coldest: -2, hottest: 5 }
+expect exactly(5).widened(none) == exactly(5)
+expect exactly(5).widened(exactly(-2)) == Extremes { coldest: -2, hottest: 5 }
