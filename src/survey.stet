@@ -99,6 +99,7 @@ pub fn Survey.worst_peaks(edit self, lot: Lot, total: Exposure, until: Minute) -
         and @tracking.are_leftovers_between(lot, until, low, high))
   }
 
+  proof journey.measured_peaks(@tracking, total, lot, lot.start, lot.end_by(until))
   var found = total.peaks
   leftovers = lot.leftovers_by(until)
   for index, name in leftovers {
