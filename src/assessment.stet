@@ -20,7 +20,7 @@ pub data Assessment {
   concerns: List<Concern>,
   uncovered: List<Concern>,  // those that no release covers
   decision: Decision?,       // the one that stands at the review
-  held_tray: Text?,          // if any late trays hold it despite its release, the first
+  held_tray: Text?,          // the tray that holds it despite its release, if one does
   status: Status,
 }
 

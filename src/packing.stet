@@ -54,6 +54,10 @@ pub data Lot {
 
 // When its journey ends. A returned lot counts as finished too.
 pub fn Lot.finished(self) -> Minute? {
+  claim (result is none) == (@ending is none)
+  claim if @ending is some(:finished(minute)) { result == minute }
+  claim if @ending is some(:returned(back)) { result == back.minute }
+
   match try @ending {
     :finished(minute) => minute
     :returned(back) => back.minute

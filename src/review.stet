@@ -7,12 +7,13 @@ import ./packing { Lot }
 import ./survey { Survey }
 import ./use_order
 import ./verdict { Verdicts, assess, late_trays }
-import ./verdict_spec { heeds_trays, is_mkt_calculated, meets_spec }
+import ./verdict_spec { has_traced_totals, heeds_trays, meets_spec }
 
 // Assesses every lot. They're grouped by product, each in the order that its lots should be used.
 pub fn all_lots(mission: Mission, until: Minute) -> List<Assessment> {
   claim is_permutation(result.map(each => each.name), mission.tracking.packing.lots.keys())
-  claim every each in result { meets_spec(mission, each, until) and is_mkt_calculated(each) }
+  claim every each in result { meets_spec(mission, each, until) }
+  claim every each in result { has_traced_totals(mission, each, until) }
   claim every each in result { heeds_trays(each, result, until) }
   claim harms.clears_no_held_tray(result, until)
   claim use_order.is_ranked(result)
@@ -26,11 +27,12 @@ pub fn all_lots(mission: Mission, until: Minute) -> List<Assessment> {
 
 // Assesses one lot, and no others unless its verdict depends on them.
 pub fn one_lot(mission: Mission, name: Str, until: Minute) -> Assessment {
-  claim result.name == name and meets_spec(mission, result, until) and is_mkt_calculated(result)
+  claim result.name == name and meets_spec(mission, result, until)
+  claim has_traced_totals(mission, result, until)
   claim any assess_each(_, _, _) returned others {
     heeds_trays(result, others, until) and every each in others {
       meets_spec(mission, each, until)
-        and is_mkt_calculated(each)
+        and has_traced_totals(mission, each, until)
         and heeds_trays(each, others, until)
     }
   }
@@ -45,7 +47,8 @@ pub fn one_lot(mission: Mission, name: Str, until: Minute) -> Assessment {
 // `names` may be in any order, but has to include the trays that their verdicts depend on.
 fn assess_each(mission: Mission, names: [Text], until: Minute) -> List<Assessment> {
   claim is_permutation(result.map(each => each.name), names)
-  claim every each in result { meets_spec(mission, each, until) and is_mkt_calculated(each) }
+  claim every each in result { meets_spec(mission, each, until) }
+  claim every each in result { has_traced_totals(mission, each, until) }
   claim every each in result { heeds_trays(each, result, until) }
 
   lots = mission.tracking.packing.lots

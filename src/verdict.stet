@@ -9,7 +9,7 @@ import ./packing { Lot }
 import ./routes
 import ./survey { Survey }
 import ./verdict_spec {
-  admits_leftovers, has_right_figures, heeds_trays, is_covered, is_late, is_mkt_calculated,
+  admits_leftovers, has_right_figures, has_traced_totals, heeds_trays, is_covered, is_late,
   meets_allowances, meets_spec, stands,
 }
 
@@ -40,7 +40,8 @@ pub fn assess(
 ) -> Assessment {
   proved require identical(survey.tracking, mission.tracking)
   claim identical(survey.tracking, mission.tracking)
-  claim result.name == name and meets_spec(mission, result, until) and is_mkt_calculated(result)
+  claim result.name == name and meets_spec(mission, result, until)
+  claim has_traced_totals(mission, result, until)
   claim heeds_trays(result, earlier.all, until)
 
   var found = assess_without_release(mission, name, until, edit survey)
@@ -67,9 +68,8 @@ fn assess_without_release(
 ) -> Assessment {
   proved require identical(survey.tracking, mission.tracking)
   claim identical(survey.tracking, mission.tracking)
-  claim result.name == name
-    and has_right_figures(mission, result, until)
-    and is_mkt_calculated(result)
+  claim result.name == name and has_right_figures(mission, result, until)
+  claim has_traced_totals(mission, result, until)
   claim mission.tracking.has_peaks(result.worst_peaks, result.lot, until)
   claim result.concerns.is_empty() == meets_allowances(mission, result, until)
   claim stands(mission, result.decision, name, result.lot, until)

@@ -16,14 +16,22 @@ pub spec fn meets_spec(mission: Mission, found: Assessment, until: Minute) -> Bo
     and has_right_status(mission, found, until)
 }
 
-// Whether its MKT was calculated from just its own minutes. This is apart from `meets_spec` because
-// it asks about calls, which a lemma can't.
-pub spec fn is_mkt_calculated(found: Assessment) -> Bool {
+// Whether its MKT was calculated from just its own minutes, and no route through its stages has
+// more hot or unknown time than it's given. This is apart from `meets_spec` because it asks about
+// calls, which a lemma can't, and because nothing there should rest on `stages_of`.
+pub spec fn has_traced_totals(mission: Mission, found: Assessment, until: Minute) -> Bool {
   was_averaged(found.own_exposure.counted, found.own_totals.mkt)
+    and (found.lot.leftovers_by(until).is_empty()
+      or routes.hides_no_time(
+        found.worst_totals,
+        routes.stages_of(mission.tracking.packing, found.name, until),
+        mission.tracking,
+        found.allowance.hot_above,
+      ))
 }
 
 // Whether it's about its own lot and product, counts each minute of that lot's journey once, and
-// hides none of the time that any of its vials had.
+// has worse totals than that journey's only if it has leftovers.
 pub spec fn has_right_figures(mission: Mission, found: Assessment, until: Minute) -> Bool {
   tracking = mission.tracking
   lot = tracking.packing.lots.get(found.name) else return false
@@ -42,13 +50,6 @@ pub spec fn has_right_figures(mission: Mission, found: Assessment, until: Minute
     and could_be_mkt(own.mkt, minutes)
     and worst.is_at_least(own)
     and (worst == own or any name: Text { lot.has_leftover(name, until) })
-    and (lot.leftovers_by(until).is_empty()
-      or routes.hides_no_time(
-        worst,
-        routes.stages_of(tracking.packing, found.name, until),
-        tracking,
-        allowance.hot_above,
-      ))
 }
 
 // Whether it has the status that its figures and its decision call for.
