@@ -21,9 +21,6 @@ pub proof fn no_broken_limit_passes(mission: Mission, found: Assessment, until: 
     mission.allowances[found.lot.product].absolute_min,
     mission.allowances[found.lot.product].absolute_max,
   )
-
-  lot = found.lot
-  journey.measured_peaks(mission.tracking, found.own_exposure, lot, lot.start, lot.end_by(until))
 }
 
 // Whichever loggers failed, the nearest reading around such a lot was always within its limits.

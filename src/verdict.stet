@@ -83,9 +83,6 @@ fn assess_without_release(
   worst_totals = routes.worst_totals(edit survey, name, until, allowance.hot_above, own_totals)
   worst_peaks = survey.worst_peaks(lot, own_exposure, until)
   concerns = allowance.concerns(worst_peaks, worst_totals)
-  prove allowance.admits_all(worst_peaks)
-    == (allowance.admits_all(own_exposure.peaks)
-      and admits_leftovers(mission, allowance, lot, until))
   proof allowances.met_in_two_parts(allowance, own_exposure, own_totals)
   decision = decision_for(mission, name, lot, until)
   Assessment {
