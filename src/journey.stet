@@ -142,8 +142,7 @@ pub fn Tracking.logger(self, leg: Leg) -> Text? {
   leg.places.first_where(place => @logs.has(place))
 }
 
-// Adds a lot's minutes from `from` to `until` to what has been measured before them. Every figure
-// that's reported is measured here, be it for a verdict or for one leg.
+// Adds a lot's minutes from `from` to `until` to what has been measured before them.
 pub fn Tracking.carry_on(self, lot: Lot, from: Minute, until: Minute, edit total: Exposure) {
   require from <= until
   claim every first: Minute {
@@ -261,7 +260,8 @@ spec fn Tracking.adds_outside(
   }
 }
 
-fn Tracking.count_leg(self, leg: Leg, edit total: Exposure) {
+// Every minute is measured here, be it for a verdict or for a row of --lot.
+pub fn Tracking.count_leg(self, leg: Leg, edit total: Exposure) {
   require leg.from < leg.until
   claim total.counted
     == old total.counted

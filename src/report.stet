@@ -278,7 +278,7 @@ fn legs(mission: Mission, assessment: Assessment, until: Minute) -> Text {
   var rows: List<List<Text>> = [["From", "Where", "Logger", "Logged", "Unknown", "Hot", "Range"]]
   for leg in mission.tracking.legs(assessment.lot, assessment.finished else until) {
     var total = Exposure.new()
-    mission.tracking.carry_on(assessment.lot, leg.from, leg.until, edit total)
+    mission.tracking.count_leg(leg, edit total)
     rows.push([
       format_time(leg.from),
       leg.places.join(" in "),
